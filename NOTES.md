@@ -1,0 +1,25 @@
+# Notes
+
+## Open questions
+
+1. **Where does ducking "end"?** A ramp of a fixed length can't both begin and finish on a zero
+   crossing. The spec says that the gain is raised "at a later zero crossing", so both ramps *begin*
+   on one. The ducked span includes the rising ramp, whose last sample needn't be a crossing.
+2. **What is "nearest" in a live stream?** The filter can't wait without limit to see whether a later
+   crossing is nearer. It looks 12.5 ms each way, which is enough for any tone of 20 Hz or more, and
+   so runs 25 ms behind its input. If there's no crossing that near, it takes the next one.
+3. **What gives way when the alert is too loud for the depth?** The alert does. The whole clip is
+   turned down until its peak fits above a full-scale program that's been ducked. So a shallow duck
+   makes for a quiet alert, even over a quiet program. The tool says by how much.
+4. **What is the capture format?** The spec only says that it holds 16-bit floats. README.md defines
+   one, with a single channel. If the station has its own, src/capture.stet is the place to change.
+
+## Rules that must always hold
+
+1. No mixed sample, once rounded to a 16-bit float, is beyond full scale (1.0).
+2. During a ramp the gain moves by exactly one step each sample. It never skips or turns back.
+3. Ducking starts and ends only where the program is zero or changes sign, and starts at the
+   crossing nearest the requested time.
+4. The output has exactly as many samples as the program.
+5. Samples outside the ducked span are copied bit for bit.
+6. Mixing a live block never pauses: it doesn't touch the heap, wait or loop forever.
