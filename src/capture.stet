@@ -1,0 +1,78 @@
+// The capture format: one channel of 16-bit floats, with full scale at 1.0. Every number is
+// little-endian.
+//
+//   4 bytes   "CAP1"
+//   4 bytes   samples per second, from 1 to 768,000
+//   8 bytes   how many samples follow, or all ones if the writer didn't know, as in a live stream
+//   the rest  the samples, as IEEE 754 binary16
+
+must not panic
+
+import half { F16 }
+
+pub const header_size = 16
+pub const sample_size = 2
+const magic = "CAP1"
+const unknown_count = u64.max_value()
+
+pub type Rate = Int where 1 <= it <= 768_000
+pub data Header { rate: Rate, count: Size? }
+
+pub table Damaged | message: Str {
+  no_header       | "it doesn't begin with a capture's header"
+  bad_rate        | "its sample rate isn't from 1 to 768,000"
+  bad_count       | "its header has an impossible number of samples"
+  half_sample     | "it ends in the middle of a sample"
+  too_short       | "it has fewer samples than its header says"
+  too_long        | "it has more samples than its header says"
+}
+
+// Reads the header at the start of the bytes.
+pub fn Header.parse(bytes: [u8]) -> Header fails Damaged {
+  if bytes.size < header_size or not bytes.starts_with(magic) { fail :no_header }
+  rate = Rate.of(Int(bytes.load_le32(4))) else fail :bad_rate
+  stated = bytes.load_le64(8)
+  if stated == unknown_count { return Header { rate, count: none } }
+  count = Size.of(stated) else fail :bad_count
+  Header { rate, count }
+}
+
+// Returns how many samples are in the bytes after this header, if that agrees with the header.
+pub fn Header.count_samples(self, body_size: Size) -> Size fails Damaged {
+  if body_size % sample_size != 0 { fail :half_sample }
+  found = body_size / sample_size
+  if @count is some(stated) and found != stated {
+    fail if found < stated { :too_short } else { :too_long }
+  }
+
+  found
+}
+
+pub simd fn decode(bytes: [u8], edit samples: [F16]) {
+  require bytes.size == sample_size * samples.size
+  claim holds(bytes, samples)
+
+  for i in 0..samples.size {
+    invariant every k in 0..i { samples[k].bits() == bytes.load_le16(sample_size * k) }
+
+    samples[i] = F16.from_bits(bytes.load_le16(sample_size * i))
+  }
+}
+
+pub simd fn encode(samples: [F16], edit bytes: [u8]) {
+  require bytes.size == sample_size * samples.size
+  claim holds(bytes, samples)
+
+  for i, sample in samples {
+    invariant every k in 0..i { samples[k].bits() == bytes.load_le16(sample_size * k) }
+
+    bytes.store_le16(sample_size * i, sample.bits())
+  }
+}
+
+// Whether the bytes are these samples, bit for bit.
+pub spec fn holds(bytes: [u8], samples: [F16]) -> Bool {
+  bytes.size == sample_size * samples.size and every i, sample in samples {
+    sample.bits() == bytes[sample_size * i] + 256 * bytes[sample_size * i + 1]
+  }
+}
