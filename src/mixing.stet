@@ -1,0 +1,96 @@
+// The arithmetic of one mixed sample. Clipping is avoided by making room, and not by limiting: the
+// alert is scaled to fit in the headroom that ducking leaves above a full-scale program.
+
+must not panic
+
+import half { F16 }
+import ./envelope { Gain, unity }
+
+const full_scale = F16.from_bits(0x3c00)
+const negative_full_scale = F16.from_bits(0xbc00)
+
+// This is false for a NaN.
+pub fn is_within_full_scale(sample: F16) -> Bool { sample.to_f32().abs() <= 1.0 }
+
+fn value(sample: F16) -> F64 { F64(sample.to_f32()) }
+
+fn fraction(gain: Gain) -> F64 {
+  claim 0.0 <= result <= 1.0
+
+  F64(gain) / F64(unity)
+}
+
+// Whether an alert at this level leaves room for any program within full scale at this gain. The
+// slack is for rounding in F64, and is far too small to reach a 16-bit float.
+pub spec fn fits(level: F64, gain: Gain) -> Bool { level.abs() <= 1.0 - fraction(gain) + 1e-9 }
+
+// Whether `mixed` is the program at this gain plus the alert, apart from rounding.
+pub spec fn is_unclipped(mixed: F16, program: F16, gain: Gain, level: F64) -> Bool {
+  is_close(mixed, value(program) * fraction(gain) + level)
+}
+
+// Rounding to 11 bits is off by at most one part in 2,048, or by 3e-8 next to zero.
+spec fn is_close(rounded: F16, exact: F64) -> Bool {
+  (value(rounded) - exact).abs() <= exact.abs() / 2000.0 + 1e-7
+}
+
+// Mixes the program, at this gain, with one of the alert's levels. Only a program sample that was
+// already beyond full scale can need limiting. One that's infinite or a NaN counts as silence.
+pub fn mix(program: F16, gain: Gain, level: F64) -> F16 {
+  claim is_within_full_scale(result)
+  claim if is_within_full_scale(program) and fits(level, gain) {
+    is_unclipped(result, program, gain, level)
+  }
+
+  ducked = if value(program).is_finite() { value(program) * fraction(gain) } else { 0.0 }
+  prove if is_within_full_scale(program) { ducked.abs() <= fraction(gain) + 1e-12 }
+  prove if fits(level, gain) { level.abs() <= 2.0 }
+  prove if is_within_full_scale(program) and fits(level, gain) {
+    (ducked + level).abs() <= 1.0 + 1e-8
+  }
+
+  to_sample(ducked + level)
+}
+
+fn to_sample(exact: F64) -> F16 {
+  claim is_within_full_scale(result)
+  claim if exact.abs() <= 1.0 + 1e-8 { is_close(result, exact) }
+
+  rounded = F16.from_f32(F32(exact))
+  prove if exact.abs() <= 2.0 { is_close(rounded, exact) }
+  if is_within_full_scale(rounded) { return rounded }
+  if exact < 0.0 { negative_full_scale } else { full_scale }
+}
+
+// An alert clip, with the one factor that makes it fit over a program that's ducked to `floor`.
+pub type Alert {
+  pub readonly samples: List<F16>,
+  pub readonly scale: F64,
+  pub readonly floor: Gain,
+}
+  claim every sample in @samples { fits(value(sample) * @scale, @floor) }
+
+// Turns the clip down only if its peak needs that. Returns none if a sample is infinite or a NaN.
+pub fn Alert.fit(take samples: List<F16>, floor: Gain) -> Alert? {
+  claim if result is some(alert) { alert.samples == old samples and alert.floor == floor }
+
+  var peak = 0.0
+  for i, sample in samples {
+    invariant 0.0 <= peak <= 65_504.0
+    invariant every k in 0..i { value(samples[k]).abs() <= peak }
+
+    size = value(sample).abs()
+    if not (size <= 65_504.0) { return none }
+    if size > peak { peak = size }
+  }
+
+  headroom = 1.0 - fraction(floor)
+  Alert { samples, scale: if peak <= headroom { 1.0 } else { headroom / peak }, floor }
+}
+
+pub fn Alert.level(self, index: Size) -> F64 {
+  require index < @samples.size
+  claim fits(result, @floor)
+
+  value(@samples[index]) * @scale
+}

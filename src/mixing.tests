@@ -1,0 +1,44 @@
+import ./helpers { samples_of }
+
+fn mixed(program: F32, gain: Gain, level: F64) -> F32 {
+  mix(F16.from_f32(program), gain, level).to_f32()
+}
+
+fn alert_of(values: [F32], floor: Gain) -> Alert {
+  Alert.fit(samples_of(values), floor) else panic("the clip is finite")
+}
+
+test "a mixed sample is the ducked program plus the alert" {
+  expect mixed(0.5, unity / 4, 0.25) == 0.375
+  expect mixed(-1.0, unity / 4, -0.75) == -1.0
+  expect mixed(2.0, unity / 4, 0.25) == 0.75
+}
+
+test "a program that's beyond full scale is limited, and one that's not a number is silent" {
+  expect mixed(65_504.0, unity / 4, -0.5) == 1.0
+  expect mixed(-8.0, unity / 4, 0.5) == -1.0
+  expect mixed(each(F32.nan(), F32.infinity(), -F32.infinity()), each(0, unity), 0.5) == 0.5
+}
+
+test "no program sample gives bits beyond those of 1.0" {
+  gain = each(0, unity / 3, unity - 1)
+  level = each(-1.0, 1.0) * (1.0 - fraction(gain))
+  for bits in 0..1 << 16 {
+    expect mix(F16.from_bits(u16(bits)), gain, level).bits() & 0x7fff <= 0x3c00
+  }
+}
+
+test "an alert that fits is left as it is" {
+  expect alert_of([0.75, -0.5], unity / 4).scale == 1.0
+  expect alert_of([0.0], unity - 1).scale == 1.0
+}
+
+test "a louder alert is turned down as a whole, and no further than it has to be" {
+  alert = alert_of([0.5, each(-1.0, -2.0), 0.0], unity / 2)
+  expect alert.level(1) == -0.5
+  expect alert.level(0) == 0.5 * alert.scale
+}
+
+test "an alert has to be finite" {
+  expect Alert.fit(samples_of([0.5, each(F32.nan(), -F32.infinity())]), unity / 2) is none
+}
