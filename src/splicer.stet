@@ -1,0 +1,179 @@
+// Splices the alert into a program that arrives in blocks of any size, in place.
+
+must not panic
+
+import half { F16 }
+import ./crossing
+import ./envelope { Envelope, Ramp }
+import ./mixing { Alert, is_unclipped, is_within_full_scale }
+
+// Positions are Sizes. At the highest rate, this many samples last for thousands of years.
+pub const max_position = 1 << 56
+
+pub type Splicer {
+  pub readonly alert: Alert,
+  pub readonly envelope: Envelope,
+  pub readonly position: Size = 0,                // how many samples it has been through
+  pub readonly previous: F16 = crossing.silence,  // the last of those, as it was before mixing
+  // how many in the ducked span weren't within full scale to begin with
+  pub readonly overs: Size = 0,
+}
+  claim is_made_for(@alert, @envelope)
+  claim @overs <= @position
+
+spec fn is_made_for(alert: Alert, envelope: Envelope) -> Bool {
+  alert.floor == envelope.ramp.floor() and alert.samples.size == envelope.alert_size
+}
+
+// Returns none if the clip has a sample that's infinite or a NaN.
+pub fn Splicer.of(take clip: List<F16>, ramp: Ramp) -> Splicer? {
+  claim if result is some(splicer) {
+    splicer.alert.samples == old clip
+      and splicer.envelope == Envelope { ramp, alert_size: (old clip).size }
+  }
+
+  alert = try Alert.fit(clip, ramp.floor())
+  Splicer { envelope: Envelope { ramp, alert_size: alert.samples.size }, alert }
+}
+
+// Takes the program's next block. Ducking starts at the first crossing at or after `cue`.
+pub fn Splicer.process(edit self, edit block: [F16], cue: Size) {
+  require block.size <= max_position - @position
+  claim never allocates
+  claim never frees
+  claim terminates
+  claim @position == old @position + block.size
+  claim @previous == ((old block).last() else old @previous)
+  claim identical(@alert, old @alert)
+  claim follows(old @envelope, @envelope, old @previous, old block, old @position, cue)
+  claim every i in 0..block.size {
+    is_spliced(@envelope, @alert, old @position + i, (old block)[i], block[i])
+  }
+
+  // The gain of a sample that has gone out stays as it was, so the ramps join up across blocks.
+  claim every earlier in 0..old @position {
+    @envelope.gain_at(earlier) == (old @envelope).gain_at(earlier)
+  }
+
+  envelope = with_crossings(@envelope, @previous, block, @position, cue)
+  last = block.last() else @previous
+  overs = mix_span(envelope, @alert, @position, edit block)
+  @envelope = envelope
+  @previous = last
+  @position += block.size
+  @overs += overs
+}
+
+// Whether the gain has come all the way back up.
+pub fn Splicer.is_complete(self) -> Bool { @envelope.end() is some(end) and end < @position }
+
+// What becomes of the program's sample at a position.
+pub spec fn is_spliced(
+  envelope: Envelope,
+  alert: Alert,
+  position: Int,
+  program: F16,
+  output: F16,
+) -> Bool {
+  if not envelope.covers(position) { return output.bits() == program.bits() }
+  is_within_full_scale(output)
+    and if is_within_full_scale(program) {
+      is_unclipped(output, program, envelope.gain_at(position), level_at(envelope, alert, position))
+    }
+}
+
+// How a block that begins at `position` changes the envelope. Each ramp is put on the first
+// crossing that it may use, and then never moves.
+pub spec fn follows(
+  before: Envelope,
+  after: Envelope,
+  previous: F16,
+  block: [F16],
+  position: Int,
+  cue: Int,
+) -> Bool {
+  after.ramp == before.ramp
+    and after.alert_size == before.alert_size
+    and is_placed(before.start, after.start, previous, block, position, cue)
+    and if after.start is some(start) {
+      alert_end = start + after.ramp.length + after.alert_size
+      is_placed(before.release, after.release, previous, block, position, alert_end)
+    }
+}
+
+spec fn is_placed(
+  before: Size?,
+  after: Size?,
+  previous: F16,
+  block: [F16],
+  position: Int,
+  earliest: Int,
+) -> Bool {
+  if before is not none { return after == before }
+  found: Int? = if after is some(at) { at - position } else { none }
+  crossing.is_first(previous, block, earliest - position, found)
+}
+
+fn with_crossings(
+  envelope: Envelope,
+  previous: F16,
+  block: [F16],
+  position: Size,
+  cue: Size,
+) -> Envelope {
+  require block.size <= max_position - position
+  claim follows(envelope, result, previous, block, position, cue)
+
+  if envelope.release is not none { return envelope }
+  start = envelope.start else next_crossing(previous, block, position, cue) else return envelope
+  alert_end = start + envelope.ramp.length + envelope.alert_size
+  Envelope { ..envelope, start, release: next_crossing(previous, block, position, alert_end) }
+}
+
+// Searches a block that begins at `position`, and answers with a position in the stream.
+fn next_crossing(previous: F16, block: [F16], position: Size, earliest: Int) -> Size? {
+  require block.size <= max_position - position, earliest >= 0
+  claim is_placed(none, result, previous, block, position, earliest)
+
+  position + try crossing.first(previous, block, earliest - position)
+}
+
+// Mixes the part of the block that's in the ducked span, and doesn't look at the rest. Returns how
+// many of those samples weren't within full scale.
+fn mix_span(envelope: Envelope, alert: Alert, position: Size, edit block: [F16]) -> Size {
+  proved require is_made_for(alert, envelope)
+  claim result <= block.size
+  claim every i in 0..block.size {
+    is_spliced(envelope, alert, position + i, (old block)[i], block[i])
+  }
+
+  start = envelope.start else return 0
+  from = (start - position).clamp(0, block.size)
+  to = if envelope.end() is some(end) {
+    (end - position).clamp(from, block.size)
+  } else {
+    block.size
+  }
+
+  overs = block[from..to].count(sample => not is_within_full_scale(sample))
+  for i in from..to {
+    invariant every k in 0..block.size {
+      if k < from or k >= i { block[k] == (old block)[k] }
+    }
+
+    invariant every k in from..i {
+      is_spliced(envelope, alert, position + k, (old block)[k], block[k])
+    }
+
+    at = position + i
+    block[i] = mixing.mix(block[i], envelope.gain_at(at), level_at(envelope, alert, at))
+  }
+
+  overs
+}
+
+fn level_at(envelope: Envelope, alert: Alert, position: Int) -> F64 {
+  require alert.samples.size == envelope.alert_size
+
+  if envelope.alert_index(position) is some(index) { alert.level(index) } else { 0.0 }
+}
