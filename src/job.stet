@@ -1,0 +1,73 @@
+// Turns what the engineer asked for into samples, and words the outcome.
+
+import half { F16 }
+import ./capture { Header, Rate, header_size }
+import ./envelope { Ramp }
+import ./splicer { Splicer }
+
+// The ways that a run can fail. Each one holds the message for the user.
+pub type Failure = does_not_fit(Text) | bad_input(Text) | write_failed(Text)
+
+pub data Request { at: Duration, decibels: F64, ramp: Duration }
+pub data Clip { rate: Rate, samples: List<F16> }
+
+// `target` is the requested time, in samples.
+pub data Job { splicer: Splicer, target: Size }
+
+pub fn Clip.parse(bytes: [u8]) -> Clip fails capture.Damaged {
+  header = Header.parse(bytes)
+  body = bytes[header_size..]
+  var samples = List.filled(header.count_samples(body.size), F16.from_bits(0))
+  capture.decode(body, edit samples)
+  Clip { rate: header.rate, samples }
+}
+
+// Does all the checking and allocating that a splice needs, for a program at this rate.
+pub fn prepare(request: Request, take clip: Clip, rate: Rate) -> Job fails Failure {
+  if clip.rate != rate {
+    fail :bad_input("the alert has {clip.rate} samples a second, but the program has {rate}")
+  }
+
+  if clip.samples.is_empty() { fail :bad_input("the alert has no samples") }
+  target = to_samples(request.at, rate) else fail :bad_input("--at is out of range")
+  length = to_samples(request.ramp, rate) else fail :bad_input("--ramp is out of range")
+  if length == 0 { fail :bad_input("--ramp is shorter than one sample") }
+  ramp = Ramp.of(length, request.decibels)
+    else fail :bad_input("--depth is too small to divide into {length} steps")
+  splicer = Splicer.of(take clip.samples, ramp)
+    else fail :bad_input("the alert has a sample that's infinite or not a number")
+  Job { splicer, target }
+}
+
+// Rounds to the nearest sample. Returns none if that's negative, or thousands of years long.
+pub fn to_samples(time: Duration, rate: Rate) -> Size? {
+  Size.of(try time.micros().mul_div(rate, 1_000_000, :half_even))
+}
+
+// Returns the lines to show once the whole program has been through the splicer.
+pub fn outcome(splicer: Splicer, rate: Rate) -> List<Text> fails Failure {
+  envelope = splicer.envelope
+  start = envelope.start else fail :does_not_fit("the program ends before ducking can start")
+  release = envelope.release
+    else fail :does_not_fit("the program ends with no zero crossing after the alert")
+  if not splicer.is_complete() {
+    fail :does_not_fit("the program ends before its gain is back up")
+  }
+
+  var lines: List<Text> = ["ducked at {place(start, rate)}, released at {place(release, rate)}"]
+  if splicer.alert.scale < 1.0 {
+    decibels = -20.0 * splicer.alert.scale.log10()
+    lines.push("the alert was turned down by {decibels.to_fixed(2)} dB, so that it can't clip")
+  }
+
+  if splicer.overs > 0 {
+    count = splicer.overs.with_noun("ducked sample", "ducked samples")
+    lines.push("the program wasn't within full scale at {count}, where the mix may be distorted")
+  }
+
+  lines
+}
+
+fn place(position: Size, rate: Rate) -> Text {
+  "{(F64(position) / F64(rate)).to_fixed(4)}s (sample {position})"
+}

@@ -1,0 +1,58 @@
+import ./helpers { capture_of, samples_of }
+
+const request = Request { at: 1ms, decibels: 20.0, ramp: 2ms }
+
+fn clip_of(values: [F32]) -> Clip { Clip { rate: 1000, samples: samples_of(values) } }
+
+fn outcome_of(program: [F32], alert: [F32] = [0.5]) -> List<Text> {
+  var job = prepare(request, clip_of(alert), 1000), samples = samples_of(program)
+  job.splicer.process(edit samples, job.target)
+  outcome(job.splicer, 1000)
+}
+
+test "a clip is a whole capture" {
+  bytes = capture_of(samples_of([0.5, -0.25]), is_open_ended: each(false, true))
+  expect Clip.parse(bytes) == clip_of([0.5, -0.25])
+  expect Clip.parse(bytes[..bytes.size - 1]) fails :half_sample
+}
+
+test "times are rounded to the nearest sample" {
+  expect to_samples(20ms, 44_100) == 882
+  expect to_samples(10us, 48_000) == 0 and to_samples(11us, 48_000) == 1
+  expect to_samples(24h, 768_000) == 66_355_200_000
+  expect to_samples(each(-1s, 24h * 365 * 30_000), 768_000) is none
+}
+
+test "a job that can't be done is refused before it starts" {
+  expect prepare(request, clip_of([0.5]), 2000) fails :bad_input(
+    "the alert has 1000 samples a second, but the program has 2000"
+  )
+  expect prepare(request, clip_of([]), 1000) fails :bad_input("the alert has no samples")
+  expect prepare(request, clip_of([F32.nan()]), 1000) fails :bad_input(
+    "the alert has a sample that's infinite or not a number"
+  )
+  expect prepare(Request { ..request, ramp: 400us }, clip_of([0.5]), 1000) fails :bad_input(
+    "--ramp is shorter than one sample"
+  )
+  expect prepare(Request { ..request, decibels: 1e-15 }, clip_of([0.5]), 1000) fails :bad_input(
+    "--depth is too small to divide into 2 steps"
+  )
+}
+
+test "the outcome says where the splice went, and what had to give" {
+  placed = "ducked at 0.0010s (sample 1), released at 0.0040s (sample 4)"
+  expect outcome_of([0.0; 6]) == [placed]
+  expect outcome_of([0.0, 0.0, 2.0, 0.0, 0.0, 0.0], alert: [1.0]) == [
+    placed,
+    "the alert was turned down by 0.92 dB, so that it can't clip",
+    "the program wasn't within full scale at 1 ducked sample, where the mix may be distorted",
+  ]
+}
+
+test "the outcome is a failure if the program ends too soon" {
+  expect outcome_of([0.5; 9]) fails :does_not_fit("the program ends before ducking can start")
+  expect outcome_of([0.0; 4]) fails :does_not_fit(
+    "the program ends with no zero crossing after the alert"
+  )
+  expect outcome_of([0.0; 5]) fails :does_not_fit("the program ends before its gain is back up")
+}
