@@ -8,6 +8,10 @@ import ./splicer { Splicer }
 // The ways that a run can fail. Each one holds the message for the user.
 pub type Failure = does_not_fit(Text) | bad_input(Text) | write_failed(Text)
 
+pub fn damaged(what: Str, damage: capture.Damaged) -> Failure {
+  :bad_input("the {what} can't be used: {damage.message}")
+}
+
 pub data Request { at: Duration, decibels: F64, ramp: Duration }
 pub data Clip { rate: Rate, samples: List<F16> }
 

@@ -1,0 +1,96 @@
+// Splices a capture that's in a file. It holds a block at a time, however long the file is.
+
+import half { F16 }
+import io
+import ./capture { Header, Rate, header_size, sample_size }
+import ./crossing { silence }
+import ./job { Clip, Failure, Request }
+
+const block_size = 1 << 15
+
+type Program { file: io.File, header_bytes: List<u8>, rate: Rate, count: Size }
+
+// Saves the output only if the whole splice fits. Returns the lines to show.
+pub fn run(request: Request, take clip: Clip, input: Path, output: Path) -> List<Text> {
+  program = Program.open(input)
+  var splice = job.prepare(request, clip, program.rate)
+  if splice.target >= program.count {
+    fail Failure.does_not_fit("--at is past the program's last sample")
+  }
+
+  start = program.nearest_crossing(splice.target)
+    else fail Failure.does_not_fit("the program never crosses zero")
+
+  var lines = List<Text>()
+  var bytes = List.filled(sample_size * block_size, u8(0))
+  var samples = List.filled(block_size, silence)
+  io.save_with(output, add => {
+    add(program.header_bytes)
+    for at in 0..program.count by block_size {
+      size = min(block_size, program.count - at)
+      program.read(at, edit bytes[..sample_size * size], edit samples[..size])
+      splice.splicer.process(edit samples[..size], cue: start)
+      capture.encode(samples[..size], edit bytes[..sample_size * size])
+      add(bytes[..sample_size * size])
+    }
+
+    lines = job.outcome(splice.splicer, program.rate)
+  }) catch io.Error(e) {
+    fail Failure.write_failed("{e}")
+  }
+
+  lines
+}
+
+fn Program.open(path: Path) -> Program fails Failure {
+  {
+    file = io.open(path)
+    size = file.size()
+    header_bytes = file.read_exact(0, header_size) else fail capture.Damaged.no_header
+    header = Header.parse(header_bytes)
+    body_size = Size.of(size - header_size) else fail file.error(:changed)
+    Program { file, header_bytes, rate: header.rate, count: header.count_samples(body_size) }
+  } catch e {
+    fail match e {
+      io.Error(error) => Failure.bad_input("{error}")
+      capture.Damaged(damage) => job.damaged("program", damage)
+    }
+  }
+}
+
+// Fills `samples` from this position, by way of `bytes`.
+fn Program.read(self, at: Size, edit bytes: [u8], edit samples: [F16]) fails Failure {
+  {
+    if @file.read_at(header_size + sample_size * at, edit bytes) < bytes.size {
+      fail @file.error(:changed)
+    }
+  } catch e {
+    fail Failure.bad_input("{e}")
+  }
+
+  capture.decode(bytes, edit samples)
+}
+
+// Searches outward from the target, a block each way at a time.
+fn Program.nearest_crossing(self, target: Size) -> Size? fails Failure {
+  for distance in 0..max(target, @count - target) by block_size {
+    earlier = @nearest_between(target - distance - block_size, target - distance, target)
+    later = @nearest_between(target + distance, target + distance + block_size, target)
+    if crossing.nearer(target, earlier, later) is some(found) { return found }
+  }
+
+  none
+}
+
+// The range may reach past either end of the program.
+fn Program.nearest_between(self, low: Int, high: Int, target: Size) -> Size? fails Failure {
+  (from, to) = (max(low, 0), min(high, @count))
+  if from >= to { return none }
+
+  // The first item is the sample before the range, which is silence at the program's start.
+  var samples = List.filled(1 + to - from, silence)
+  first_read = max(from - 1, 0)
+  var bytes = List.filled(sample_size * (to - first_read), u8(0))
+  @read(first_read, edit bytes, edit samples[first_read + 1 - from..])
+  from + try crossing.nearest(samples[0], samples[1..], target - from)
+}
