@@ -5,6 +5,7 @@ import server/scenarios {
   CommandResult, check_all_or_nothing, read_file_bytes, run_command, write_file,
 }
 import ./helpers { capture_of, samples_of }
+import ./model
 
 // The gain falls to a half, in two steps.
 const settings = "--alert alert --depth 6.0206 --ramp 2ms"
@@ -92,5 +93,61 @@ test "whatever fails, the output is the old one or the new one" with scenarios {
   with_tool(() => {
     write_file("out", "old")
     check_all_or_nothing("file in -o out --at 3ms {settings}")
+  })
+}
+
+type Short = Int where 1 <= it <= 12
+type Depth = Int where 1 <= it <= 90
+
+data Case { runs: List<model.Run>, alert_size: Short, at: u8, depth: Depth, ramp: Short }
+
+fn Case.alert(self) -> List<F16> {
+  longest = samples_of([0.25, -0.7, 0.0, 1.0, -1.0, 0.1, 0.9, -0.3, 0.5, -2.0, 0.6, 0.01])
+  copy longest[..@alert_size]
+}
+
+fn Case.settings(self) -> Text {
+  "--alert alert --at {@at}ms --depth {@depth} --ramp {@ramp}ms"
+}
+
+// A run of zeros at the end lets most splices fit.
+fn Case.program(self, zeros: Size) -> List<F16> {
+  model.program_of(@runs) + List.filled(zeros, F16.from_bits(0))
+}
+
+test "a file is spliced as the model says" (case: Case, zeros: u8) with scenarios {
+  samples = case.program(zeros)
+  start = if case.at < samples.size { model.nearest(samples, case.at) } else { none }
+  expected = model.splice(samples, case.alert(), start, F64(case.depth), case.ramp)
+  with_tool(() => {
+    write_file("in", capture_of(samples))
+    write_file("alert", capture_of(case.alert()))
+    exit_code = run_command("file in -o out {case.settings()}").exit_code
+    expect exit_code == if expected.is_complete { 0 } else { 1 }
+    expect (read_file_bytes("out") is not none) == expected.is_complete
+    if read_file_bytes("out") is some(output) { model.check(expected, output) }
+  })
+}
+
+// The search reads 32,768 samples each way at a time, so these are at the edges of its blocks.
+test "the nearest crossing in a file may be far away" with scenarios {
+  (before, after) = each(
+    (32_768, 32_767),
+    (32_768, 32_768),
+    (32_769, 32_768),
+    (32_769, 32_769),
+    (69_999, 70_000),
+    (69_999, 69_998),
+  )
+  target = 70_000
+  samples = List.filled_by(140_100, at => {
+    is_negative = target - before <= at < target + after
+    F16.from_f32(if at >= 140_090 { 0.0 } else if is_negative { -0.5 } else { 0.5 })
+  })
+
+  start = if before <= after { target - before } else { target + after }
+  with_tool(() => {
+    write_file("in", capture_of(samples))
+    expect run_command("file in -o out --at 70s {settings}").stderr.contains("(sample {start}),")
   })
 }

@@ -1,0 +1,91 @@
+// A slow and obvious splicer, written from SPEC.md and NOTES.md. It calls none of the real code.
+import half { F16 }
+
+// These make crossings, ties and runs of one sign all likely.
+pub table Level | bits: u16 {
+  zero          | 0x0000
+  negative_zero | 0x8000
+  tiny          | 0x0001
+  third         | 0x3555
+  high          | 0x3bff
+  full          | 0x3c00
+  low           | 0xb955
+  negative_full | 0xbc00
+  over          | 0x4500
+  infinite      | 0xfc00
+  not_a_number  | 0x7d23
+}
+
+// Some samples that are all the same.
+pub data Run { level: Level, size: RunSize }
+
+pub type RunSize = Int where 1 <= it <= 30
+
+pub fn program_of(runs: [Run]) -> List<F16> {
+  runs.flat_map(run => List.filled(run.size, F16.from_bits(run.level.bits)))
+}
+
+pub fn crossings(program: [F16]) -> List<Int> {
+  var found = List<Int>()
+  for at, sample in program {
+    changes_sign = at > 0 and value(program[at - 1]) * value(sample) < 0.0
+    if value(sample) == 0.0 or changes_sign { found.push(at) }
+  }
+
+  found
+}
+
+pub fn nearest(program: [F16], target: Int) -> Int? {
+  copy crossings(program).min_by(at => ((at - target).abs(), at))
+}
+
+// `levels` has none for each sample that has to be copied, and otherwise its exact level.
+pub data Expected { program: List<F16>, levels: List<F64?>, is_complete: Bool }
+
+pub fn splice(program: [F16], alert: [F16], start: Int?, decibels: F64, ramp: Int) -> Expected {
+  floor = F64(10).pow(-decibels / 20.0)
+  var peak = 0.0
+  for sample in alert { peak = max(peak, value(sample).abs()) }
+  scale = if peak + floor > 1.0 { (1.0 - floor) / peak } else { 1.0 }
+  places = Set.of(crossings(program))
+
+  var levels = List<F64?>(), phase = Phase.waiting, steps = 0, played = 0
+  for at, sample in program {
+    if phase == :waiting and start == at { phase = :falling }
+    if phase == :falling and steps == ramp { phase = :playing }
+    if phase == :playing and played == alert.size { phase = :holding }
+    if phase == :holding and places.has(at) { phase = :rising }
+    if phase == :falling { steps += 1 }
+    if phase == :rising { steps -= 1 }
+    if phase == :rising and steps == 0 { phase = :done }
+
+    gain = 1.0 - (1.0 - floor) * F64(steps) / F64(ramp)
+    var level = if value(sample).is_finite() { value(sample) * gain } else { 0.0 }
+    if phase == :playing {
+      level += value(alert[played]) * scale
+      played += 1
+    }
+
+    levels.push(if steps == 0 { none } else { level.clamp(-1.0, 1.0) })
+  }
+
+  Expected { program, levels, is_complete: phase == :done }
+}
+
+type Phase = waiting | falling | playing | holding | rising | done
+
+// Checks a capture's samples. A mixed one may be off by half of a 16-bit float's last place.
+pub fn check(expected: Expected, capture: [u8]) {
+  expect capture.size == 16 + 2 * expected.program.size
+  for at, level in expected.levels {
+    sample = F16.from_bits(capture.load_le16(16 + 2 * at))
+    if level is some(exact) {
+      expect (value(sample) - exact).abs() <= exact.abs() / 2047.0 + 4e-8
+      expect value(sample).abs() <= 1.0
+    } else {
+      expect sample.bits() == expected.program[at].bits()
+    }
+  }
+}
+
+fn value(sample: F16) -> F64 { F64(sample.to_f32()) }
