@@ -39,6 +39,12 @@ pub fn nearest(program: [F16], target: Int) -> Int? {
   copy crossings(program).min_by(at => ((at - target).abs(), at))
 }
 
+pub fn live_start(program: [F16], target: Int, reach: Int) -> Int? {
+  if target >= program.size { return none }
+  if nearest(program, target) is some(at) and (at - target).abs() <= reach { return at }
+  copy crossings(program).first_where(at => at >= target)
+}
+
 // `levels` has none for each sample that has to be copied, and otherwise its exact level.
 pub data Expected { program: List<F16>, levels: List<F64?>, is_complete: Bool }
 
