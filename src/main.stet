@@ -6,6 +6,7 @@ import system
 import ./capture
 import ./file_mode
 import ./job { Clip, Failure, Request }
+import ./live_mode
 
 // Ducks a program at a zero crossing, mixes in an alert, and brings the program back up.
 data Options {
@@ -18,6 +19,7 @@ data Options {
 
 type Command =
   | file(program: cli.File, Saving)  // splice a capture in a file
+  | live                             // splice a stream, from standard input to standard output
 
 data Saving {
   out: cli.File,  // where to save the new capture
@@ -51,6 +53,7 @@ fn run(options: Options) -> List<Text> fails Failure {
       refuse_overwriting(options.alert.path(), saving.out.path())
       file_mode.run(request, clip, program.path(), saving.out.path())
     }
+    :live => live_mode.run(request, clip)
   }
 }
 

@@ -2,7 +2,8 @@
 // so a millisecond is a sample.
 import half { F16 }
 import server/scenarios {
-  CommandResult, check_all_or_nothing, read_file_bytes, run_command, write_file,
+  CommandResult, check_all_or_nothing, read_file_bytes, run_command, start_command, becomes_true,
+  write_file,
 }
 import ./helpers { capture_of, samples_of }
 import ./model
@@ -149,5 +150,64 @@ test "the nearest crossing in a file may be far away" with scenarios {
   with_tool(() => {
     write_file("in", capture_of(samples))
     expect run_command("file in -o out --at 70s {settings}").stderr.contains("(sample {start}),")
+  })
+}
+
+// Returns the exit code, the output and the messages of a live run.
+fn run_live(arguments: Str, input: [u8]) -> (Int?, List<u8>, Text) {
+  process = start_command("live {arguments}", piped_input: input)
+  exit_code = process.wait_for_exit(1m)
+  (exit_code, process.stdout_bytes(), process.stderr())
+}
+
+test "a stream is spliced as a file is" with scenarios {
+  is_open_ended = each(false, true)
+  with_tool(() => {
+    expect run_live("--at 4ms {settings}", capture_of(program(), 1000, is_open_ended))
+      == (0, capture_of(spliced(), 1000, is_open_ended), placed)
+  })
+}
+
+test "a stream is answered as it arrives, 26 samples behind, even a byte at a time" with scenarios {
+  samples = List.filled_by(90, at => F16.from_f32(if at % 14 < 7 { 0.5 } else { -0.25 }))
+  input = capture_of(samples, is_open_ended: true)
+  with_tool(() => {
+    process = start_command("live --at 44ms {settings}")
+    for sent in 1..=input.size {
+      process.type_bytes(input[sent - 1..sent])
+      due = if sent < 16 { 0 } else { 16 + 2 * max((sent - 16) / 2 - 26, 0) }
+      expect becomes_true(1ms, () => process.stdout_bytes().size == due)
+    }
+
+    process.close_input()
+    expect process.wait_for_exit(1s) == 0
+    expected = model.splice(samples, samples_of([0.125, -0.125]), 42, 6.0206, ramp: 2)
+    model.check(expected, process.stdout_bytes())
+  })
+}
+
+test "a stream that's damaged or too short still has all its samples passed on" with scenarios {
+  (input, output) = (capture_of(program()), capture_of(spliced()))
+  unusable = "splice: the program can't be used"
+  with_tool(() => {
+    expect run_live("--at 1m {settings}", input)
+      == (1, input, "splice: the program ends before ducking can start\n")
+    expect run_live("--at 3ms {settings}", input[..25])
+      == (2, copy output[..24], "{unusable}: it ends in the middle of a sample\n")
+    expect run_live("--at 3ms {settings}", input[..24])
+      == (2, copy output[..24], "{unusable}: it has fewer samples than its header says\n")
+    expect run_live("--at 3ms {settings}", concat([input, "ab"]))
+      == (2, concat([output, "ab"]), "{unusable}: it has more samples than its header says\n")
+    expect run_live("--at 3ms {settings}", input[..15])
+      == (2, [], "{unusable}: it doesn't begin with a capture's header\n")
+  })
+}
+
+test "a reader that goes away ends the stream" with scenarios {
+  with_tool(() => {
+    process = start_command("live --at 3ms {settings}")
+    process.close_output()
+    process.type_bytes(capture_of(program()))
+    expect process.wait_for_exit(1m) == 3
   })
 }

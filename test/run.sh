@@ -14,3 +14,5 @@ header() { printf "CAP1\\350\\003\\0\\0\\$1\\0\\0\\0\\0\\0\\0\\0"; }
 settings='--alert alert --at 0s --depth 6.0206 --ramp 1ms'
 "$PROGRAM" file in -o out $settings
 cmp expected out
+cat in | "$PROGRAM" live $settings > streamed
+cmp expected streamed
