@@ -51,6 +51,11 @@ pub fn Envelope.alert_index(self, position: Int) -> Size? {
   // The alert only plays while the program is fully ducked.
   claim if result is some(index) { index < @alert_size and @gain_at(position) == @ramp.floor() }
 
+  // All of it plays, in order, straight after the falling ramp.
+  claim every index in 0..@alert_size {
+    (result == index) == (@start is some(start) and position == start + @ramp.length + index)
+  }
+
   first = try @start + @ramp.length
   if first <= position < first + @alert_size { position - first } else { none }
 }

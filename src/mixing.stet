@@ -10,7 +10,13 @@ const full_scale = F16.from_bits(0x3c00)
 const negative_full_scale = F16.from_bits(0xbc00)
 
 // This is false for a NaN.
-pub fn is_within_full_scale(sample: F16) -> Bool { sample.to_f32().abs() <= 1.0 }
+pub spec fn is_within_full_scale(sample: F16) -> Bool { -1.0 <= sample.to_f32() <= 1.0 }
+
+pub fn is_over(sample: F16) -> Bool {
+  claim result == not is_within_full_scale(sample)
+
+  not (sample.to_f32().abs() <= 1.0)
+}
 
 fn value(sample: F16) -> F64 { F64(sample.to_f32()) }
 
@@ -58,7 +64,7 @@ fn to_sample(exact: F64) -> F16 {
 
   rounded = F16.from_f32(F32(exact))
   prove if exact.abs() <= 2.0 { is_close(rounded, exact) }
-  if is_within_full_scale(rounded) { return rounded }
+  if not is_over(rounded) { return rounded }
   if exact < 0.0 { negative_full_scale } else { full_scale }
 }
 

@@ -155,7 +155,7 @@ fn mix_span(envelope: Envelope, alert: Alert, position: Size, edit block: [F16])
     block.size
   }
 
-  overs = block[from..to].count(sample => not is_within_full_scale(sample))
+  overs = block[from..to].count(sample => mixing.is_over(sample))
   for i in from..to {
     invariant every k in 0..block.size {
       if k < from or k >= i { block[k] == (old block)[k] }
