@@ -23,3 +23,23 @@
 4. The output has exactly as many samples as the program.
 5. Samples outside the ducked span are copied bit for bit.
 6. Mixing a live block never pauses: it doesn't touch the heap, wait or loop forever.
+
+## Other rules
+
+- A sign change counts at the first sample of the new sign, which is the one that takes a ramp's
+  first step. Either zero is a crossing, and a NaN never is.
+- Times are rounded to the nearest sample first. If two crossings are then equally near, the earlier
+  one is used. The live reach of 12.5 ms is rounded up to whole samples.
+- The steps are equal in amplitude, not in decibels.
+- The alert begins on the sample after the falling ramp's last step. It isn't faded in or out.
+- The gain stays down after the alert for as long as the program doesn't cross zero.
+- In the ducked span, a program sample that's already beyond full scale is ducked and then limited
+  if it has to be, and one that's infinite or a NaN counts as silence. The tool says how many there
+  were. Outside the span they're copied like any other.
+- These are refused: an alert that's empty or has a sample that isn't finite, a depth of 0 or less, a
+  ramp that rounds to no samples, a depth too small to give a step of 2^-42, and an output that's
+  one of the inputs.
+- `file` needs regular files for the program and the output. Pipes are for `live`.
+- `live` checks the options, the alert and the stream's header before it writes anything. If the
+  stream then ends too soon or disagrees with its header, every whole sample is still passed on, and
+  the problem is reported at the end.

@@ -1,0 +1,20 @@
+"""Writes two captures to try the tool on: program.cap, a chord, and alert.cap, a two-tone signal."""
+import math
+import struct
+
+RATE = 48_000
+
+
+def write_tones(name, frequencies, seconds, peak):
+    count = RATE * seconds
+    level = peak / len(frequencies)
+    samples = [
+        level * sum(math.sin(2 * math.pi * hertz * i / RATE) for hertz in frequencies)
+        for i in range(count)
+    ]
+    with open(name, "wb") as file:
+        file.write(b"CAP1" + struct.pack("<IQ", RATE, count) + struct.pack(f"<{count}e", *samples))
+
+
+write_tones("program.cap", [220.0, 277.18, 329.63], seconds=10, peak=0.9)
+write_tones("alert.cap", [853, 960], seconds=2, peak=0.7)
