@@ -52,22 +52,14 @@ pub simd fn decode(bytes: [u8], edit samples: [F16]) {
   require bytes.size == sample_size * samples.size
   claim holds(bytes, samples)
 
-  for i in 0..samples.size {
-    invariant every k in 0..i { samples[k].bits() == bytes.load_le16(sample_size * k) }
-
-    samples[i] = F16.from_bits(bytes.load_le16(sample_size * i))
-  }
+  for i in 0..samples.size { samples[i] = F16.from_bits(bytes.load_le16(sample_size * i)) }
 }
 
 pub simd fn encode(samples: [F16], edit bytes: [u8]) {
   require bytes.size == sample_size * samples.size
   claim holds(bytes, samples)
 
-  for i, sample in samples {
-    invariant every k in 0..i { samples[k].bits() == bytes.load_le16(sample_size * k) }
-
-    bytes.store_le16(sample_size * i, sample.bits())
-  }
+  for i, sample in samples { bytes.store_le16(sample_size * i, sample.bits()) }
 }
 
 // Whether the bytes are these samples, bit for bit.

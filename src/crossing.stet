@@ -28,8 +28,6 @@ pub fn first(previous: F16, samples: [F16], from: Int) -> Size? {
   claim is_first(previous, samples, from, result)
 
   for at in max(from, 0)..samples.size {
-    invariant every i in from..at { not is_crossing(previous, samples, i) }
-
     if crosses(previous, samples, at) { return at }
   }
 
@@ -64,8 +62,6 @@ fn last_before(previous: F16, samples: [F16], end: Int) -> Size? {
   claim every i in (result else -1) + 1..end { not is_crossing(previous, samples, i) }
 
   for at in reverse 0..min(end, samples.size) {
-    invariant every i in at..end { not is_crossing(previous, samples, i) }
-
     if crosses(previous, samples, at) { return at }
   }
 

@@ -49,7 +49,6 @@ pub fn mix(program: F16, gain: Gain, level: F64) -> F16 {
   }
 
   ducked = if value(program).is_finite() { value(program) * fraction(gain) } else { 0.0 }
-  prove if is_within_full_scale(program) { ducked.abs() <= fraction(gain) + 1e-12 }
   prove if fits(level, gain) { level.abs() <= 2.0 }
   prove if is_within_full_scale(program) and fits(level, gain) {
     (ducked + level).abs() <= 1.0 + 1e-8
@@ -63,7 +62,6 @@ fn to_sample(exact: F64) -> F16 {
   claim if exact.abs() <= 1.0 + 1e-8 { is_close(result, exact) }
 
   rounded = F16.from_f32(F32(exact))
-  prove if exact.abs() <= 2.0 { is_close(rounded, exact) }
   if not is_over(rounded) { return rounded }
   if exact < 0.0 { negative_full_scale } else { full_scale }
 }

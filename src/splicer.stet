@@ -157,14 +157,6 @@ fn mix_span(envelope: Envelope, alert: Alert, position: Size, edit block: [F16])
 
   overs = block[from..to].count(sample => mixing.is_over(sample))
   for i in from..to {
-    invariant every k in 0..block.size {
-      if k < from or k >= i { block[k] == (old block)[k] }
-    }
-
-    invariant every k in from..i {
-      is_spliced(envelope, alert, position + k, (old block)[k], block[k])
-    }
-
     at = position + i
     block[i] = mixing.mix(block[i], envelope.gain_at(at), level_at(envelope, alert, at))
   }
