@@ -13,6 +13,9 @@ pub const unity = 1 << 42
 
 pub type Gain = Int where 0 <= it <= unity
 
+// The gain at the bottom of a ramp. It's below unity, so there's always some room for an alert.
+pub type Floor = Int where 0 <= it < unity
+
 // A ramp moves the gain by `step` on each of `length` samples.
 pub data Ramp { length: Gain, step: Gain } where length > 0, step > 0, length * step <= unity
 
@@ -27,7 +30,7 @@ pub fn Ramp.of(length: Size, decibels: F64) -> Ramp? {
 }
 
 // The gain while the alert plays.
-pub fn Ramp.floor(self) -> Gain { unity - @length * @step }
+pub fn Ramp.floor(self) -> Floor { unity - @length * @step }
 
 // The two ramps begin at `start` and `release`, which are none until their crossings are found. The
 // gain only rises once it has finished falling, and the alert has ended.

@@ -4,7 +4,7 @@
 must not panic
 
 import half { F16 }
-import ./envelope { Gain, unity }
+import ./envelope { Floor, Gain, unity }
 
 const full_scale = F16.from_bits(0x3c00)
 const negative_full_scale = F16.from_bits(0xbc00)
@@ -70,18 +70,35 @@ fn to_sample(exact: F64) -> F16 {
 pub type Alert {
   pub readonly samples: List<F16>,
   pub readonly scale: F64,
-  pub readonly floor: Gain,
+  pub readonly floor: Floor,
 }
   claim every sample in @samples { fits(value(sample) * @scale, @floor) }
 
+  // It's never silenced, inverted or turned up.
+  claim 0.0 < @scale <= 1.0
+
+  // It's only turned down if it's too loud, and then its peak still fills the headroom.
+  claim @scale == 1.0 or any sample in @samples { fills(value(sample), @scale, @floor) }
+
+// Whether a level is too loud for the headroom at this gain, and takes all of it once it's scaled.
+spec fn fills(level: F64, scale: F64, gain: Gain) -> Bool {
+  headroom = 1.0 - fraction(gain)
+  level.abs() > headroom and level.abs() * scale >= headroom * (1.0 - 1e-9)
+}
+
+// This is false for an infinity or a NaN.
+pub spec fn is_finite(sample: F16) -> Bool { -65_504.0 <= sample.to_f32() <= 65_504.0 }
+
 // Turns the clip down only if its peak needs that. Returns none if a sample is infinite or a NaN.
-pub fn Alert.fit(take samples: List<F16>, floor: Gain) -> Alert? {
+pub fn Alert.fit(take samples: List<F16>, floor: Floor) -> Alert? {
+  claim (result is not none) == every sample in old samples { is_finite(sample) }
   claim if result is some(alert) { alert.samples == old samples and alert.floor == floor }
 
   var peak = 0.0
   for i, sample in samples {
     invariant 0.0 <= peak <= 65_504.0
     invariant every k in 0..i { value(samples[k]).abs() <= peak }
+    invariant peak == 0.0 or any k in 0..i { value(samples[k]).abs() == peak }
 
     size = value(sample).abs()
     if not (size <= 65_504.0) { return none }

@@ -4,7 +4,7 @@ fn mixed(program: F32, gain: Gain, level: F64) -> F32 {
   mix(F16.from_f32(program), gain, level).to_f32()
 }
 
-fn alert_of(values: [F32], floor: Gain) -> Alert {
+fn alert_of(values: [F32], floor: Floor) -> Alert {
   Alert.fit(samples_of(values), floor) else panic("the clip is finite")
 }
 
@@ -41,4 +41,8 @@ test "a louder alert is turned down as a whole, and no further than it has to be
 
 test "an alert has to be finite" {
   expect Alert.fit(samples_of([0.5, each(F32.nan(), -F32.infinity())]), unity / 2) is none
+}
+
+test "the least headroom still leaves some of the loudest alert" {
+  expect alert_of([65_504.0], unity - 1).level(0).is_near(1.0 / F64(unity), 1e-20)
 }

@@ -27,6 +27,7 @@ spec fn is_made_for(alert: Alert, envelope: Envelope) -> Bool {
 
 // Returns none if the clip has a sample that's infinite or a NaN.
 pub fn Splicer.of(take clip: List<F16>, ramp: Ramp) -> Splicer? {
+  claim (result is not none) == every sample in old clip { mixing.is_finite(sample) }
   claim if result is some(splicer) {
     splicer.alert.samples == old clip
       and splicer.envelope == Envelope { ramp, alert_size: (old clip).size }
