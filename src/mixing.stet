@@ -18,10 +18,16 @@ pub fn is_over(sample: F16) -> Bool {
   not (sample.to_f32().abs() <= 1.0)
 }
 
-fn value(sample: F16) -> F64 { F64(sample.to_f32()) }
+// The claims use `value` and `fraction` too, so each has a claim that would catch a slip in it.
+fn value(sample: F16) -> F64 {
+  claim identical(result, F64(sample.to_f32()))
+
+  F64(sample.to_f32())
+}
 
 fn fraction(gain: Gain) -> F64 {
   claim 0.0 <= result <= 1.0
+  claim (result * F64(unity) - F64(gain)).abs() <= 0.01
 
   F64(gain) / F64(unity)
 }
@@ -109,9 +115,15 @@ pub fn Alert.fit(take samples: List<F16>, floor: Floor) -> Alert? {
   Alert { samples, scale: if peak <= headroom { 1.0 } else { headroom / peak }, floor }
 }
 
+// The level that one of the clip's samples has to play at. It's silent outside the clip.
+pub spec fn Alert.scaled(self, index: Int) -> F64 {
+  if 0 <= index < @samples.size { F64(@samples[index].to_f32()) * @scale } else { 0.0 }
+}
+
 pub fn Alert.level(self, index: Size) -> F64 {
   require index < @samples.size
   claim fits(result, @floor)
+  claim identical(result, @scaled(index))
 
   value(@samples[index]) * @scale
 }

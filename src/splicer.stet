@@ -79,8 +79,19 @@ pub spec fn is_spliced(
   if not envelope.covers(position) { return output.bits() == program.bits() }
   is_within_full_scale(output)
     and if is_within_full_scale(program) {
-      is_unclipped(output, program, envelope.gain_at(position), level_at(envelope, alert, position))
+      is_unclipped(
+        output,
+        program,
+        envelope.gain_at(position),
+        level_due(envelope, alert, position),
+      )
     }
+}
+
+// The whole alert plays once, straight after the falling ramp.
+spec fn level_due(envelope: Envelope, alert: Alert, position: Int) -> F64 {
+  start = envelope.start else return 0.0
+  alert.scaled(position - start - envelope.ramp.length)
 }
 
 // How a block that begins at `position` changes the envelope. Each ramp is put on the first
@@ -167,6 +178,7 @@ fn mix_span(envelope: Envelope, alert: Alert, position: Size, edit block: [F16])
 
 fn level_at(envelope: Envelope, alert: Alert, position: Int) -> F64 {
   require alert.samples.size == envelope.alert_size
+  claim identical(result, level_due(envelope, alert, position))
 
   if envelope.alert_index(position) is some(index) { alert.level(index) } else { 0.0 }
 }
