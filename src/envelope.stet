@@ -22,9 +22,28 @@ pub data Ramp { length: Gain, step: Gain } where length > 0, step > 0, length * 
 // Returns none if the ramp has no samples, or the depth is too small to divide among them.
 pub fn Ramp.of(length: Size, decibels: F64) -> Ramp? {
   claim if result is some(ramp) { ramp.length == length }
+  claim is_ramp_for(length, F64(10).pow(-decibels / 20.0), result)
 
-  floor = F64(10).pow(-decibels / 20.0)
-  drop = try ((1.0 - floor) * F64(unity)).round().to_int(0, unity)
+  ramp_down_to(length, F64(10).pow(-decibels / 20.0))
+}
+
+// Whether `found` has this length and ends at this amplitude, or is none because no ramp could. A
+// step is a whole number, so each one may fall short by less than 1.
+pub spec fn is_ramp_for(length: Size, amplitude: F64, found: Ramp?) -> Bool {
+  if not (0.0 <= amplitude <= 1.0) { return true }
+  asked = amplitude * F64(unity)
+  if found is some(ramp) {
+    ramp.length == length and -1.0 <= F64(ramp.floor()) - asked <= F64(length)
+  } else {
+    length == 0 or asked > F64(unity - length - 1)
+  }
+}
+
+fn ramp_down_to(length: Size, amplitude: F64) -> Ramp? {
+  claim if result is some(ramp) { ramp.length == length }
+  claim is_ramp_for(length, amplitude, result)
+
+  drop = try ((1.0 - amplitude) * F64(unity)).round().to_int(0, unity)
   if length == 0 or drop < length { return none }
   Ramp { length, step: drop / length }
 }

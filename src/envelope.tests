@@ -27,3 +27,13 @@ test "a ramp has to move the gain down" {
   expect Ramp.of(10, each(0.0, -3.0, 1e-20, F64.nan())) is none
   expect Ramp.of(1 << 50, 12.0) is none
 }
+
+type Centibels = Int where 1 <= it <= 900
+type Length = Int where 1 <= it <= 48_000
+
+// The proof takes `pow` on trust, so this goes back to decibels by another way.
+test "a ramp's depth reads back in decibels" (centibels: Centibels, length: Length) {
+  decibels = F64(centibels) / 10.0
+  ramp = Ramp.of(length, decibels) else panic("it's a fair ramp")
+  expect (-20.0 * (F64(ramp.floor()) / F64(unity)).log10()).is_near(decibels, 0.01)
+}
