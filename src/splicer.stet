@@ -3,7 +3,7 @@
 must not panic
 
 import half { F16 }
-import ./crossing
+import ./crossing { is_crossing, is_first, silence }
 import ./envelope { Envelope, Ramp }
 import ./mixing { Alert, is_unclipped, is_within_full_scale }
 
@@ -13,13 +13,31 @@ pub const max_position = 1 << 56
 pub type Splicer {
   pub readonly alert: Alert,
   pub readonly envelope: Envelope,
-  pub readonly position: Size = 0,                // how many samples it has been through
-  pub readonly previous: F16 = crossing.silence,  // the last of those, as it was before mixing
+  pub readonly position: Size = 0,       // how many samples it has been through
+  pub readonly previous: F16 = silence,  // the last of those, as it was before mixing
   // how many in the ducked span weren't within full scale to begin with
   pub readonly overs: Size = 0,
+
+  // Every sample that has come in, and every one that has gone out. Only proofs keep these.
+  pub readonly program: ProofOnly<List<F16>> = proof_only([]),
+  pub readonly output: ProofOnly<List<F16>> = proof_only([]),
 }
   claim is_made_for(@alert, @envelope)
   claim @overs <= @position
+  claim @position == @program.size and @previous == (@program.last() else silence)
+  claim is_splice(@envelope, @alert, @program, @output)
+
+// Whether `output` is this whole program with the alert spliced in, however it was cut into blocks.
+// Which crossing to start on is left to the caller.
+pub spec fn is_splice(envelope: Envelope, alert: Alert, program: [F16], output: [F16]) -> Bool {
+  output.size == program.size
+    and (every at in 0..program.size { is_spliced(envelope, alert, at, program[at], output[at]) })
+    and if envelope.start is some(start) {
+      alert_end = start + envelope.ramp.length + envelope.alert_size
+      is_crossing(silence, program, start)
+        and is_first(silence, program, alert_end, envelope.release)
+    }
+}
 
 spec fn is_made_for(alert: Alert, envelope: Envelope) -> Bool {
   alert.floor == envelope.ramp.floor() and alert.samples.size == envelope.alert_size
@@ -29,7 +47,8 @@ spec fn is_made_for(alert: Alert, envelope: Envelope) -> Bool {
 pub fn Splicer.of(take clip: List<F16>, ramp: Ramp) -> Splicer? {
   claim (result is not none) == every sample in old clip { mixing.is_finite(sample) }
   claim if result is some(splicer) {
-    splicer.alert.samples == old clip
+    splicer.position == 0
+      and splicer.alert.samples == old clip
       and splicer.envelope == Envelope { ramp, alert_size: (old clip).size }
   }
 
@@ -51,6 +70,11 @@ pub fn Splicer.process(edit self, edit block: [F16], cue: Size) {
     is_spliced(@envelope, @alert, old @position + i, (old block)[i], block[i])
   }
 
+  claim @program == old @program + old block and @output == old @output + block
+
+  // If the cue is the same for every block, it's the first such crossing in the whole program.
+  claim if (old self).starts_from(cue) { @starts_from(cue) }
+
   // The gain of a sample that has gone out stays as it was, so the ramps join up across blocks.
   claim every earlier in 0..old @position {
     @envelope.gain_at(earlier) == (old @envelope).gain_at(earlier)
@@ -58,11 +82,19 @@ pub fn Splicer.process(edit self, edit block: [F16], cue: Size) {
 
   envelope = with_crossings(@envelope, @previous, block, @position, cue)
   last = block.last() else @previous
+  proof crossing.joins(@program, block)
+  @program = proof_only(@program + block)
   overs = mix_span(envelope, @alert, @position, edit block)
+  @output = proof_only(@output + block)
   @envelope = envelope
   @previous = last
   @position += block.size
   @overs += overs
+}
+
+// Whether ducking started on the first crossing at or after `cue`, or is still waiting for one.
+pub spec fn Splicer.starts_from(self, cue: Int) -> Bool {
+  is_first(silence, @program, cue, @envelope.start)
 }
 
 // Whether the gain has come all the way back up.
@@ -123,7 +155,7 @@ spec fn is_placed(
 ) -> Bool {
   if before is not none { return after == before }
   found: Int? = if after is some(at) { at - position } else { none }
-  crossing.is_first(previous, block, earliest - position, found)
+  is_first(previous, block, earliest - position, found)
 }
 
 fn with_crossings(
