@@ -23,6 +23,16 @@ pub spec fn is_first(previous: F16, samples: [F16], from: Int, found: Int?) -> B
     and every i in from..(found else samples.size) { not is_crossing(previous, samples, i) }
 }
 
+// Whether `found` is the crossing nearest to `target`, or is none because there isn't one. Of two
+// that are equally near, it has to be the earlier.
+pub spec fn is_nearest(previous: F16, samples: [F16], target: Int, found: Int?) -> Bool {
+  (if found is some(at) { is_crossing(previous, samples, at) }) and every other in 0..samples.size {
+    if is_crossing(previous, samples, other) {
+      found is some(at) and ((at - target).abs(), at) <= ((other - target).abs(), other)
+    }
+  }
+}
+
 // The crossings of two runs that are joined are those of each, so a stream can be searched in
 // blocks.
 pub proof fn joins(earlier: [F16], later: [F16]) {
@@ -50,12 +60,7 @@ pub fn first(previous: F16, samples: [F16], from: Int) -> Size? {
 // Returns the crossing that's nearest to `target`, which may be outside the run. A tie goes to the
 // earlier one.
 pub fn nearest(previous: F16, samples: [F16], target: Offset) -> Size? {
-  claim if result is some(at) { is_crossing(previous, samples, at) }
-  claim every other in 0..samples.size {
-    if is_crossing(previous, samples, other) {
-      result is some(at) and ((at - target).abs(), at) <= ((other - target).abs(), other)
-    }
-  }
+  claim is_nearest(previous, samples, target, result)
 
   nearer(target, last_before(previous, samples, target), first(previous, samples, target))
 }

@@ -8,7 +8,7 @@ must not panic
 
 import half { F16 }
 import ./capture { Rate }
-import ./crossing
+import ./crossing { is_crossing, is_first, is_nearest, silence }
 import ./splicer { Splicer, follows, is_spliced, max_position }
 
 pub const max_block = 1 << 15
@@ -18,30 +18,89 @@ const reaches_per_second = 80
 
 pub type Filter {
   pub readonly splicer: Splicer,
-  target: Size,
-  reach: u16,
+  pub readonly target: Size,
+  pub readonly reach: u16,
   pub readonly cue: Size,  // the target, until a crossing is found within reach of it
   line: List<F16>,         // the samples that are held back, and then room for a block
   held: Size = 0,
+  pub readonly has_ended: ProofOnly<Bool> = proof_only(false),
 }
   claim @held <= 2 * @reach and @line.size == 2 * @reach + max_block
 
+  // Until the stream ends, it holds back as much as the delay allows.
+  claim @held == if @has_ended { 0 } else { min(@splicer.position + @held, 2 * @reach) }
+
+  // The cue was never moved too late for the splicer to use it.
+  claim @splicer.starts_from(@cue)
+  claim is_cue(@splicer.program + @line[..@held], @has_ended, @target, @reach, @cue)
+
+// Whether `cue` is right for the samples that have come in so far. It's the target until all those
+// within reach are there, and then it's the nearest crossing among them, if there is one.
+pub spec fn is_cue(received: [F16], has_ended: Bool, target: Int, reach: Int, cue: Int) -> Bool {
+  if can_choose(received.size, has_ended, target, reach) and crosses_near(received, target, reach) {
+    is_nearest(silence, received, target, cue)
+  } else {
+    cue == target
+  }
+}
+
+spec fn can_choose(count: Int, has_ended: Bool, target: Int, reach: Int) -> Bool {
+  count > target + reach or (has_ended and count > target)
+}
+
+// Whether `start` is where ducking has to start in this whole stream: on the nearest crossing if
+// there's one within reach, and otherwise on the next one.
+pub spec fn is_start(program: [F16], target: Int, reach: Int, start: Int?) -> Bool {
+  if target < program.size and crosses_near(program, target, reach) {
+    is_nearest(silence, program, target, start)
+  } else {
+    is_first(silence, program, target, start)
+  }
+}
+
+spec fn crosses_near(program: [F16], target: Int, reach: Int) -> Bool {
+  any at in target - reach..=target + reach { is_crossing(silence, program, at) }
+}
+
 pub fn Filter.new(take splicer: Splicer, target: Size, rate: Rate) -> Filter {
+  proved require splicer.position == 0
+  claim identical(result.splicer, old splicer) and result.target == target
+  claim result.received().is_empty() and not result.has_ended
+
+  // The reach is 12.5 ms, rounded up to whole samples.
+  claim (result.reach - 1) * 10_000 < rate * 125 <= result.reach * 10_000
+
   reach = u16(rate.ceil_div(reaches_per_second))
-  line = List.filled(2 * Int(reach) + max_block, crossing.silence)
+  line = List.filled(2 * Int(reach) + max_block, silence)
   Filter { splicer, target, reach, cue: target, line }
 }
 
-pub fn Filter.delay(self) -> Size { 2 * Int(@reach) }
+pub fn Filter.delay(self) -> Size {
+  claim result == 2 * @reach
+
+  2 * Int(@reach)
+}
 
 // The samples that have come in, and haven't gone out yet.
 pub fn Filter.waiting(self) -> [F16] { @line[..@held] }
+
+// Every sample that has come in.
+pub spec fn Filter.received(self) -> [F16] { @splicer.program + @waiting() }
+
+// Whether this has the alert, the ramp, the target and the reach that `other` has.
+pub spec fn Filter.is_set_like(self, other: Filter) -> Bool {
+  identical(@splicer.alert, other.splicer.alert)
+    and @splicer.envelope.ramp == other.splicer.envelope.ramp
+    and @target == other.target
+    and @reach == other.reach
+}
 
 // Takes the next block, and returns how many samples it put at the start of `output`. After the
 // last block, which may be empty, nothing is held back.
 pub fn Filter.process(edit self, block: [F16], is_last: Bool, edit output: [F16]) -> Size {
   require block.size <= max_block, output.size >= @delay() + block.size
   require @splicer.position + @delay() + block.size <= max_position
+  proved require not @has_ended
   claim never allocates
   claim never frees
   claim terminates
@@ -66,8 +125,24 @@ pub fn Filter.process(edit self, block: [F16], is_last: Bool, edit output: [F16]
     is_spliced(@splicer.envelope, @splicer.alert, before.position + i, queue[i], output[i])
   }
 
+  // The next block carries on from this one.
+  claim @is_set_like(old self) and @has_ended == is_last
+  claim @splicer.previous == (queue[..result].last() else before.previous)
+  claim @received() == (old self).received() + block
+  claim @splicer.output == before.output + output[..result]
+
+  // By the end of the stream, it has started on the right crossing.
+  claim is_cue(@received(), is_last, @target, @reach, @cue)
+  claim if is_last {
+    is_start(@splicer.program, @target, @reach, @splicer.envelope.start)
+  }
+
   filled = @held + block.size
+  ready = if is_last { filled } else { max(filled - @delay(), 0) }
   @line[@held..filled].copy_from(block)
+  spec received = (old self).received() + block
+  prove @line[..filled] == queue
+  prove received == before.program + queue
 
   // The cue is chosen once, as soon as all of the samples within reach have come in.
   offset = @target - @splicer.position
@@ -75,12 +150,61 @@ pub fn Filter.process(edit self, block: [F16], is_last: Bool, edit output: [F16]
   if @held <= last_needed and (last_needed < filled or (is_last and offset < filled)) {
     found = crossing.nearest(@splicer.previous, @line[..filled], offset)
     if found is some(at) and (at - offset).abs() <= @reach { @cue = @splicer.position + at }
+    proof chosen_in_queue(before.program, queue, is_last, @target, @reach, found, @cue)
   }
 
-  ready = if is_last { filled } else { max(filled - @delay(), 0) }
+  proof stays_chosen((old self).received(), block, is_last, @target, @reach, old @cue)
+  prove is_cue(received, is_last, @target, @reach, @cue)
+
   output[..ready].copy_from(@line[..ready])
   @splicer.process(edit output[..ready], @cue)
   @line.copy_items(ready, 0, filled - ready)
   @held = filled - ready
+  @has_ended = proof_only(is_last)
+  prove @splicer.program + @line[..@held] == received
   ready
+}
+
+// The samples that have gone out are all out of reach, so it's enough to search the queue.
+proof fn chosen_in_queue(
+  sent: [F16],
+  queue: [F16],
+  is_last: Bool,
+  target: Int,
+  reach: Int,
+  found: Int?,
+  cue: Int,
+) {
+  require reach >= 0, sent.is_empty() or sent.size <= target - reach
+  require can_choose(sent.size + queue.size, is_last, target, reach)
+  require is_nearest(sent.last() else silence, queue, target - sent.size, found)
+  require cue
+    == if found is some(at) and (sent.size + at - target).abs() <= reach {
+      sent.size + at
+    } else {
+      target
+    }
+
+  claim is_cue(sent + queue, is_last, target, reach, cue)
+
+  crossing.joins(sent, queue)
+}
+
+// A block only changes the cue if it brings the last sample within reach.
+proof fn stays_chosen(
+  received: [F16],
+  block: [F16],
+  is_last: Bool,
+  target: Int,
+  reach: Int,
+  cue: Int,
+) {
+  require reach >= 0, is_cue(received, false, target, reach, cue)
+
+  spec could_choose = can_choose(received.size, false, target, reach)
+  claim if could_choose == can_choose(received.size + block.size, is_last, target, reach) {
+    is_cue(received + block, is_last, target, reach, cue)
+  }
+
+  crossing.joins(received, block)
 }

@@ -13,7 +13,7 @@ fn filter_for(target: Size) -> Filter {
 
 // Passes the program through in blocks of these sizes, and then of the size `rest`.
 fn Filter.run(edit self, program: [F16], sizes: [Size], rest: Size) -> List<F16> {
-  var sent = List<F16>(), output = List.filled(@delay() + program.size, crossing.silence)
+  var sent = List<F16>(), output = List.filled(@delay() + program.size, silence)
   var at = 0, count = 0
   while at < program.size {
     end = min(at + (sizes.get(count) else rest), program.size)

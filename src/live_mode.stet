@@ -54,6 +54,7 @@ fn Mixer.new(take filter: Filter) -> Mixer {
 fn Mixer.process(edit self, block: [u8], is_last: Bool) -> Size {
   require block.size % sample_size == 0, block.size <= sample_size * max_block
   require @filter.splicer.position + @outgoing.size <= max_position
+  proved require not @filter.has_ended
   claim never allocates
   claim never frees
   claim never panics
