@@ -51,6 +51,7 @@ pub fn Header.count_samples(self, body_size: Size) -> Size fails Damaged {
 pub simd fn decode(bytes: [u8], edit samples: [F16]) {
   require bytes.size == sample_size * samples.size
   claim holds(bytes, samples)
+  claim samples == samples_in(bytes)
 
   for i in 0..samples.size { samples[i] = F16.from_bits(bytes.load_le16(sample_size * i)) }
 }
@@ -58,6 +59,7 @@ pub simd fn decode(bytes: [u8], edit samples: [F16]) {
 pub simd fn encode(samples: [F16], edit bytes: [u8]) {
   require bytes.size == sample_size * samples.size
   claim holds(bytes, samples)
+  claim samples_in(bytes) == samples
 
   for i, sample in samples { bytes.store_le16(sample_size * i, sample.bits()) }
 }
@@ -67,4 +69,14 @@ pub spec fn holds(bytes: [u8], samples: [F16]) -> Bool {
   bytes.size == sample_size * samples.size and every i, sample in samples {
     sample.bits() == bytes[sample_size * i] + 256 * bytes[sample_size * i + 1]
   }
+}
+
+// The whole samples that are in these bytes.
+pub spec fn samples_in(bytes: [u8]) -> [F16] {
+  claim result.size == bytes.size / sample_size
+  claim holds(bytes[..sample_size * result.size], result)
+
+  range_list(0, bytes.size / sample_size).map(i => {
+    F16.from_bits(u16(bytes[sample_size * i] + 256 * bytes[sample_size * i + 1]))
+  })
 }

@@ -95,6 +95,12 @@ pub spec fn Filter.is_set_like(self, other: Filter) -> Bool {
     and @reach == other.reach
 }
 
+// Whether all that came in has been spliced, and from the right crossing.
+pub spec fn Filter.is_finished(self) -> Bool {
+  @splicer.program == @received()
+    and is_start(@splicer.program, @target, @reach, @splicer.envelope.start)
+}
+
 // Takes the next block, and returns how many samples it put at the start of `output`. After the
 // last block, which may be empty, nothing is held back.
 pub fn Filter.process(edit self, block: [F16], is_last: Bool, edit output: [F16]) -> Size {
@@ -133,9 +139,7 @@ pub fn Filter.process(edit self, block: [F16], is_last: Bool, edit output: [F16]
 
   // By the end of the stream, it has started on the right crossing.
   claim is_cue(@received(), is_last, @target, @reach, @cue)
-  claim if is_last {
-    is_start(@splicer.program, @target, @reach, @splicer.envelope.start)
-  }
+  claim if is_last { @is_finished() }
 
   filled = @held + block.size
   ready = if is_last { filled } else { max(filled - @delay(), 0) }

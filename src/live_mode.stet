@@ -3,7 +3,7 @@
 
 import half { F16 }
 import io
-import ./capture { Header, header_size, sample_size }
+import ./capture { Header, header_size, sample_size, samples_in }
 import ./crossing { silence }
 import ./filter { Filter, max_block }
 import ./job { Clip, Failure, Request }
@@ -40,6 +40,8 @@ type Mixer { filter: Filter, incoming: List<F16>, outgoing: List<F16>, bytes: Li
   claim @bytes.size == sample_size * @outgoing.size
 
 fn Mixer.new(take filter: Filter) -> Mixer {
+  claim identical(result.filter, old filter)
+
   room = filter.delay() + max_block
   Mixer {
     filter,
@@ -59,6 +61,19 @@ fn Mixer.process(edit self, block: [u8], is_last: Bool) -> Size {
   claim never frees
   claim never panics
   claim terminates
+
+  // It answers with every sample that has waited for the delay, and after the last block, with all.
+  spec before = old @filter
+  spec queued = sample_size * before.waiting().size + block.size
+  claim result == if is_last { queued } else { max(queued - sample_size * before.delay(), 0) }
+  claim result <= @bytes.size
+
+  // The block's samples are the program's next, and the answer's are the output's next. A Splicer
+  // claims that its output is the splice of its program.
+  claim @filter.received() == before.received() + samples_in(block)
+  claim @filter.splicer.output == before.splicer.output + samples_in(@bytes[..result])
+  claim @filter.is_set_like(before) and @filter.has_ended == is_last
+  claim if is_last { @filter.is_finished() }
 
   count = block.size / sample_size
   capture.decode(block, edit @incoming[..count])
