@@ -29,6 +29,8 @@ pub table Damaged | message: Str {
 
 // Reads the header at the start of the bytes.
 pub fn Header.parse(bytes: [u8]) -> Header fails Damaged {
+  claim if succeeds { bytes.size >= header_size and result.rate == rate_in(bytes) }
+
   if bytes.size < header_size or not bytes.starts_with(magic) { fail :no_header }
   rate = Rate.of(Int(bytes.load_le32(4))) else fail :bad_rate
   stated = bytes.load_le64(8)
@@ -37,8 +39,16 @@ pub fn Header.parse(bytes: [u8]) -> Header fails Damaged {
   Header { rate, count }
 }
 
+// The sample rate that a capture's header states.
+pub spec fn rate_in(bytes: [u8]) -> Int {
+  if bytes.size < header_size { 0 } else { little_endian(bytes[4..8]) }
+}
+
 // Returns how many samples are in the bytes after this header, if that agrees with the header.
 pub fn Header.count_samples(self, body_size: Size) -> Size fails Damaged {
+  claim succeeds == (body_size == sample_size * (@count else body_size / sample_size))
+  claim if succeeds { sample_size * result == body_size }
+
   if body_size % sample_size != 0 { fail :half_sample }
   found = body_size / sample_size
   if @count is some(stated) and found != stated {
@@ -79,4 +89,9 @@ pub spec fn samples_in(bytes: [u8]) -> [F16] {
   range_list(0, bytes.size / sample_size).map(i => {
     F16.from_bits(u16(bytes[sample_size * i] + 256 * bytes[sample_size * i + 1]))
   })
+}
+
+// The samples of a whole capture.
+pub spec fn samples_of_capture(bytes: [u8]) -> [F16] {
+  samples_in(bytes[min(header_size, bytes.size)..])
 }

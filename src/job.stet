@@ -2,8 +2,8 @@
 
 import half { F16 }
 import ./capture { Header, Rate, header_size }
-import ./envelope { Ramp }
-import ./splicer { Splicer }
+import ./envelope { Ramp, is_ramp_for }
+import ./splicer { Splicer, max_position }
 
 // The ways that a run can fail. Each one holds the message for the user.
 pub type Failure = does_not_fit(Text) | bad_input(Text) | write_failed(Text)
@@ -19,6 +19,10 @@ pub data Clip { rate: Rate, samples: List<F16> }
 pub data Job { splicer: Splicer, target: Size }
 
 pub fn Clip.parse(bytes: [u8]) -> Clip fails capture.Damaged {
+  claim if succeeds {
+    result.rate == capture.rate_in(bytes) and result.samples == capture.samples_of_capture(bytes)
+  }
+
   header = Header.parse(bytes)
   body = bytes[header_size..]
   var samples = List.filled(header.count_samples(body.size), F16.from_bits(0))
@@ -28,6 +32,12 @@ pub fn Clip.parse(bytes: [u8]) -> Clip fails capture.Damaged {
 
 // Does all the checking and allocating that a splice needs, for a program at this rate.
 pub fn prepare(request: Request, take clip: Clip, rate: Rate) -> Job fails Failure {
+  claim if succeeds {
+    result.splicer.position == 0
+      and is_rounded(request.at, rate, result.target)
+      and is_set_up(result.splicer, request, old clip, rate)
+  }
+
   if clip.rate != rate {
     fail :bad_input("the alert has {clip.rate} samples a second, but the program has {rate}")
   }
@@ -43,13 +53,32 @@ pub fn prepare(request: Request, take clip: Clip, rate: Rate) -> Job fails Failu
   Job { splicer, target }
 }
 
+// Whether the splicer plays this clip, with the ramp and the depth that were asked for.
+pub spec fn is_set_up(splicer: Splicer, request: Request, clip: Clip, rate: Int) -> Bool {
+  ramp = splicer.envelope.ramp
+  clip.rate == rate
+    and splicer.alert.samples == clip.samples
+    and is_rounded(request.ramp, rate, ramp.length)
+    and is_ramp_for(ramp.length, F64(10).pow(-request.decibels / 20.0), ramp)
+}
+
+// Whether this many samples are within half a sample of the time.
+pub spec fn is_rounded(time: Duration, rate: Int, count: Int) -> Bool {
+  (count * 1_000_000 - time.micros() * rate).abs() <= 500_000
+}
+
 // Rounds to the nearest sample. Returns none if that's negative, or thousands of years long.
 pub fn to_samples(time: Duration, rate: Rate) -> Size? {
+  claim if result is some(count) { is_rounded(time, rate, count) }
+  claim if 0 <= time.micros() * rate <= 1_000_000 * max_position { result is not none }
+
   Size.of(try time.micros().mul_div(rate, 1_000_000, :half_even))
 }
 
 // Returns the lines to show once the whole program has been through the splicer.
 pub fn outcome(splicer: Splicer, rate: Rate) -> List<Text> fails Failure {
+  claim succeeds == splicer.is_complete()
+
   envelope = splicer.envelope
   start = envelope.start else fail :does_not_fit("the program ends before ducking can start")
   release = envelope.release

@@ -31,6 +31,12 @@ test "a job that can't be done is refused before it starts" {
   expect prepare(request, clip_of([F32.nan()]), 1000) fails :bad_input(
     "the alert has a sample that's infinite or not a number"
   )
+  expect prepare(Request { ..request, at: -1s }, clip_of([0.5]), 1000) fails :bad_input(
+    "--at is out of range"
+  )
+  expect prepare(Request { ..request, ramp: -1s }, clip_of([0.5]), 1000) fails :bad_input(
+    "--ramp is out of range"
+  )
   expect prepare(Request { ..request, ramp: 400us }, clip_of([0.5]), 1000) fails :bad_input(
     "--ramp is shorter than one sample"
   )

@@ -4,7 +4,7 @@ must not panic
 
 import half { F16 }
 import ./crossing { is_crossing, is_first, silence }
-import ./envelope { Envelope, Ramp }
+import ./envelope { Envelope, Ramp, unity }
 import ./mixing { Alert, is_unclipped, is_within_full_scale }
 
 // Positions are Sizes. At the highest rate, this many samples last for thousands of years.
@@ -98,7 +98,12 @@ pub spec fn Splicer.starts_from(self, cue: Int) -> Bool {
 }
 
 // Whether the gain has come all the way back up.
-pub fn Splicer.is_complete(self) -> Bool { @envelope.end() is some(end) and end < @position }
+pub fn Splicer.is_complete(self) -> Bool {
+  // It has been ducked, and its last sample went out at full gain.
+  claim result == (@envelope.start is not none and @envelope.gain_at(@position - 1) == unity)
+
+  @envelope.end() is some(end) and end < @position
+}
 
 // What becomes of the program's sample at a position.
 pub spec fn is_spliced(

@@ -1,4 +1,3 @@
-import ./envelope { unity }
 import ./helpers { samples_of }
 
 // The gain falls to a half in two steps, and the alert has two samples.
