@@ -95,3 +95,16 @@ pub spec fn samples_in(bytes: [u8]) -> [F16] {
 pub spec fn samples_of_capture(bytes: [u8]) -> [F16] {
   samples_in(bytes[min(header_size, bytes.size)..])
 }
+
+// Whether the bytes are this header and then these samples, with nothing more.
+pub spec fn is_capture(bytes: [u8], header: [u8], samples: [F16]) -> Bool {
+  bytes.size == header_size + sample_size * samples.size
+    and bytes[..header_size] == header
+    and samples_of_capture(bytes) == samples
+}
+
+// A capture can be written or read a block at a time.
+pub proof fn extends(bytes: [u8], block: [u8]) {
+  require bytes.size >= header_size, bytes.size % sample_size == 0
+  claim samples_of_capture(bytes + block) == samples_of_capture(bytes) + samples_in(block)
+}

@@ -3,7 +3,7 @@
 import half { F16 }
 import ./capture { Header, Rate, header_size }
 import ./envelope { Ramp, is_ramp_for }
-import ./splicer { Splicer, max_position }
+import ./splicer { Splicer, is_splice, max_position }
 
 // The ways that a run can fail. Each one holds the message for the user.
 pub type Failure = does_not_fit(Text) | bad_input(Text) | write_failed(Text)
@@ -34,7 +34,7 @@ pub fn Clip.parse(bytes: [u8]) -> Clip fails capture.Damaged {
 pub fn prepare(request: Request, take clip: Clip, rate: Rate) -> Job fails Failure {
   claim if succeeds {
     result.splicer.position == 0
-      and is_rounded(request.at, rate, result.target)
+      and to_samples(request.at, rate) == result.target
       and is_set_up(result.splicer, request, old clip, rate)
   }
 
@@ -60,6 +60,28 @@ pub spec fn is_set_up(splicer: Splicer, request: Request, clip: Clip, rate: Int)
     and splicer.alert.samples == clip.samples
     and is_rounded(request.ramp, rate, ramp.length)
     and is_ramp_for(ramp.length, F64(10).pow(-request.decibels / 20.0), ramp)
+}
+
+// Whether `output` is the capture `input` with all of the clip spliced in, as was asked, and is
+// just as long. The splicer says where the ramps are, and each command says where the first has to
+// be.
+pub spec fn is_done(
+  request: Request,
+  clip: Clip,
+  input: [u8],
+  output: [u8],
+  splicer: Splicer,
+) -> Bool {
+  output.size == input.size >= header_size
+    and output[..header_size] == input[..header_size]
+    and is_set_up(splicer, request, clip, capture.rate_in(input))
+    and is_splice(
+      splicer.envelope,
+      splicer.alert,
+      capture.samples_of_capture(input),
+      capture.samples_of_capture(output),
+    )
+    and splicer.is_complete()
 }
 
 // Whether this many samples are within half a sample of the time.

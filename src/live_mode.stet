@@ -3,35 +3,161 @@
 
 import half { F16 }
 import io
-import ./capture { Header, header_size, sample_size, samples_in }
+import system
+import ./capture { Header, header_size, sample_size, samples_in, samples_of_capture }
 import ./crossing { silence }
-import ./filter { Filter, max_block }
+import ./filter { Filter, is_start, max_block }
 import ./job { Clip, Failure, Request }
 import ./splicer { max_position }
 
 // Returns the lines to show once the stream has ended.
 pub fn run(request: Request, take clip: Clip) -> List<Text> fails Failure {
+  claim never uses files except [files.read]
+
+  // What goes out is what came in, with the alert spliced in from the right crossing.
+  claim every contents: List<u8> {
+    if succeeds and stdin_holds(contents) {
+      io.printed() is some(out) and any job.outcome(splicer, _) returned _ {
+        job.is_done(request, old clip, contents, out, splicer)
+          and job.to_samples(request.at, (old clip).rate) is some(target)
+          and is_start(
+            samples_of_capture(contents),
+            target,
+            (old clip).rate.ceil_div(80),
+            splicer.envelope.start,
+          )
+      }
+    }
+  }
+
+  // Even if the splice doesn't fit, just as much goes out as came in.
+  claim every contents: List<u8> {
+    if fails :does_not_fit(_) and stdin_holds(contents) {
+      io.printed() is some(out) and out.size == contents.size
+    }
+  }
+
   var input = io.stdin()
   _ = fill(edit input, header_size)
   header = Header.parse(input.buffered()) catch damage { fail job.damaged("program", damage) }
   splice = job.prepare(request, clip, header.rate)
   var mixer = Mixer(Filter(splice.splicer, splice.target, header.rate))
-  send(input.buffered()[..header_size])
-  input.skip(header_size)
-
-  loop {
-    count = min(fill(edit input, sample_size) / sample_size, max_block)
-    is_last = count == 0
-    size = mixer.process(input.buffered()[..sample_size * count], is_last)
-    send(mixer.bytes[..size])
-    input.skip(sample_size * count)
-    if is_last { break }
+  spec header_bytes = input.buffered()[..header_size]
+  prove every contents: List<u8> {
+    if stdin_holds(contents) {
+      contents.size >= header_size
+        and contents[..header_size] == header_bytes
+        and capture.rate_in(contents) == header.rate
+    }
   }
+
+  relay(edit input, edit mixer)
+  prove every contents: List<u8> {
+    if stdin_holds(contents) {
+      io.holds(input.name, contents)
+        and contents.size >= header_size
+        and contents[..header_size] == header_bytes
+        and capture.rate_in(contents) == header.rate
+    }
+  }
+
+  prove every contents: List<u8> {
+    if stdin_holds(contents) {
+      mixer.filter.splicer.program == samples_of_capture(contents)
+        and contents.size
+          == header_size + sample_size * mixer.filter.splicer.position + input.buffered().size
+    }
+  }
+
+  prove has_printed(header_bytes, mixer.filter.splicer.output)
+  prove job.is_set_up(mixer.filter.splicer, request, old clip, header.rate)
+  prove mixer.filter.reach == header.rate.ceil_div(80)
+  prove input.buffered().size < sample_size
 
   // Damage is only reported now, so that every whole sample has gone out first.
   body_size = sample_size * mixer.filter.splicer.position + input.buffered().size
   _ = header.count_samples(body_size) catch damage { fail job.damaged("program", damage) }
   job.outcome(mixer.filter.splicer, header.rate)
+}
+
+// Passes on the header, and then every whole sample, by way of the mixer.
+fn relay(edit input: io.Reader, edit mixer: Mixer) fails Failure {
+  proved require input.position() == 0 and input.end == system.no_limit
+  proved require input.buffered().size >= header_size
+  proved require mixer.filter.received().is_empty() and not mixer.filter.has_ended
+  claim never uses files except [files.read]
+  claim if succeeds {
+    mixer.filter.is_finished() and mixer.filter.is_set_like(old mixer.filter)
+  }
+
+  claim if succeeds {
+    input.buffered().size < sample_size and input.name == (old input).name
+  }
+
+  claim never fails :does_not_fit(_)
+
+  spec header = (old input).buffered()[..header_size]
+  claim if succeeds { has_printed(header, mixer.filter.splicer.output) }
+  claim every contents: List<u8> {
+    if succeeds and io.holds(input.name, contents) and contents.size >= header_size {
+      mixer.filter.splicer.program == samples_of_capture(contents)
+        and contents.size
+          == header_size + sample_size * mixer.filter.splicer.position + input.buffered().size
+    }
+  }
+
+  send(input.buffered()[..header_size])
+  input.skip(header_size)
+
+  loop {
+    invariant input.name == (old input).name and input.end == system.no_limit
+    invariant not mixer.filter.has_ended and mixer.filter.is_set_like(old mixer.filter)
+    invariant input.position() == header_size + sample_size * mixer.filter.received().size
+    invariant has_printed(header, mixer.filter.splicer.output)
+    invariant every contents: List<u8> {
+      if io.holds(input.name, contents) and contents.size >= header_size {
+        input.position() <= contents.size
+          and mixer.filter.received() == samples_of_capture(contents[..input.position()])
+      }
+    }
+
+    count = min(fill(edit input, sample_size) / sample_size, max_block)
+    is_last = count == 0
+    spec at = input.position()
+    prove every contents: List<u8> {
+      if io.holds(input.name, contents) and contents.size >= header_size {
+        at + input.buffered().size <= contents.size
+          and contents[at..at + input.buffered().size] == input.buffered()
+          and if is_last { at + input.buffered().size == contents.size }
+      }
+    }
+
+    prove every contents: List<u8> {
+      if io.holds(input.name, contents) and contents.size >= header_size {
+        samples_of_capture(contents[..at + sample_size * count])
+          == mixer.filter.received() + samples_in(input.buffered()[..sample_size * count])
+      }
+    } by {
+      capture.extends(contents[..at], input.buffered()[..sample_size * count])
+      prove contents[..at + sample_size * count]
+        == contents[..at] + input.buffered()[..sample_size * count]
+    }
+
+    size = mixer.process(input.buffered()[..sample_size * count], is_last)
+    proof capture.extends(io.printed() else [], mixer.bytes[..size])
+    send(mixer.bytes[..size])
+    input.skip(sample_size * count)
+    if is_last { break }
+  }
+}
+
+spec fn stdin_holds(contents: [u8]) -> Bool {
+  every io.stdin() returned input { io.holds(input.name, contents) }
+}
+
+// Whether all that has been printed is one capture, with this header and these samples.
+spec fn has_printed(header: [u8], samples: [F16]) -> Bool {
+  io.printed() is some(out) and capture.is_capture(out, header, samples)
 }
 
 // A filter, with all the memory that it takes to get from a block's bytes to the output's.
