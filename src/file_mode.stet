@@ -2,13 +2,18 @@
 
 import half { F16 }
 import io
-import ./capture { Header, Rate, header_size, sample_size }
-import ./crossing { silence }
+import ./capture { Header, Rate, header_size, sample_size, samples_of_capture }
+import ./crossing { is_crossing, is_nearest, silence }
 import ./job { Clip, Failure, Request }
 
 const block_size = 1 << 15
 
 type Program { file: io.File, header_bytes: List<u8>, rate: Rate, count: Size }
+
+// Whether the file has held `contents` for every read, and that has this program's size.
+spec fn Program.is_read_from(self, contents: [u8]) -> Bool {
+  io.holds(@file.name, contents) and contents.size == header_size + sample_size * @count
+}
 
 // Saves the output only if the whole splice fits. Returns the lines to show.
 pub fn run(request: Request, take clip: Clip, input: Path, output: Path) -> List<Text> {
@@ -60,6 +65,14 @@ fn Program.open(path: Path) -> Program fails Failure {
 
 // Fills `samples` from this position, by way of `bytes`.
 fn Program.read(self, at: Size, edit bytes: [u8], edit samples: [F16]) fails Failure {
+  require bytes.size == sample_size * samples.size, at + samples.size <= @count
+  claim never uses files except [files.read]
+  claim every contents: List<u8> {
+    if succeeds and @is_read_from(contents) {
+      samples == samples_of_capture(contents)[at..at + samples.size]
+    }
+  }
+
   {
     if @file.read_at(header_size + sample_size * at, edit bytes) < bytes.size {
       fail @file.error(:changed)
@@ -73,7 +86,22 @@ fn Program.read(self, at: Size, edit bytes: [u8], edit samples: [F16]) fails Fai
 
 // Searches outward from the target, a block each way at a time.
 fn Program.nearest_crossing(self, target: Size) -> Size? fails Failure {
+  claim never uses files except [files.read]
+  claim every contents: List<u8> {
+    if succeeds and @is_read_from(contents) {
+      is_nearest(silence, samples_of_capture(contents), target, result)
+    }
+  }
+
   for distance in 0..max(target, @count - target) by block_size {
+    invariant every contents: List<u8> {
+      if @is_read_from(contents) {
+        every at in target - distance..target + distance {
+          not is_crossing(silence, samples_of_capture(contents), at)
+        }
+      }
+    }
+
     earlier = @nearest_between(target - distance - block_size, target - distance, target)
     later = @nearest_between(target + distance, target + distance + block_size, target)
     if crossing.nearer(target, earlier, later) is some(found) { return found }
@@ -84,6 +112,13 @@ fn Program.nearest_crossing(self, target: Size) -> Size? fails Failure {
 
 // The range may reach past either end of the program.
 fn Program.nearest_between(self, low: Int, high: Int, target: Size) -> Size? fails Failure {
+  claim never uses files except [files.read]
+  claim every contents: List<u8> {
+    if succeeds and @is_read_from(contents) {
+      is_nearest_between(samples_of_capture(contents), low, high, target, result)
+    }
+  }
+
   (from, to) = (max(low, 0), min(high, @count))
   if from >= to { return none }
 
@@ -92,5 +127,24 @@ fn Program.nearest_between(self, low: Int, high: Int, target: Size) -> Size? fai
   first_read = max(from - 1, 0)
   var bytes = List.filled(sample_size * (to - first_read), u8(0))
   @read(first_read, edit bytes, edit samples[first_read + 1 - from..])
+  prove every contents: List<u8> {
+    if @is_read_from(contents) {
+      every at in from..to {
+        is_crossing(silence, samples_of_capture(contents), at)
+          == is_crossing(samples[0], samples[1..], at - from)
+      }
+    }
+  }
+
   from + try crossing.nearest(samples[0], samples[1..], target - from)
+}
+
+// Whether `found` is the nearest of the crossings from `low` up to `high`.
+spec fn is_nearest_between(program: [F16], low: Int, high: Int, target: Int, found: Int?) -> Bool {
+  (if found is some(at) { low <= at < high and is_crossing(silence, program, at) })
+    and every other in low..high {
+      if is_crossing(silence, program, other) {
+        found is some(at) and ((at - target).abs(), at) <= ((other - target).abs(), other)
+      }
+    }
 }
