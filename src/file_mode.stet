@@ -5,10 +5,12 @@ import io
 import ./capture { Header, Rate, header_size, sample_size, samples_of_capture }
 import ./crossing { is_crossing, is_nearest, silence }
 import ./job { Clip, Failure, Request }
+import ./splicer { Splicer }
 
 const block_size = 1 << 15
 
 type Program { file: io.File, header_bytes: List<u8>, rate: Rate, count: Size }
+  claim @header_bytes.size == header_size
 
 // Whether the file has held `contents` for every read, and that has this program's size.
 spec fn Program.is_read_from(self, contents: [u8]) -> Bool {
@@ -17,6 +19,22 @@ spec fn Program.is_read_from(self, contents: [u8]) -> Bool {
 
 // Saves the output only if the whole splice fits. Returns the lines to show.
 pub fn run(request: Request, take clip: Clip, input: Path, output: Path) -> List<Text> {
+  claim never uses files except [files.read, io.save_with]
+  claim before io.save_with(path, _, _) { path == output }
+  claim Program.write_spliced.calls.size <= 1
+  claim succeeds == (io.save_with returned _)
+
+  // What's saved is what the file holds, with the alert spliced in from the nearest crossing.
+  claim every contents: List<u8> {
+    if succeeds and io.holds(input.display(), contents) {
+      any Program.write_spliced(_, splicer, _, _) returned written {
+        job.is_done(request, old clip, contents, written, splicer)
+          and job.to_samples(request.at, (old clip).rate) is some(target)
+          and is_nearest(silence, samples_of_capture(contents), target, splicer.envelope.start)
+      }
+    }
+  }
+
   program = Program.open(input)
   var splice = job.prepare(request, clip, program.rate)
   if splice.target >= program.count {
@@ -26,19 +44,19 @@ pub fn run(request: Request, take clip: Clip, input: Path, output: Path) -> List
   start = program.nearest_crossing(splice.target)
     else fail Failure.does_not_fit("the program never crosses zero")
 
-  var lines = List<Text>()
-  var bytes = List.filled(sample_size * block_size, u8(0))
-  var samples = List.filled(block_size, silence)
-  io.save_with(output, add => {
-    add(program.header_bytes)
-    for at in 0..program.count by block_size {
-      size = min(block_size, program.count - at)
-      program.read(at, edit bytes[..sample_size * size], edit samples[..size])
-      splice.splicer.process(edit samples[..size], cue: start)
-      capture.encode(samples[..size], edit bytes[..sample_size * size])
-      add(bytes[..sample_size * size])
+  // This step saves the prover a long search.
+  prove every contents: List<u8> {
+    if io.holds(input.display(), contents) {
+      program.is_read_from(contents)
+        and program.header_bytes == contents[..header_size]
+        and program.rate == capture.rate_in(contents)
+        and is_nearest(silence, samples_of_capture(contents), splice.target, start)
     }
+  }
 
+  var lines = List<Text>()
+  io.save_with(output, add => {
+    _ = program.write_spliced(edit splice.splicer, start, add)
     lines = job.outcome(splice.splicer, program.rate)
   }) catch io.Error(e) {
     fail Failure.write_failed("{e}")
@@ -47,7 +65,66 @@ pub fn run(request: Request, take clip: Clip, input: Path, output: Path) -> List
   lines
 }
 
+// Passes the header and all of the spliced samples to `add`. The result is those bytes.
+fn Program.write_spliced(
+  self,
+  edit splicer: Splicer,
+  start: Size,
+  add: fn([u8]) fails io.Error,
+) -> ProofOnly<List<u8>> {
+  require splicer.position == 0
+  claim if succeeds { capture.is_capture(result, @header_bytes, splicer.output) }
+  claim if succeeds {
+    splicer.position == @count and splicer.starts_from(start) and splicer.is_set_like(old splicer)
+  }
+
+  claim every contents: List<u8> {
+    if succeeds and @is_read_from(contents) { splicer.program == samples_of_capture(contents) }
+  }
+
+  var bytes = List.filled(sample_size * block_size, u8(0))
+  var samples = List.filled(block_size, silence)
+  var written: ProofOnly<List<u8>> = proof_only([])
+  write(@header_bytes, add, edit written)
+  while splicer.position < @count {
+    invariant splicer.position <= @count
+      and splicer.starts_from(start)
+      and splicer.is_set_like(old splicer)
+    invariant capture.is_capture(written, @header_bytes, splicer.output)
+    invariant every contents: List<u8> {
+      if @is_read_from(contents) {
+        splicer.program == samples_of_capture(contents)[..splicer.position]
+      }
+    }
+
+    size = min(block_size, @count - splicer.position)
+    @read(splicer.position, edit bytes[..sample_size * size], edit samples[..size])
+    splicer.process(edit samples[..size], cue: start)
+    capture.encode(samples[..size], edit bytes[..sample_size * size])
+    proof capture.extends(written, bytes[..sample_size * size])
+    write(bytes[..sample_size * size], add, edit written)
+  }
+
+  written
+}
+
+// A proof can't see what `add` is given, so always call it through this, which keeps a record.
+fn write(bytes: [u8], add: fn([u8]) fails io.Error, edit written: ProofOnly<List<u8>>) {
+  add(bytes)
+  written = proof_only(written + bytes)
+}
+
 fn Program.open(path: Path) -> Program fails Failure {
+  claim never uses files except [files.read]
+  claim if succeeds { result.file.name == path.display() }
+  claim every contents: List<u8> {
+    if succeeds and io.holds(path.display(), contents) {
+      result.is_read_from(contents)
+        and result.header_bytes == contents[..header_size]
+        and result.rate == capture.rate_in(contents)
+    }
+  }
+
   {
     file = io.open(path)
     size = file.size()

@@ -89,10 +89,7 @@ pub spec fn Filter.received(self) -> [F16] { @splicer.program + @waiting() }
 
 // Whether this has the alert, the ramp, the target and the reach that `other` has.
 pub spec fn Filter.is_set_like(self, other: Filter) -> Bool {
-  identical(@splicer.alert, other.splicer.alert)
-    and @splicer.envelope.ramp == other.splicer.envelope.ramp
-    and @target == other.target
-    and @reach == other.reach
+  @splicer.is_set_like(other.splicer) and @target == other.target and @reach == other.reach
 }
 
 // Whether all that came in has been spliced, and from the right crossing.

@@ -97,6 +97,11 @@ pub spec fn Splicer.starts_from(self, cue: Int) -> Bool {
   is_first(silence, @program, cue, @envelope.start)
 }
 
+// Whether this has the alert and the ramp that `other` has.
+pub spec fn Splicer.is_set_like(self, other: Splicer) -> Bool {
+  identical(@alert, other.alert) and @envelope.ramp == other.envelope.ramp
+}
+
 // Whether the gain has come all the way back up.
 pub fn Splicer.is_complete(self) -> Bool {
   // It has been ducked, and its last sample went out at full gain.
