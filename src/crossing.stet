@@ -8,6 +8,8 @@ import half { F16 }
 // This stands for the sample before a program's first. It has no sign to change from.
 pub const silence = F16.from_bits(0)
 
+claim silence.to_f32() == 0.0
+
 // A crossing is a sample that's zero, or that has the opposite sign to the one before it. A NaN
 // isn't zero, and has no sign.
 pub spec fn is_crossing(previous: F16, samples: [F16], at: Int) -> Bool {
