@@ -168,6 +168,19 @@ test "a stream is spliced as a file is" with scenarios {
   })
 }
 
+// At this rate the reach is 13 samples.
+test "a stream is spliced as the model says" (case: Case, zeros: u8) with scenarios {
+  samples = case.program(zeros)
+  start = model.live_start(samples, case.at, reach: 13)
+  expected = model.splice(samples, case.alert(), start, F64(case.depth), case.ramp)
+  with_tool(() => {
+    write_file("alert", capture_of(case.alert()))
+    (exit_code, output, _) = run_live(case.settings(), capture_of(samples))
+    expect exit_code == if expected.is_complete { 0 } else { 1 }
+    model.check(expected, output)
+  })
+}
+
 test "a stream is answered as it arrives, 26 samples behind, even a byte at a time" with scenarios {
   samples = List.filled_by(90, at => F16.from_f32(if at % 14 < 7 { 0.5 } else { -0.25 }))
   input = capture_of(samples, is_open_ended: true)

@@ -74,3 +74,7 @@ live.stdin.close()
 streamed += live.stdout.read()
 assert live.wait() == 0
 assert streamed == output
+
+# Input that's all there at once comes in the largest blocks.
+with open("in", "rb") as file:
+    assert subprocess.check_output([os.environ["PROGRAM"], "live", *SETTINGS], stdin=file) == output

@@ -1,0 +1,15 @@
+import system { FakeDisk }
+import ./helpers { capture_of, samples_of }
+
+with Fs, Disk, FileInfo, FileControl = FakeDisk.new()
+
+// The proofs suppose that the file stays as it is. Stale samples mustn't stand in for missing ones.
+test "a program that's cut short after it's opened is refused" {
+  whole = capture_of(samples_of([0.5, 0.5, -0.5, 0.5]))
+  io.save("in", whole)
+  program = Program.open("in")
+  expect program.nearest_crossing(0) == 2
+
+  io.open_to_write("in").resize(each(0..whole.size))
+  expect program.nearest_crossing(0) fails :bad_input(_)
+}
