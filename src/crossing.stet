@@ -35,19 +35,6 @@ pub spec fn is_nearest(previous: F16, samples: [F16], target: Int, found: Int?) 
   }
 }
 
-// The crossings of two runs that are joined are those of each, so a stream can be searched in
-// blocks.
-pub proof fn joins(earlier: [F16], later: [F16]) {
-  claim every at in 0..earlier.size + later.size {
-    is_crossing(silence, earlier + later, at)
-      == if at < earlier.size {
-        is_crossing(silence, earlier, at)
-      } else {
-        is_crossing(earlier.last() else silence, later, at - earlier.size)
-      }
-  }
-}
-
 // Returns the first crossing at or after `from`, which may be outside the run.
 pub fn first(previous: F16, samples: [F16], from: Int) -> Size? {
   claim is_first(previous, samples, from, result)

@@ -87,9 +87,7 @@ fn Program.write_spliced(
   var written: ProofOnly<List<u8>> = proof_only([])
   write(@header_bytes, add, edit written)
   while splicer.position < @count {
-    invariant splicer.position <= @count
-      and splicer.starts_from(start)
-      and splicer.is_set_like(old splicer)
+    // All that has been written is the splicer's output, and all that it has seen is from the file.
     invariant capture.is_capture(written, @header_bytes, splicer.output)
     invariant every contents: List<u8> {
       if @is_read_from(contents) {

@@ -141,9 +141,6 @@ pub fn Filter.process(edit self, block: [F16], is_last: Bool, edit output: [F16]
   filled = @held + block.size
   ready = if is_last { filled } else { max(filled - @delay(), 0) }
   @line[@held..filled].copy_from(block)
-  spec received = (old self).received() + block
-  prove @line[..filled] == queue
-  prove received == before.program + queue
 
   // The cue is chosen once, as soon as all of the samples within reach have come in.
   offset = @target - @splicer.position
@@ -155,14 +152,13 @@ pub fn Filter.process(edit self, block: [F16], is_last: Bool, edit output: [F16]
   }
 
   proof stays_chosen((old self).received(), block, is_last, @target, @reach, old @cue)
-  prove is_cue(received, is_last, @target, @reach, @cue)
 
   output[..ready].copy_from(@line[..ready])
   @splicer.process(edit output[..ready], @cue)
   @line.copy_items(ready, 0, filled - ready)
   @held = filled - ready
   @has_ended = proof_only(is_last)
-  prove @splicer.program + @line[..@held] == received
+  prove @splicer.program + @line[..@held] == (old self).received() + block
   ready
 }
 
@@ -187,8 +183,6 @@ proof fn chosen_in_queue(
     }
 
   claim is_cue(sent + queue, is_last, target, reach, cue)
-
-  crossing.joins(sent, queue)
 }
 
 // A block only changes the cue if it brings the last sample within reach.
@@ -206,6 +200,4 @@ proof fn stays_chosen(
   claim if could_choose == can_choose(received.size + block.size, is_last, target, reach) {
     is_cue(received + block, is_last, target, reach, cue)
   }
-
-  crossing.joins(received, block)
 }

@@ -42,6 +42,8 @@ pub fn run(request: Request, take clip: Clip) -> List<Text> fails Failure {
   header = Header.parse(input.buffered()) catch damage { fail job.damaged("program", damage) }
   splice = job.prepare(request, clip, header.rate)
   var mixer = Mixer(Filter(splice.splicer, splice.target, header.rate))
+
+  // The header has been read before `relay` begins, so its claims can't speak of that read.
   spec header_bytes = input.buffered()[..header_size]
   prove every contents: List<u8> {
     if stdin_holds(contents) {

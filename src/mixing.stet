@@ -55,7 +55,6 @@ pub fn mix(program: F16, gain: Gain, level: F64) -> F16 {
   }
 
   ducked = if value(program).is_finite() { value(program) * fraction(gain) } else { 0.0 }
-  prove if fits(level, gain) { level.abs() <= 2.0 }
   prove if is_within_full_scale(program) and fits(level, gain) {
     (ducked + level).abs() <= 1.0 + 1e-8
   }

@@ -82,7 +82,6 @@ pub fn Splicer.process(edit self, edit block: [F16], cue: Size) {
 
   envelope = with_crossings(@envelope, @previous, block, @position, cue)
   last = block.last() else @previous
-  proof crossing.joins(@program, block)
   @program = proof_only(@program + block)
   overs = mix_span(envelope, @alert, @position, edit block)
   @output = proof_only(@output + block)
