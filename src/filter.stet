@@ -51,6 +51,7 @@ spec fn can_choose(count: Int, has_ended: Bool, target: Int, reach: Int) -> Bool
 // Whether `start` is where ducking has to start in this whole stream: on the nearest crossing if
 // there's one within reach, and otherwise on the next one.
 pub spec fn is_start(program: [F16], target: Int, reach: Int, start: Int?) -> Bool {
+  opaque
   if target < program.size and crosses_near(program, target, reach) {
     is_nearest(silence, program, target, start)
   } else {

@@ -42,9 +42,9 @@ pub fn run(request: Request, take clip: Clip) -> List<Text> fails Failure {
   header = Header.parse(input.buffered()) catch damage { fail job.damaged("program", damage) }
   splice = job.prepare(request, clip, header.rate)
   var mixer = Mixer(Filter(splice.splicer, splice.target, header.rate))
-
-  // The header has been read before `relay` begins, so its claims can't speak of that read.
   spec header_bytes = input.buffered()[..header_size]
+
+  // The header is read before `relay` begins, so its claims don't say that it's the input's.
   prove every contents: List<u8> {
     if stdin_holds(contents) {
       contents.size >= header_size
@@ -54,14 +54,6 @@ pub fn run(request: Request, take clip: Clip) -> List<Text> fails Failure {
   }
 
   relay(edit input, edit mixer)
-  prove every contents: List<u8> {
-    if stdin_holds(contents) {
-      io.holds(input.name, contents)
-        and contents.size >= header_size
-        and contents[..header_size] == header_bytes
-        and capture.rate_in(contents) == header.rate
-    }
-  }
 
   prove every contents: List<u8> {
     if stdin_holds(contents) {
@@ -71,14 +63,14 @@ pub fn run(request: Request, take clip: Clip) -> List<Text> fails Failure {
     }
   }
 
-  prove has_printed(header_bytes, mixer.filter.splicer.output)
+  prove input.buffered().size < sample_size
   prove job.is_set_up(mixer.filter.splicer, request, old clip, header.rate)
   prove mixer.filter.reach == header.rate.ceil_div(80)
-  prove input.buffered().size < sample_size
 
   // Damage is only reported now, so that every whole sample has gone out first.
   body_size = sample_size * mixer.filter.splicer.position + input.buffered().size
   _ = header.count_samples(body_size) catch damage { fail job.damaged("program", damage) }
+  prove io.printed() is some(out) and out.size == header_size + body_size
   job.outcome(mixer.filter.splicer, header.rate)
 }
 

@@ -30,6 +30,7 @@ pub type Splicer {
 // Whether `output` is this whole program with the alert spliced in, however it was cut into blocks.
 // Which crossing to start on is left to the caller.
 pub spec fn is_splice(envelope: Envelope, alert: Alert, program: [F16], output: [F16]) -> Bool {
+  opaque
   output.size == program.size
     and (every at in 0..program.size { is_spliced(envelope, alert, at, program[at], output[at]) })
     and if envelope.start is some(start) {
