@@ -7,7 +7,8 @@
    on one. The ducked span includes the rising ramp, whose last sample needn't be a crossing.
 2. **What is "nearest" in a live stream?** The filter can't wait without limit to see whether a later
    crossing is nearer. It looks 12.5 ms each way, which is enough for any tone of 20 Hz or more, and
-   so runs 25 ms behind its input. If there's no crossing that near, it takes the next one.
+   so runs 25 ms behind its input. If there's no crossing that near, it takes the next one, even
+   if an earlier one was nearer. That's the one case in which rule 3's "nearest" isn't met.
 3. **What gives way when the alert is too loud for the depth?** The alert does. The whole clip is
    turned down until its peak fits above a full-scale program that's been ducked. So a shallow duck
    makes for a quiet alert, even over a quiet program. The tool says by how much.

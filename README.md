@@ -39,27 +39,42 @@ There's one channel, and every number is little-endian. The alert needs the prog
 
 ## What's proved
 
-These hold for the code that splices a block, which both commands use, for any samples and any size
-of block.
+These hold for the whole output of any run of `file` or `live` that succeeds, however the input is
+cut into blocks, as long as a file doesn't change while it's read.
 
+- The output has the program's header, and exactly as many samples. Those outside the ducked span
+  keep their bits. `live` gives as many even if the splice doesn't fit.
+- `file` starts ducking at the crossing that's nearest to `--at` in the whole program, and so does
+  `live` if there's one within 12.5 ms. Otherwise `live` starts at the next one.
+- The gain starts to rise at the first crossing after the alert, and is back up by the last sample.
+- The gain moves by exactly one step on each sample of a ramp, and doesn't move anywhere else.
 - No sample in the ducked span is beyond full scale once it's rounded. That's checked on every
   sample, by a limiter. Wherever the program is itself within full scale, nothing is clipped: the
-  output is the ducked program plus the scaled alert, apart from rounding.
-- The gain moves by exactly one step on each sample of a ramp, and doesn't move anywhere else, even
-  between blocks. The alert only plays while the program is fully ducked.
-- Each ramp begins on a sample where the program is zero or changes sign. The rising one takes the
-  first such sample after the alert.
-- The search of a run of samples finds the crossing that's nearest to the target.
-- Samples outside the ducked span keep their bits, and so do samples that are decoded or encoded.
-- The live filter doesn't lose, repeat or reorder a sample, and holds none for longer than its delay.
-- From a live block's bytes to the output's, nothing allocates, frees, waits or loops forever. Nor
-  does it panic, in a stream of under 2,900 years.
+  output is the ducked program plus the scaled alert, to within 1 part in 2,000 plus 1e-7.
+- All of the alert plays, once, while the program is fully ducked. It's only turned down if its peak
+  doesn't fit, and then just enough. Its scale is never zero, though a very shallow duck makes it
+  tiny.
+- `--at` and `--ramp` are rounded to the nearest sample. The gain falls to the amplitude that's
+  worked out from `--depth`, to within 2^-42 for each sample of the ramp.
 
-## What's only tested
+These hold for each block of a live stream.
 
-- Choosing which samples to search, and so that the start is the nearest crossing in a whole file or
-  stream. Both commands' whole output is compared with a plain model's.
-- The loops that read and write, and so the length of the output as a whole. The live loop's reads
-  and writes aren't covered by the proof about the heap.
-- Turning times and decibels into samples and steps, and turning an alert down no more than it needs.
-- Headers, messages, exit codes, and that a failed run leaves the output file whole.
+- It's answered with every sample that has waited for the delay, which is twice the 12.5 ms.
+- From its bytes to the output's, nothing allocates, frees, waits or loops forever. Nor does it
+  panic, in a stream of under 2,900 years. That limit is checked on every block.
+
+## Where the proofs stop, and what's only tested
+
+- The proofs begin with the options and the alert's samples. Reading the command line and the
+  alert's file is only tested.
+- They end at the bytes that `live` writes to standard output, and that `file` hands to the save.
+  A proof can't see into the save, so it goes by a record that `write` in src/file_mode.stet keeps.
+  That the saved file is just those bytes, and that a failed run leaves it whole, is only tested.
+- They don't say that a run succeeds whenever the splice fits. Both commands' exit codes and whole
+  output are compared with a plain model's, and a script checks ten minutes of audio in Python.
+- They take `pow` on trust, so turning decibels into an amplitude is only tested.
+- Of a program sample that's beyond full scale or isn't a number, they only say that it comes out of
+  the ducked span within full scale. Its level, and the count of such samples, are only tested.
+- The live loop's reads and writes aren't covered by the proof about the heap. That it answers one
+  block before it waits for the next is only tested.
+- So are which headers are refused, what a damaged stream gives, the messages and the exit codes.
