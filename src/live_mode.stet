@@ -81,17 +81,20 @@ fn relay(edit input: io.Reader, edit mixer: Mixer) fails Failure {
   proved require mixer.filter.received().is_empty() and not mixer.filter.has_ended
   claim never uses files except [files.read]
   claim if succeeds {
-    mixer.filter.is_finished() and mixer.filter.is_set_like(old mixer.filter)
-  }
-
-  claim if succeeds {
-    input.buffered().size < sample_size and input.name == (old input).name
+    mixer.filter.is_set_like(old mixer.filter) and input.name == (old input).name
   }
 
   claim never fails :does_not_fit(_)
 
+  // However the input ends, every whole sample that was read goes out, unless a write fails.
   spec header = (old input).buffered()[..header_size]
-  claim if succeeds { has_printed(header, mixer.filter.splicer.output) }
+  claim if not (fails :write_failed(_)) {
+    mixer.filter.is_finished()
+      and has_printed(header, mixer.filter.splicer.output)
+      and input.position() == header_size + sample_size * mixer.filter.splicer.output.size
+      and input.buffered().size < sample_size
+  }
+
   claim every contents: List<u8> {
     if succeeds and io.holds(input.name, contents) and contents.size >= header_size {
       mixer.filter.splicer.program == samples_of_capture(contents)

@@ -1,6 +1,7 @@
 import half { F16 }
 import system { FakeDisk, FakeStdout }
 import ./helpers { capture_of, samples_of }
+import ./model
 
 // Standard input, which hands over its bytes a few at a time, and then closes or breaks.
 shared type Feed { bytes: List<u8> = [], read_size: Size = 1 << 16, breaks: Bool = false }
@@ -34,4 +35,32 @@ test "the samples that are held back still go out when the input breaks" {
     "\"standard input\": the system reported an error"
   )
   expect Stdout.out == input
+}
+
+// At this rate the reach is 13 samples.
+test "every whole sample that came in goes out, wherever and however the input ends" (
+  runs: List<model.Run>,
+  target: u8,
+  read_size: model.RunSize,
+) {
+  (breaks, ends_in_a_sample, is_open_ended) =
+    (each(false, true), each(false, true), each(false, true))
+  (program, clip) = (model.program_of(runs), clip_of([0.25, -0.5]))
+  start = model.live_start(program, target, reach: 13)
+  expected = model.splice(program, clip.samples, start, 12.0, ramp: 2)
+
+  // The writer meant to send one more sample.
+  whole = capture_of(program + [silence], is_open_ended: is_open_ended)
+  Stdin.bytes = copy whole[..whole.size - if ends_in_a_sample { 1 } else { 2 }]
+  Stdin.read_size = read_size
+  Stdin.breaks = breaks
+
+  var failure: Failure? = none
+  _ = run(Request { at: 1ms * target, decibels: 12.0, ramp: 2ms }, clip) catch e { failure = e }
+  model.check(expected, Stdout.out)
+  if breaks or ends_in_a_sample or not is_open_ended {
+    expect failure is some(:bad_input(_))
+  } else {
+    expect (failure is none) == expected.is_complete
+  }
 }
