@@ -42,5 +42,5 @@
   one of the inputs.
 - `file` needs regular files for the program and the output. Pipes are for `live`.
 - `live` checks the options, the alert and the stream's header before it writes anything. If the
-  stream then ends too soon or disagrees with its header, every whole sample is still passed on, and
-  the problem is reported at the end.
+  stream then ends too soon, can't be read any further or disagrees with its header, every whole
+  sample that came in is still passed on, and the problem is reported at the end.

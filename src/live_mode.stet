@@ -38,7 +38,7 @@ pub fn run(request: Request, take clip: Clip) -> List<Text> fails Failure {
   }
 
   var input = io.stdin()
-  _ = fill(edit input, header_size)
+  fill(edit input, header_size)
   header = Header.parse(input.buffered()) catch damage { fail job.damaged("program", damage) }
   splice = job.prepare(request, clip, header.rate)
   var mixer = Mixer(Filter(splice.splicer, splice.target, header.rate))
@@ -106,23 +106,26 @@ fn relay(edit input: io.Reader, edit mixer: Mixer) fails Failure {
   send(input.buffered()[..header_size])
   input.skip(header_size)
 
+  // A read that fails ends the stream, and is reported once the held samples have gone out.
+  var read_failure: Failure? = none
   loop {
     invariant input.name == (old input).name and input.end == system.no_limit
     invariant not mixer.filter.has_ended and mixer.filter.is_set_like(old mixer.filter)
     invariant input.position() == header_size + sample_size * mixer.filter.received().size
     invariant has_printed(header, mixer.filter.splicer.output)
     invariant every contents: List<u8> {
-      if io.holds(input.name, contents) and contents.size >= header_size {
+      if read_failure is none and io.holds(input.name, contents) and contents.size >= header_size {
         input.position() <= contents.size
           and mixer.filter.received() == samples_of_capture(contents[..input.position()])
       }
     }
 
-    count = min(fill(edit input, sample_size) / sample_size, max_block)
+    fill(edit input, sample_size) catch failure { read_failure = failure }
+    count = min(input.buffered().size / sample_size, max_block)
     is_last = count == 0
     spec at = input.position()
     prove every contents: List<u8> {
-      if io.holds(input.name, contents) and contents.size >= header_size {
+      if read_failure is none and io.holds(input.name, contents) and contents.size >= header_size {
         at + input.buffered().size <= contents.size
           and contents[at..at + input.buffered().size] == input.buffered()
           and if is_last { at + input.buffered().size == contents.size }
@@ -130,7 +133,7 @@ fn relay(edit input: io.Reader, edit mixer: Mixer) fails Failure {
     }
 
     prove every contents: List<u8> {
-      if io.holds(input.name, contents) and contents.size >= header_size {
+      if read_failure is none and io.holds(input.name, contents) and contents.size >= header_size {
         samples_of_capture(contents[..at + sample_size * count])
           == mixer.filter.received() + samples_in(input.buffered()[..sample_size * count])
       }
@@ -146,6 +149,8 @@ fn relay(edit input: io.Reader, edit mixer: Mixer) fails Failure {
     input.skip(sample_size * count)
     if is_last { break }
   }
+
+  if read_failure is some(failure) { fail failure }
 }
 
 spec fn stdin_holds(contents: [u8]) -> Bool {
@@ -205,9 +210,9 @@ fn Mixer.process(edit self, block: [u8], is_last: Bool) -> Size {
   sample_size * ready
 }
 
-// Waits for this many bytes, or the end of the input, and returns how many there are.
-fn fill(edit input: io.Reader, size: Size) -> Size fails Failure {
-  input.fill(size) catch e { fail Failure.bad_input("{e}") }
+// Waits for this many bytes, or the end of the input.
+fn fill(edit input: io.Reader, size: Size) fails Failure {
+  _ = input.fill(size) catch e { fail Failure.bad_input("{e}") }
 }
 
 fn send(bytes: [u8]) fails Failure {
