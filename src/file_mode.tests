@@ -13,3 +13,10 @@ test "a program that's cut short after it's opened is refused" {
   io.open_to_write("in").resize(each(0..whole.size))
   expect program.nearest_crossing(0) fails :bad_input(_)
 }
+
+test "a program that's overwritten after it's opened is refused" {
+  io.save("in", capture_of(samples_of([0.5, 0.5, -0.5, 0.5])))
+  program = Program.open("in")
+  io.open_to_write("in").write_at(0, capture_of(samples_of([0.5, -0.5, -0.5, 0.5])))
+  expect program.nearest_crossing(0) fails :bad_input(_)
+}
