@@ -1,6 +1,7 @@
 // These tests run the real main on a simulated machine. Their captures have 1,000 samples a second,
 // so a millisecond is a sample.
 import half { F16 }
+import sim
 import server/scenarios {
   CommandResult, check_all_or_nothing, read_file_bytes, run_command, start_command, becomes_true,
   write_file,
@@ -94,6 +95,33 @@ test "whatever fails, the output is the old one or the new one" with scenarios {
   with_tool(() => {
     write_file("out", "old")
     check_all_or_nothing("file in -o out --at 3ms {settings}")
+  })
+}
+
+test "whenever the program is rewritten, the output is the splice of one version" with scenarios {
+  // This has an earlier crossing, and may be shorter than the program, as long, or longer.
+  other = samples_of([1.0, 1.0, -1.0, -1.0, -1.0, 0.0, 0.0, 0.0, 0.0, 0.0, 0.0, 0.0])
+  rewritten = capture_of(other[..each(10..=12)], is_open_ended: each(false, true))
+  command = "file in -o out --at 3ms {settings}"
+  with_tool(() => {
+    write_file("out", "old")
+    operation = each(1..=40)
+    (outcome, rewrite) = sim.pause_at_file_operation(
+      operation,
+      1m,
+      () => run_command(command),
+      _ => write_file("in", rewritten),
+    )
+
+    if operation == 40 { expect rewrite is none }  // So no operation was left out.
+    output = read_file_bytes("out")
+    if outcome.exit_code == 0 {
+      expect run_command(command).exit_code == 0
+      expect output == capture_of(spliced()) or output == read_file_bytes("out")
+    } else {
+      expect rewrite is not none and outcome.exit_code == 2
+      expect output == copy "old".bytes
+    }
   })
 }
 
