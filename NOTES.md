@@ -41,6 +41,8 @@
   ramp that rounds to no samples, a depth too small to give a step of 2^-42, and an output that's
   one of the inputs.
 - `file` needs regular files for the program and the output. Pipes are for `live`.
+- `file` saves nothing if the program's size or modification time changes while it's being read. So
+  it refuses a capture that's still being recorded.
 - `live` checks the options, the alert and the stream's header before it writes anything. If the
   stream then ends too soon, can't be read any further or disagrees with its header, every whole
   sample that came in is still passed on, and the problem is reported at the end.

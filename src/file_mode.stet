@@ -9,7 +9,8 @@ import ./splicer { Splicer }
 
 const block_size = 1 << 15
 
-type Program { file: io.File, header_bytes: List<u8>, rate: Rate, count: Size }
+// `stat` is from before the file's first read.
+type Program { file: io.File, stat: io.Stat, header_bytes: List<u8>, rate: Rate, count: Size }
   claim @header_bytes.size == header_size
 
 // Whether the file has held `contents` for every read, and that has this program's size.
@@ -125,11 +126,12 @@ fn Program.open(path: Path) -> Program fails Failure {
 
   {
     file = io.open(path)
+    stat = file.stat()
     size = file.size()
     header_bytes = file.read_exact(0, header_size) else fail capture.Damaged.no_header
     header = Header.parse(header_bytes)
     body_size = Size.of(size - header_size) else fail file.error(:changed)
-    Program { file, header_bytes, rate: header.rate, count: header.count_samples(body_size) }
+    Program { file, stat, header_bytes, rate: header.rate, count: header.count_samples(body_size) }
   } catch e {
     fail match e {
       io.Error(error) => Failure.bad_input("{error}")
@@ -138,7 +140,8 @@ fn Program.open(path: Path) -> Program fails Failure {
   }
 }
 
-// Fills `samples` from this position, by way of `bytes`.
+// Fills `samples` from this position, by way of `bytes`. Fails if the file has changed since it was
+// opened, since these samples might not belong with those that were read before.
 fn Program.read(self, at: Size, edit bytes: [u8], edit samples: [F16]) fails Failure {
   require bytes.size == sample_size * samples.size, at + samples.size <= @count
   claim never uses files except [files.read]
@@ -149,9 +152,8 @@ fn Program.read(self, at: Size, edit bytes: [u8], edit samples: [F16]) fails Fai
   }
 
   {
-    if @file.read_at(header_size + sample_size * at, edit bytes) < bytes.size {
-      fail @file.error(:changed)
-    }
+    size = @file.read_at(header_size + sample_size * at, edit bytes)
+    if size < bytes.size or @file.stat() != @stat { fail @file.error(:changed) }
   } catch e {
     fail Failure.bad_input("{e}")
   }
