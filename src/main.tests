@@ -244,6 +244,17 @@ test "a stream that's damaged or too short still has all its samples passed on" 
   })
 }
 
+const turned_down = "splice: the alert was turned down by 6.02 dB, so that it can't clip\n"
+
+test "a stream needn't end for the engineer to hear that its alert is turned down" with scenarios {
+  with_tool(() => {
+    write_file("alert", capture_of(samples_of([1.0])))
+    process = start_command("live --at 1h {settings}")
+    process.type_bytes(capture_of(program(), is_open_ended: true))
+    expect becomes_true(1s, () => process.stderr() == turned_down)
+  })
+}
+
 test "a reader that goes away ends the stream" with scenarios {
   with_tool(() => {
     process = start_command("live --at 3ms {settings}")
