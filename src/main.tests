@@ -255,6 +255,34 @@ test "a stream needn't end for the engineer to hear that its alert is turned dow
   })
 }
 
+type Ending = closed | cut_in_a_sample | reader_gone | interrupted
+
+test "a stream's warnings are each given once, however it ends" with scenarios {
+  // The splice doesn't fit in the program that has no zeros at its end.
+  (ending, zeros, is_loud) = (each(Ending.all), each(0, 30), each(false, true))
+  samples = samples_of([0.0, 4.0] + List.filled(30, F32(0.5)) + List.filled(zeros, F32(0.0)))
+  with_tool(() => {
+    if is_loud { write_file("alert", capture_of(samples_of([1.0]))) }
+    process = start_command("live --at 0s {settings}")
+    process.type_bytes(capture_of(samples, is_open_ended: true))
+    expect becomes_true(1s, () => process.stdout_bytes().size == 16 + 2 * (samples.size - 26))
+    match ending {
+      :closed => {}
+      :cut_in_a_sample => process.type_text("x")
+      :reader_gone => process.close_output()
+      :interrupted => process.signal(:int)
+    }
+
+    if ending != :interrupted { process.close_input() }
+    _ = process.wait_for_exit(1s)
+    expect process.stderr().count(turned_down) == if is_loud { 1 } else { 0 }
+
+    // This count is only known at the end, and a signal leaves no time to give it.
+    expect process.stderr().count("wasn't within full scale at 1 ducked sample,")
+      == if ending == :interrupted { 0 } else { 1 }
+  })
+}
+
 test "a reader that goes away ends the stream" with scenarios {
   with_tool(() => {
     process = start_command("live --at 3ms {settings}")
