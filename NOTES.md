@@ -46,3 +46,5 @@
 - `live` checks the options, the alert and the stream's header before it writes anything. If the
   stream then ends too soon, can't be read any further or disagrees with its header, every whole
   sample that came in is still passed on, and the problem is reported at the end.
+- `live` says that the alert is turned down before it writes anything. It counts the samples beyond
+  full scale at the end, even of a run that fails, and says where it ducked if the run succeeds.

@@ -18,8 +18,8 @@ spec fn Program.is_read_from(self, contents: [u8]) -> Bool {
   io.holds(@file.name, contents) and contents.size == header_size + sample_size * @count
 }
 
-// Saves the output only if the whole splice fits. Returns the lines to show.
-pub fn run(request: Request, take clip: Clip, input: Path, output: Path) -> List<Text> {
+// Saves the output only if the whole splice fits.
+pub fn run(request: Request, take clip: Clip, input: Path, output: Path) {
   claim never uses files except [files.read, io.save_with]
   claim before io.save_with(path, _, _) { path == output }
   claim Program.write_spliced.calls.size <= 1
@@ -55,15 +55,17 @@ pub fn run(request: Request, take clip: Clip, input: Path, output: Path) -> List
     }
   }
 
-  var lines = List<Text>()
+  var outcome = ""
   io.save_with(output, add => {
     _ = program.write_spliced(edit splice.splicer, start, add)
-    lines = job.outcome(splice.splicer, program.rate)
+    outcome = job.outcome(splice.splicer, program.rate)
   }) catch io.Error(e) {
     fail Failure.write_failed("{e}")
   }
 
-  lines
+  job.say(outcome)
+  job.say(job.level_warning(splice.splicer))
+  job.say(job.overs_warning(splice.splicer))
 }
 
 // Passes the header and all of the spliced samples to `add`. The result is those bytes.

@@ -1,6 +1,7 @@
 // Turns what the engineer asked for into samples, and words the outcome.
 
 import half { F16 }
+import io
 import ./capture { Header, Rate, header_size }
 import ./envelope { Ramp, is_ramp_for }
 import ./splicer { Splicer, is_splice, max_position }
@@ -97,8 +98,8 @@ pub fn to_samples(time: Duration, rate: Rate) -> Size? {
   Size.of(try time.micros().mul_div(rate, 1_000_000, :half_even))
 }
 
-// Returns the lines to show once the whole program has been through the splicer.
-pub fn outcome(splicer: Splicer, rate: Rate) -> List<Text> fails Failure {
+// Says where the splice went, once the whole program has been through the splicer.
+pub fn outcome(splicer: Splicer, rate: Rate) -> Text fails Failure {
   claim succeeds == splicer.is_complete()
 
   envelope = splicer.envelope
@@ -109,18 +110,25 @@ pub fn outcome(splicer: Splicer, rate: Rate) -> List<Text> fails Failure {
     fail :does_not_fit("the program ends before its gain is back up")
   }
 
-  var lines: List<Text> = ["ducked at {place(start, rate)}, released at {place(release, rate)}"]
-  if splicer.alert.scale < 1.0 {
-    decibels = -20.0 * splicer.alert.scale.log10()
-    lines.push("the alert was turned down by {decibels.to_fixed(2)} dB, so that it can't clip")
-  }
+  "ducked at {place(start, rate)}, released at {place(release, rate)}"
+}
 
-  if splicer.overs > 0 {
-    count = splicer.overs.with_noun("ducked sample", "ducked samples")
-    lines.push("the program wasn't within full scale at {count}, where the mix may be distorted")
-  }
+// This is known before the first sample is mixed.
+pub fn level_warning(splicer: Splicer) -> Text? {
+  if splicer.alert.scale == 1.0 { return none }
+  decibels = -20.0 * splicer.alert.scale.log10()
+  "the alert was turned down by {decibels.to_fixed(2)} dB, so that it can't clip"
+}
 
-  lines
+pub fn overs_warning(splicer: Splicer) -> Text? {
+  if splicer.overs == 0 { return none }
+  count = splicer.overs.with_noun("ducked sample", "ducked samples")
+  "the program wasn't within full scale at {count}, where the mix may be distorted"
+}
+
+// Shows a line to the engineer, if there is one.
+pub fn say(line: Text?) {
+  if line is some(text) { io.print_error("splice: {text}") }
 }
 
 fn place(position: Size, rate: Rate) -> Text {

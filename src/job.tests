@@ -7,7 +7,8 @@ fn clip_of(values: [F32]) -> Clip { Clip { rate: 1000, samples: samples_of(value
 fn outcome_of(program: [F32], alert: [F32] = [0.5]) -> List<Text> {
   var job = prepare(request, clip_of(alert), 1000), samples = samples_of(program)
   job.splicer.process(edit samples, job.target)
-  outcome(job.splicer, 1000)
+  warnings = [level_warning(job.splicer), overs_warning(job.splicer)].filter_map(line => line)
+  [outcome(job.splicer, 1000)] + warnings
 }
 
 test "a clip is a whole capture" {

@@ -10,8 +10,8 @@ import ./filter { Filter, is_start, max_block }
 import ./job { Clip, Failure, Request }
 import ./splicer { max_position }
 
-// Returns the lines to show once the stream has ended.
-pub fn run(request: Request, take clip: Clip) -> List<Text> fails Failure {
+// What has gone out can't be taken back, so the warnings don't wait for the run to succeed.
+pub fn run(request: Request, take clip: Clip) fails Failure {
   claim never uses files except [files.read]
 
   // What goes out is what came in, with the alert spliced in from the right crossing.
@@ -41,6 +41,7 @@ pub fn run(request: Request, take clip: Clip) -> List<Text> fails Failure {
   fill(edit input, header_size)
   header = Header.parse(input.buffered()) catch damage { fail job.damaged("program", damage) }
   splice = job.prepare(request, clip, header.rate)
+  job.say(job.level_warning(splice.splicer))
   var mixer = Mixer(Filter(splice.splicer, splice.target, header.rate))
   spec header_bytes = input.buffered()[..header_size]
 
@@ -53,7 +54,12 @@ pub fn run(request: Request, take clip: Clip) -> List<Text> fails Failure {
     }
   }
 
-  relay(edit input, edit mixer)
+  relay(edit input, edit mixer) catch failure {
+    job.say(job.overs_warning(mixer.filter.splicer))
+    fail failure
+  }
+
+  job.say(job.overs_warning(mixer.filter.splicer))
 
   prove every contents: List<u8> {
     if stdin_holds(contents) {
@@ -71,7 +77,7 @@ pub fn run(request: Request, take clip: Clip) -> List<Text> fails Failure {
   body_size = sample_size * mixer.filter.splicer.position + input.buffered().size
   _ = header.count_samples(body_size) catch damage { fail job.damaged("program", damage) }
   prove io.printed() is some(out) and out.size == header_size + body_size
-  job.outcome(mixer.filter.splicer, header.rate)
+  job.say(job.outcome(mixer.filter.splicer, header.rate))
 }
 
 // Passes on the header, and then every whole sample, by way of the mixer.

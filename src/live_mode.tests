@@ -56,7 +56,7 @@ test "every whole sample that came in goes out, wherever and however the input e
   Stdin.breaks = breaks
 
   var failure: Failure? = none
-  _ = run(Request { at: 1ms * target, decibels: 12.0, ramp: 2ms }, clip) catch e { failure = e }
+  run(Request { at: 1ms * target, decibels: 12.0, ramp: 2ms }, clip) catch e { failure = e }
   model.check(expected, Stdout.out)
   if breaks or ends_in_a_sample or not is_open_ended {
     expect failure is some(:bad_input(_))

@@ -44,7 +44,7 @@ fn refuse_overwriting(input: Path, output: Path) fails Failure {
   if is_same { fail Failure.bad_input("--out is one of the inputs") }
 }
 
-fn run(options: Options) -> List<Text> fails Failure {
+fn run(options: Options) fails Failure {
   request = Request { at: options.at, decibels: options.depth, ramp: options.ramp }
   clip = read_clip(options.alert.path())
   match options.command {
@@ -63,7 +63,7 @@ fn report(exit_code: u8, message: Str) -> u8 {
 
 fn main() -> u8 {
   options = cli.read<Options>("splice") catch e { return cli.report(e) }
-  lines = run(options) catch failure {
+  run(options) catch failure {
     return match failure {
       :does_not_fit(message) => report(1, message)
       :bad_input(message) => report(2, message)
@@ -71,6 +71,5 @@ fn main() -> u8 {
     }
   }
 
-  for line in lines { io.print_error("splice: {line}") }
   0
 }

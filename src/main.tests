@@ -42,6 +42,18 @@ test "a file is spliced at the nearest crossing" with scenarios {
   })
 }
 
+test "a file's warnings follow where it was spliced" with scenarios {
+  with_tool(() => {
+    write_file("in", capture_of(samples_of([0.0, 4.0, 0.0, 0.0, 0.0])))
+    write_file("alert", capture_of(samples_of([1.0])))
+    expect run_command("file in -o out --at 0s {settings}").stderr.lines() == [
+      "splice: ducked at 0.0000s (sample 0), released at 0.0030s (sample 3)",
+      "splice: the alert was turned down by 6.02 dB, so that it can't clip",
+      "splice: the program wasn't within full scale at 1 ducked sample, where the mix may be distorted",
+    ]
+  })
+}
+
 test "a splice that doesn't fit leaves the output as it was" with scenarios {
   with_tool(() => {
     write_file("out", "old")
