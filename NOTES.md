@@ -14,6 +14,18 @@
    makes for a quiet alert, even over a quiet program. The tool says by how much.
 4. **What is the capture format?** The spec only says that it holds 16-bit floats. README.md defines
    one, with a single channel. If the station has its own, src/capture.stet is the place to change.
+5. **How long may it wait for a crossing?** There's no limit. Silence with a slight DC offset
+   never crosses zero, so ten seconds of it make a live alert ten seconds late, or keep the program
+   ducked for that long, and the run still succeeds. A limit would need an exception to rule 3.
+6. **Should a poor clip be refused or faded?** It's played as it is. One that's all zeros airs no
+   alert, and succeeds. One that starts or stops away from zero clicks. One stray loud sample turns
+   the whole clip down.
+7. **Is a capture that's still being recorded a fair input?** `file` refuses it if it grows during
+   the run. `live < FILE` stops at the size that it had at the start, and doesn't say so. To follow
+   it, pipe `tail -c +1 -f FILE` into `live`.
+8. **Should Ctrl-C finish tidily?** A signal ends the tool at once. `live` drops the 25 ms that it
+   holds, and never says where it ducked. `file` leaves the output as it was, with a hidden, partly
+   written file beside it.
 
 ## Rules that must always hold
 

@@ -17,10 +17,10 @@ Both print this on standard error:
 gain takes to fall, and to rise again. If the alert is too loud to fit over a full-scale program at
 that depth, the whole clip is turned down, and the tool says by how much.
 
-- **`file`** saves the output only if the whole splice fits in the program.
+- **`file`** saves the output only if the whole splice fits, and the program didn't change meanwhile.
 - **`live`** takes blocks of any size, and answers each before it reads the next, a steady 25 ms
   behind. Its output is the same as `file`'s if there's a crossing within 12.5 ms of `--at`.
-  Otherwise it starts at the next crossing.
+  Otherwise it starts at the next crossing, however late that is.
 
 The exit code is 1 if the splice doesn't fit, 2 for a bad option or input, and 3 if the output can't
 be written. On the machine where it was written, an hour of 48 kHz audio takes 0.2 s as a file and
@@ -43,17 +43,19 @@ These hold for the whole output of any run of `file` or `live` that succeeds, ho
 cut into blocks, as long as a file doesn't change while it's read.
 
 - The output has the program's header, and exactly as many samples. Those outside the ducked span
-  keep their bits. `live` gives as many even if the splice doesn't fit.
+  keep their bits. `live` gives as many as it read even if the splice doesn't fit, or its input
+  breaks off.
 - `file` starts ducking at the crossing that's nearest to `--at` in the whole program, and so does
   `live` if there's one within 12.5 ms. Otherwise `live` starts at the next one.
 - The gain starts to rise at the first crossing after the alert, and is back up by the last sample.
+  Both ramps begin on a crossing, but neither has to finish on one.
 - The gain moves by exactly one step on each sample of a ramp, and doesn't move anywhere else.
 - No sample in the ducked span is beyond full scale once it's rounded. That's checked on every
   sample, by a limiter. Wherever the program is itself within full scale, nothing is clipped: the
   output is the ducked program plus the scaled alert, to within 1 part in 2,000 plus 1e-7.
 - All of the alert plays, once, while the program is fully ducked. It's only turned down if its peak
-  doesn't fit, and then just enough. Its scale is never zero, though a very shallow duck makes it
-  tiny.
+  wouldn't fit over a ducked full-scale program, and then just enough. That doesn't mean that it can
+  be heard: a very shallow duck leaves almost no room for it.
 - `--at` and `--ramp` are rounded to the nearest sample. The gain falls to the amplitude that's
   worked out from `--depth`, to within 2^-42 for each sample of the ramp.
 
@@ -70,6 +72,8 @@ These hold for each block of a live stream.
 - They end at the bytes that `live` writes to standard output, and that `file` hands to the save.
   A proof can't see into the save, so it goes by a record that `write` in src/file_mode.stet keeps.
   That the saved file is just those bytes, and that a failed run leaves it whole, is only tested.
+- That `file` refuses a program that changes is only tested. It goes by the file's size and time, so
+  it misses a change that keeps both.
 - They don't say that a run succeeds whenever the splice fits. Both commands' exit codes and whole
   output are compared with a plain model's, and a script checks ten minutes of audio in Python.
 - They take `pow` on trust, so turning decibels into an amplitude is only tested.
@@ -77,4 +81,5 @@ These hold for each block of a live stream.
   the ducked span within full scale. Its level, and the count of such samples, are only tested.
 - The live loop's reads and writes aren't covered by the proof about the heap. That it answers one
   block before it waits for the next is only tested.
-- So are which headers are refused, what a damaged stream gives, the messages and the exit codes.
+- So are which headers are refused, what a damaged stream's samples become, the messages and the
+  exit codes.
