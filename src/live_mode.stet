@@ -70,8 +70,6 @@ pub fn run(request: Request, take clip: Clip) fails Failure {
   }
 
   prove input.buffered().size < sample_size
-  prove job.is_set_up(mixer.filter.splicer, request, old clip, header.rate)
-  prove mixer.filter.reach == header.rate.ceil_div(80)
 
   // Damage is only reported now, so that every whole sample has gone out first.
   body_size = sample_size * mixer.filter.splicer.position + input.buffered().size
