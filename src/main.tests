@@ -1,6 +1,7 @@
-// These tests run the real main on a simulated machine. Their captures have 1,000 samples a second,
-// so a millisecond is a sample.
+// These tests run the real main on a simulated machine. Unless they give a rate, their captures
+// have 1,000 samples a second, so a millisecond is a sample.
 import half { F16 }
+import math { tau }
 import sim
 import server/scenarios {
   CommandResult, check_all_or_nothing, read_file_bytes, run_command, start_command, becomes_true,
@@ -302,4 +303,68 @@ test "a reader that goes away ends the stream" with scenarios {
     process.type_bytes(capture_of(program()))
     expect process.wait_for_exit(1m) == 3
   })
+}
+
+fn cosine(hertz: F64, level: F64, seconds: Int) -> List<F16> {
+  List.filled_by(48_000 * seconds, at => F16.from_f64(level * (tau * hertz * F64(at) / 48e3).cos()))
+}
+
+test "a clip that's cut at its crests doesn't click" with scenarios {
+  arguments = "--alert alert --at 1s --depth 12 --ramp 20ms"
+  input = capture_of(cosine(220.0, 0.2, seconds: 3), 48_000)
+  with_tool(() => {
+    write_file("in", input)
+    write_file("alert", capture_of(cosine(1050.0, 0.7, seconds: 1), 48_000))
+    (_, output, _) = run_live(arguments, input)
+    expect run_command("file in -o out {arguments}").exit_code == 0
+    expect read_file_bytes("out") == output
+
+    levels = output[16..].chunks(2).map(bytes => F16.from_bits(bytes.load_le16(0)).to_f32())
+    for at in 1..levels.size { expect (levels[at] - levels[at - 1]).abs() <= 0.1 }
+  })
+}
+
+// Splices the alert by both commands, which have to give just this output.
+fn expect_splice(arguments: Str, rate: u32, alert: [F32], input: [F32], output: [F32]) {
+  (original, expected) = (capture_of(samples_of(input), rate), capture_of(samples_of(output), rate))
+  with_tool(() => {
+    write_file("in", original)
+    write_file("alert", capture_of(samples_of(alert), rate))
+    expect run_live("--alert alert {arguments}", original) is (0, streamed, _)
+      and streamed == expected
+    expect run_command("file in -o out --alert alert {arguments}").exit_code == 0
+    expect read_file_bytes("out") == expected
+  })
+}
+
+// At 1,600 samples a second, a fade has 3 samples.
+test "both ends of a clip are faded" with scenarios {
+  expect_splice(
+    "--at 0ms --depth 20 --ramp 1.25ms",
+    rate: 1600,
+    alert: [0.5; 8],
+    input: [0.0; 14],
+    output: [0.0, 0.0, 0.125, 0.25, 0.375, 0.5, 0.5, 0.375, 0.25, 0.125, 0.0, 0.0, 0.0, 0.0],
+  )
+}
+
+test "an end that's on zero isn't faded" with scenarios {
+  expect_splice(
+    "--at 0.625ms --depth 400 --ramp 1.25ms",
+    rate: 1600,
+    alert: [each(0.0, -0.0), 0.5, 0.5, 0.5, 0.5, 0.5, 0.5],
+    input: [0.5, 0.0, 0.5, 0.5, 0.5, 0.5, 0.5, 0.5, 0.5, 0.5, 0.0, 0.5, 0.5],
+    output: [0.5, 0.0, 0.0, 0.0, 0.5, 0.5, 0.5, 0.375, 0.25, 0.125, 0.0, 0.5, 0.5],
+  )
+}
+
+test "overlapping fades use the smaller factor, and the faded peak is what has to fit"
+    with scenarios {
+  expect_splice(
+    "--at 0ms --depth 400 --ramp 1.25ms",
+    rate: 1600,
+    alert: [2.0; 3],
+    input: [0.0; 8],
+    output: [0.0, 0.0, 0.5, 1.0, 0.5, 0.0, 0.0, 0.0],
+  )
 }
