@@ -4,6 +4,7 @@ import half { F16 }
 import io
 import ./capture { Header, Rate, header_size }
 import ./envelope { Ramp, is_ramp_for }
+import ./fade { is_faded }
 import ./splicer { Splicer, is_splice, max_position }
 
 // The ways that a run can fail. Each one holds the message for the user.
@@ -54,11 +55,12 @@ pub fn prepare(request: Request, take clip: Clip, rate: Rate) -> Job fails Failu
   Job { splicer, target }
 }
 
-// Whether the splicer plays this clip, with the ramp and the depth that were asked for.
+// Whether the splicer plays this clip, faded, with the ramp and the depth that were asked for.
 pub spec fn is_set_up(splicer: Splicer, request: Request, clip: Clip, rate: Int) -> Bool {
   ramp = splicer.envelope.ramp
   clip.rate == rate
-    and splicer.alert.samples == clip.samples
+    and to_samples(2ms, clip.rate) is some(fade_length)
+    and is_faded(clip.samples, fade_length, splicer.alert.samples)
     and is_rounded(request.ramp, rate, ramp.length)
     and is_ramp_for(ramp.length, F64(10).pow(-request.decibels / 20.0), ramp)
 }

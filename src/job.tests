@@ -1,4 +1,5 @@
 import ./helpers { capture_of, samples_of }
+import ./model
 
 const request = Request { at: 1ms, decibels: 20.0, ramp: 2ms }
 
@@ -44,6 +45,24 @@ test "a job that can't be done is refused before it starts" {
   expect prepare(Request { ..request, decibels: 1e-15 }, clip_of([0.5]), 1000) fails :bad_input(
     "--depth is too small to divide into 2 steps"
   )
+}
+
+// The fades at these rates have 0, 0, 1, 2, 2, 3, 16, 88 and 1,536 samples.
+test "a clip is faded as the model says, at any rate" (runs: List<model.Run>) {
+  rate: Rate = each(1, 250, 251, 750, 1250, 1600, 8000, 44_100, 768_000)
+  samples = model.program_of(runs)
+  expected = model.faded(samples, rate)
+  var alert: List<F16>? = none
+  {
+    alert =
+      prepare(Request { ..request, ramp: 1s }, Clip { rate, samples }, rate).splicer.alert.samples
+  } catch _ {}
+
+  if not samples.is_empty() and samples.all(sample => sample.to_f32().is_finite()) {
+    expect alert == expected
+  } else {
+    expect alert is none
+  }
 }
 
 test "the outcome says where the splice went, and what had to give" {

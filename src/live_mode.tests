@@ -47,7 +47,7 @@ test "every whole sample that came in goes out, wherever and however the input e
     (each(false, true), each(false, true), each(false, true))
   (program, clip) = (model.program_of(runs), clip_of([0.25, -0.5]))
   start = model.live_start(program, target, reach: 13)
-  expected = model.splice(program, clip.samples, start, 12.0, ramp: 2)
+  expected = model.splice(program, model.faded(clip.samples, 1000), start, 12.0, ramp: 2)
 
   // The writer meant to send one more sample.
   whole = capture_of(program + [silence], is_open_ended: is_open_ended)

@@ -160,7 +160,8 @@ fn Case.program(self, zeros: Size) -> List<F16> {
 test "a file is spliced as the model says" (case: Case, zeros: u8) with scenarios {
   samples = case.program(zeros)
   start = if case.at < samples.size { model.nearest(samples, case.at) } else { none }
-  expected = model.splice(samples, case.alert(), start, F64(case.depth), case.ramp)
+  expected =
+    model.splice(samples, model.faded(case.alert(), 1000), start, F64(case.depth), case.ramp)
   with_tool(() => {
     write_file("in", capture_of(samples))
     write_file("alert", capture_of(case.alert()))
@@ -213,7 +214,8 @@ test "a stream is spliced as a file is" with scenarios {
 test "a stream is spliced as the model says" (case: Case, zeros: u8) with scenarios {
   samples = case.program(zeros)
   start = model.live_start(samples, case.at, reach: 13)
-  expected = model.splice(samples, case.alert(), start, F64(case.depth), case.ramp)
+  expected =
+    model.splice(samples, model.faded(case.alert(), 1000), start, F64(case.depth), case.ramp)
   with_tool(() => {
     write_file("alert", capture_of(case.alert()))
     (exit_code, output, _) = run_live(case.settings(), capture_of(samples))

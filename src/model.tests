@@ -45,9 +45,34 @@ pub fn live_start(program: [F16], target: Int, reach: Int) -> Int? {
   copy crossings(program).first_where(at => at >= target)
 }
 
+// Rounds to the nearest sample, and from halfway to the even one.
+pub fn samples_in(milliseconds: Int, rate: Int) -> Int {
+  (whole, rest) = (milliseconds * rate / 1000, milliseconds * rate % 1000)
+  if rest > 500 or (rest == 500 and whole % 2 == 1) { whole + 1 } else { whole }
+}
+
+// Each end is faded by itself, and then each sample takes the smaller of its two factors.
+pub fn faded(clip: [F16], rate: Int) -> List<F16> {
+  length = samples_in(2, rate)
+  (rising, falling) = (fade_in(clip, length), fade_in(clip.reversed(), length).reversed())
+  List.filled_by(clip.size, at => {
+    F16.from_f64(value(clip[at]) * F64(min(rising[at], falling[at])) / F64(length + 1))
+  })
+}
+
+// Returns each sample's factor, times `length + 1`.
+fn fade_in(clip: [F16], length: Int) -> List<Int> {
+  List.filled_by(clip.size, at => if value(clip[0]) != 0.0 and at < length {
+    at + 1
+  } else {
+    length + 1
+  })
+}
+
 // `levels` has none for each sample that has to be copied, and otherwise its exact level.
 pub data Expected { program: List<F16>, levels: List<F64?>, is_complete: Bool }
 
+// The alert has already been faded.
 pub fn splice(program: [F16], alert: [F16], start: Int?, decibels: F64, ramp: Int) -> Expected {
   floor = F64(10).pow(-decibels / 20.0)
   var peak = 0.0
