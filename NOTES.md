@@ -17,9 +17,8 @@
 5. **How long may it wait for a crossing?** There's no limit. Silence with a slight DC offset
    never crosses zero, so ten seconds of it make a live alert ten seconds late, or keep the program
    ducked for that long, and the run still succeeds. A limit would need an exception to rule 3.
-6. **Should a poor clip be refused or faded?** It's played as it is. One that's all zeros airs no
-   alert, and succeeds. One that starts or stops away from zero clicks. One stray loud sample turns
-   the whole clip down.
+6. **Should a poor clip be refused?** One that's all zeros airs no alert, and succeeds. One stray
+   loud sample turns the whole clip down.
 7. **Is a capture that's still being recorded a fair input?** `file` refuses it if it grows during
    the run. `live < FILE` stops at the size that it had at the start, and doesn't say so. To follow
    it, pipe `tail -c +1 -f FILE` into `live`.
@@ -36,6 +35,8 @@
 4. The output has exactly as many samples as the program.
 5. Samples outside the ducked span are copied bit for bit.
 6. Mixing a live block never pauses: it doesn't touch the heap, wait or loop forever.
+7. A fade changes only the 2 ms at its end of the clip, and makes no sample louder. A clip that
+   begins and ends on zero isn't changed by it at all.
 
 ## Other rules
 
@@ -44,7 +45,11 @@
 - Times are rounded to the nearest sample first. If two crossings are then equally near, the earlier
   one is used. The live reach of 12.5 ms is rounded up to whole samples.
 - The steps are equal in amplitude, not in decibels.
-- The alert begins on the sample after the falling ramp's last step. It isn't faded in or out.
+- The alert begins on the sample after the falling ramp's last step.
+- Each end of the clip is faded unless its outermost sample is zero, of either sign. With F samples
+  in 2 ms, the factors from that end inward are 1/(F+1) to F/(F+1), and where the fades overlap the
+  smaller is used alone. Each result is the nearest 16-bit float, or from halfway the even one. The
+  faded clip is the alert from then on. At 250 samples a second or fewer, F is 0 and nothing fades.
 - The gain stays down after the alert for as long as the program doesn't cross zero.
 - In the ducked span, a program sample that's already beyond full scale is ducked and then limited
   if it has to be, and one that's infinite or a NaN counts as silence. The tool says how many there

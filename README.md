@@ -14,8 +14,9 @@ Both print this on standard error:
     splice: ducked at 3.5001s (sample 168006), released at 5.5204s (sample 264977)
 
 `--at` counts from the program's first sample, `--depth` is in decibels, and `--ramp` is how long the
-gain takes to fall, and to rise again. If the alert is too loud to fit over a full-scale program at
-that depth, the whole clip is turned down, and the tool says by how much.
+gain takes to fall, and to rise again. Each end of the clip is faded over 2 ms, unless it's already
+on zero. If the faded clip is too loud to fit over a full-scale program at that depth, all of it is
+turned down, and the tool says by how much.
 
 - **`file`** saves the output only if the whole splice fits, and the program didn't change meanwhile.
 - **`live`** takes blocks of any size, and answers each before it reads the next, a steady 25 ms
@@ -53,6 +54,9 @@ cut into blocks, as long as a file doesn't change while it's read.
 - No sample in the ducked span is beyond full scale once it's rounded. That's checked on every
   sample, by a limiter. Wherever the program is itself within full scale, nothing is clipped: the
   output is the ducked program plus the scaled alert, to within 1 part in 2,000 plus 1e-7.
+- The alert is the clip with each end faded that isn't on zero. A fade changes only the 2 ms at its
+  end, makes no sample louder, and scales each to within 1 part in 2,000 plus 1e-7. The clip's other
+  samples keep their bits.
 - All of the alert plays, once, while the program is fully ducked. It's only turned down if its peak
   wouldn't fit over a ducked full-scale program, and then just enough. That doesn't mean that it can
   be heard: a very shallow duck leaves almost no room for it.
@@ -76,6 +80,7 @@ These hold for each block of a live stream.
   it misses a change that keeps both.
 - They don't say that a run succeeds whenever the splice fits. Both commands' exit codes and whole
   output are compared with a plain model's, and a script checks ten minutes of audio in Python.
+- That a faded sample is the very nearest 16-bit float is only tested.
 - They take `pow` on trust, so turning decibels into an amplitude is only tested.
 - Of a program sample that's beyond full scale or isn't a number, they only say that it comes out of
   the ducked span within full scale. Its level, and the count of such samples, are only tested.

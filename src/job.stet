@@ -50,19 +50,26 @@ pub fn prepare(request: Request, take clip: Clip, rate: Rate) -> Job fails Failu
   if length == 0 { fail :bad_input("--ramp is shorter than one sample") }
   ramp = Ramp.of(length, request.decibels)
     else fail :bad_input("--depth is too small to divide into {length} steps")
-  splicer = Splicer.of(take clip.samples, ramp)
+  var alert = take clip.samples
+  fade.fade_ends(edit alert, to_samples(2ms, rate) else panic("2 ms is in range"))
+  splicer = Splicer.of(alert, ramp)
     else fail :bad_input("the alert has a sample that's infinite or not a number")
   Job { splicer, target }
 }
 
-// Whether the splicer plays this clip, faded, with the ramp and the depth that were asked for.
+// Whether the splicer plays this clip, with the ramp and the depth that were asked for.
 pub spec fn is_set_up(splicer: Splicer, request: Request, clip: Clip, rate: Int) -> Bool {
   ramp = splicer.envelope.ramp
   clip.rate == rate
-    and to_samples(2ms, clip.rate) is some(fade_length)
-    and is_faded(clip.samples, fade_length, splicer.alert.samples)
+    and is_alert_from(clip, splicer.alert.samples)
     and is_rounded(request.ramp, rate, ramp.length)
     and is_ramp_for(ramp.length, F64(10).pow(-request.decibels / 20.0), ramp)
+}
+
+// Whether the alert is this clip with its ends faded over 2 ms.
+spec fn is_alert_from(clip: Clip, alert: [F16]) -> Bool {
+  opaque
+  to_samples(2ms, clip.rate) is some(length) and is_faded(clip.samples, length, alert)
 }
 
 // Whether `output` is the capture `input` with all of the clip spliced in, as was asked, and is

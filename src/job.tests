@@ -68,7 +68,7 @@ test "a clip is faded as the model says, at any rate" (runs: List<model.Run>) {
 test "the outcome says where the splice went, and what had to give" {
   placed = "ducked at 0.0010s (sample 1), released at 0.0040s (sample 4)"
   expect outcome_of([0.0; 6]) == [placed]
-  expect outcome_of([0.0, 0.0, 2.0, 0.0, 0.0, 0.0], alert: [1.0]) == [
+  expect outcome_of([0.0, 0.0, 2.0, 0.0, 0.0, 0.0], alert: [3.0]) == [
     placed,
     "the alert was turned down by 0.92 dB, so that it can't clip",
     "the program wasn't within full scale at 1 ducked sample, where the mix may be distorted",

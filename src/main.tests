@@ -25,7 +25,7 @@ fn spliced() -> List<F16> {
 fn with_tool(scene: fn()) {
   scenarios.run(main, autostart: false, () => {
     write_file("in", capture_of(program()))
-    write_file("alert", capture_of(samples_of([0.125, -0.125])))
+    write_file("alert", capture_of(samples_of([0.375, -0.375])))  // It's faded to a third.
     scene()
   })
 }
@@ -46,7 +46,7 @@ test "a file is spliced at the nearest crossing" with scenarios {
 test "a file's warnings follow where it was spliced" with scenarios {
   with_tool(() => {
     write_file("in", capture_of(samples_of([0.0, 4.0, 0.0, 0.0, 0.0])))
-    write_file("alert", capture_of(samples_of([1.0])))
+    write_file("alert", capture_of(samples_of([3.0])))
     expect run_command("file in -o out --at 0s {settings}").stderr.lines() == [
       "splice: ducked at 0.0000s (sample 0), released at 0.0030s (sample 3)",
       "splice: the alert was turned down by 6.02 dB, so that it can't clip",
@@ -263,7 +263,7 @@ const turned_down = "splice: the alert was turned down by 6.02 dB, so that it ca
 
 test "a stream needn't end for the engineer to hear that its alert is turned down" with scenarios {
   with_tool(() => {
-    write_file("alert", capture_of(samples_of([1.0])))
+    write_file("alert", capture_of(samples_of([3.0])))
     process = start_command("live --at 1h {settings}")
     process.type_bytes(capture_of(program(), is_open_ended: true))
     expect becomes_true(1s, () => process.stderr() == turned_down)
@@ -277,7 +277,7 @@ test "a stream's warnings are each given once, however it ends" with scenarios {
   (ending, zeros, is_loud) = (each(Ending.all), each(0, 30), each(false, true))
   samples = samples_of([0.0, 4.0] + List.filled(30, F32(0.5)) + List.filled(zeros, F32(0.0)))
   with_tool(() => {
-    if is_loud { write_file("alert", capture_of(samples_of([1.0]))) }
+    if is_loud { write_file("alert", capture_of(samples_of([3.0]))) }
     process = start_command("live --at 0s {settings}")
     process.type_bytes(capture_of(samples, is_open_ended: true))
     expect becomes_true(1s, () => process.stdout_bytes().size == 16 + 2 * (samples.size - 26))

@@ -10,7 +10,7 @@ import struct
 import subprocess
 
 RATE, SECONDS, ALERT_SECONDS = 48_000, 600, 8
-TARGET, RAMP, FLOOR = 300 * RATE + 240, 960, 10 ** (-12 / 20)
+TARGET, RAMP, FADE, FLOOR = 300 * RATE + 240, 960, 96, 10 ** (-12 / 20)
 SETTINGS = ["--alert", "alert", "--at", "5m0.005s", "--depth", "12", "--ramp", "20ms"]
 HEADER, BLOCK, DELAY = 16, 2 * 480, 2 * 1200  # in bytes
 
@@ -28,6 +28,11 @@ def capture(frequencies, seconds):
 
 def sample(data, at):
     return struct.unpack_from("<e", data, HEADER + 2 * at)[0]
+
+
+def faded(at):
+    part = min(at + 1, RATE * ALERT_SECONDS - at, FADE + 1)
+    return struct.unpack("<e", struct.pack("<e", sample(alert, at) * part / (FADE + 1)))[0]
 
 
 def is_crossing(at):
@@ -56,7 +61,7 @@ for at in range(start, end):
     steps = min(at - start + 1, RAMP, end - at)
     exact = sample(program, at) * (1 - (1 - FLOOR) * steps / RAMP)
     if start + RAMP <= at < alert_end:
-        exact += sample(alert, at - start - RAMP) * (1 - FLOOR)
+        exact += faded(at - start - RAMP) * (1 - FLOOR)
     assert abs(sample(output, at)) <= 1, at
     assert abs(sample(output, at) - exact) <= abs(exact) / 2047 + 4e-8, at
 
