@@ -370,3 +370,17 @@ test "overlapping fades use the smaller factor, and the faded peak is what has t
     output: [0.0, 0.0, 0.5, 1.0, 0.5, 0.0, 0.0, 0.0],
   )
 }
+
+// The smallest 16-bit float is 6e-8, and a fade rounds that to zero.
+test "a clip that's silent once it's faded is refused, and nothing is written" with scenarios {
+  clip: [F32; 4] = each([0.0; 4], [-0.0, 0.0, 0.0, -0.0], [6e-8, 6e-8, 0.0, -6e-8])
+  arguments = "--alert alert --at 0ms --depth 12 --ramp 1.25ms"
+  input = capture_of(samples_of([0.0; 12]), 1600)
+  with_tool(() => {
+    write_file("in", input)
+    write_file("alert", capture_of(samples_of(clip), 1600))
+    expect run_live(arguments, input) == (2, [], "splice: the alert is silent\n")
+    expect run_command("file in -o out {arguments}") == refusal(2, "the alert is silent")
+    expect read_file_bytes("out") is none
+  })
+}
