@@ -66,10 +66,12 @@ pub spec fn is_set_up(splicer: Splicer, request: Request, clip: Clip, rate: Int)
     and is_ramp_for(ramp.length, F64(10).pow(-request.decibels / 20.0), ramp)
 }
 
-// Whether the alert is this clip with its ends faded over 2 ms.
+// Whether the alert is this clip with its ends faded over 2 ms, and still has something to play.
 spec fn is_alert_from(clip: Clip, alert: [F16]) -> Bool {
   opaque
-  to_samples(2ms, clip.rate) is some(length) and is_faded(clip.samples, length, alert)
+  to_samples(2ms, clip.rate) is some(length)
+    and is_faded(clip.samples, length, alert)
+    and any sample in alert { sample.to_f32() != 0.0 }
 }
 
 // Whether `output` is the capture `input` with all of the clip spliced in, as was asked, and is

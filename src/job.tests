@@ -48,20 +48,20 @@ test "a job that can't be done is refused before it starts" {
 }
 
 // The fades at these rates have 0, 0, 1, 2, 2, 3, 16, 88 and 1,536 samples.
-test "a clip is faded as the model says, at any rate" (runs: List<model.Run>) {
+test "a clip is faded or refused as the model says, at any rate" (runs: List<model.Run>) {
   rate: Rate = each(1, 250, 251, 750, 1250, 1600, 8000, 44_100, 768_000)
-  samples = model.program_of(runs)
-  expected = model.faded(samples, rate)
-  var alert: List<F16>? = none
-  {
-    alert =
-      prepare(Request { ..request, ramp: 1s }, Clip { rate, samples }, rate).splicer.alert.samples
-  } catch _ {}
-
-  if not samples.is_empty() and samples.all(sample => sample.to_f32().is_finite()) {
-    expect alert == expected
+  (slow, clip) = (Request { ..request, ramp: 1s }, Clip { rate, samples: model.program_of(runs) })
+  expected = model.faded(clip.samples, rate)
+  if expected.is_empty() {
+    expect prepare(slow, clip, rate) fails :bad_input("the alert has no samples")
+  } else if expected.any(sample => not sample.to_f32().is_finite()) {
+    expect prepare(slow, clip, rate) fails :bad_input(
+      "the alert has a sample that's infinite or not a number"
+    )
+  } else if expected.all(sample => sample.bits() & 0x7fff == 0) {
+    expect prepare(slow, clip, rate) fails :bad_input("the alert is silent")
   } else {
-    expect alert is none
+    expect prepare(slow, clip, rate).splicer.alert.samples == expected
   }
 }
 
