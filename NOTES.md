@@ -17,8 +17,7 @@
 5. **How long may it wait for a crossing?** There's no limit. Silence with a slight DC offset
    never crosses zero, so ten seconds of it make a live alert ten seconds late, or keep the program
    ducked for that long, and the run still succeeds. A limit would need an exception to rule 3.
-6. **Should a poor clip be refused?** One that's all zeros airs no alert, and succeeds. One stray
-   loud sample turns the whole clip down.
+6. **Should a poor clip be refused?** One stray loud sample turns the whole clip down.
 7. **Is a capture that's still being recorded a fair input?** `file` refuses it if it grows during
    the run. `live < FILE` stops at the size that it had at the start, and doesn't say so. To follow
    it, pipe `tail -c +1 -f FILE` into `live`.
@@ -54,9 +53,9 @@
 - In the ducked span, a program sample that's already beyond full scale is ducked and then limited
   if it has to be, and one that's infinite or a NaN counts as silence. The tool says how many there
   were. Outside the span they're copied like any other.
-- These are refused: an alert that's empty or has a sample that isn't finite, a depth of 0 or less, a
-  ramp that rounds to no samples, a depth too small to give a step of 2^-42, and an output that's
-  one of the inputs.
+- These are refused: an alert that's empty, is all zeros once it's faded or has a sample that isn't
+  finite, a depth of 0 or less, a ramp that rounds to no samples, a depth too small to give a step
+  of 2^-42, and an output that's one of the inputs.
 - `file` needs regular files for the program and the output. Pipes are for `live`.
 - `file` saves nothing if the program's size or modification time changes while it's being read. So
   it refuses a capture that's still being recorded.

@@ -16,7 +16,7 @@ Both print this on standard error:
 `--at` counts from the program's first sample, `--depth` is in decibels, and `--ramp` is how long the
 gain takes to fall, and to rise again. Each end of the clip is faded over 2 ms, unless it's already
 on zero. If the faded clip is too loud to fit over a full-scale program at that depth, all of it is
-turned down, and the tool says by how much.
+turned down, and the tool says by how much. If it's all zeros, it's refused.
 
 - **`file`** saves the output only if the whole splice fits, and the program didn't change meanwhile.
 - **`live`** takes blocks of any size, and answers each before it reads the next, a steady 25 ms
@@ -56,7 +56,7 @@ cut into blocks, as long as a file doesn't change while it's read.
   output is the ducked program plus the scaled alert, to within 1 part in 2,000 plus 1e-7.
 - The alert is the clip with each end faded that isn't on zero. A fade changes only the 2 ms at its
   end, makes no sample louder, and scales each to within 1 part in 2,000 plus 1e-7. The clip's other
-  samples keep their bits.
+  samples keep their bits. At least one sample of the alert isn't zero.
 - All of the alert plays, once, while the program is fully ducked. It's only turned down if its peak
   wouldn't fit over a ducked full-scale program, and then just enough. That doesn't mean that it can
   be heard: a very shallow duck leaves almost no room for it.

@@ -63,6 +63,23 @@ pub fn run(request: Request, take clip: Clip, input: Path, output: Path) {
     fail Failure.write_failed("{e}")
   }
 
+  prove job.is_set_up(splice.splicer, request, old clip, program.rate)
+  prove every contents: List<u8> {
+    if io.holds(input.display(), contents) {
+      splice.splicer.program == samples_of_capture(contents)
+        and splice.splicer.envelope.start == start
+    }
+  }
+
+  prove every contents: List<u8> {
+    if io.holds(input.display(), contents) {
+      every Program.write_spliced(_, splicer, _, _) returned written {
+        identical(splicer, splice.splicer)
+          and job.is_done(request, old clip, contents, written, splice.splicer)
+      }
+    }
+  }
+
   job.say(outcome)
   job.say(job.level_warning(splice.splicer))
   job.say(job.overs_warning(splice.splicer))

@@ -52,6 +52,7 @@ pub fn prepare(request: Request, take clip: Clip, rate: Rate) -> Job fails Failu
     else fail :bad_input("--depth is too small to divide into {length} steps")
   var alert = take clip.samples
   fade.fade_ends(edit alert, to_samples(2ms, rate) else panic("2 ms is in range"))
+  if alert.all(sample => sample.to_f32() == 0.0) { fail :bad_input("the alert is silent") }
   splicer = Splicer.of(alert, ramp)
     else fail :bad_input("the alert has a sample that's infinite or not a number")
   Job { splicer, target }
@@ -59,6 +60,7 @@ pub fn prepare(request: Request, take clip: Clip, rate: Rate) -> Job fails Failu
 
 // Whether the splicer plays this clip, with the ramp and the depth that were asked for.
 pub spec fn is_set_up(splicer: Splicer, request: Request, clip: Clip, rate: Int) -> Bool {
+  opaque
   ramp = splicer.envelope.ramp
   clip.rate == rate
     and is_alert_from(clip, splicer.alert.samples)
