@@ -384,3 +384,85 @@ test "a clip that's silent once it's faded is refused, and nothing is written" w
     expect read_file_bytes("out") is none
   })
 }
+
+const off_time = "splice: the duck is more than 100 ms off time, for want of a zero crossing\n"
+const overdue = "splice: the release is more than 100 ms overdue, for want of a zero crossing\n"
+
+// Joins runs of samples, each given as a level and a size.
+fn runs_of(runs: [(F32, Int)]) -> List<F16> {
+  runs.flat_map(((level, size)) => List.filled(size, F16.from_f32(level)))
+}
+
+// At 800 samples a second, the ramp has 2 samples, and 100 ms has 80.
+const blip = "--alert alert --at 0ms --depth 400 --ramp 2.5ms"
+
+fn with_blip(scene: fn()) {
+  with_tool(() => {
+    write_file("alert", capture_of(samples_of([0.0, 0.5, 0.0]), 800))
+    scene()
+  })
+}
+
+// Splices the blip by both commands, which have to give just this output and these messages.
+fn expect_blip(input: [(F32, Int)], output: [(F32, Int)], stderr: Str) {
+  (original, expected) = (capture_of(runs_of(input), 800), capture_of(runs_of(output), 800))
+  with_blip(() => {
+    write_file("in", original)
+    expect run_live(blip, original) == (0, expected, copy stderr)
+    expect run_command("file in -o out {blip}") == CommandResult { stderr }
+    expect read_file_bytes("out") == expected
+  })
+}
+
+test "a duck that's more than 100 ms late is warned of" with scenarios {
+  (late, stderr) = each(
+    (80, "splice: ducked at 0.1000s (sample 80), released at 0.1062s (sample 85)\n"),
+    (81, "{off_time}splice: ducked at 0.1013s (sample 81), released at 0.1075s (sample 86)\n"),
+  )
+  expect_blip([(0.5, late), (0.0, 9)], [(0.5, late), (0.0, 3), (0.5, 1), (0.0, 5)], stderr)
+}
+
+test "a release that's more than 100 ms late is warned of" with scenarios {
+  (late, stderr) = each(
+    (80, "splice: ducked at 0.0000s (sample 0), released at 0.1062s (sample 85)\n"),
+    (81, "{overdue}splice: ducked at 0.0000s (sample 0), released at 0.1075s (sample 86)\n"),
+  )
+  expect_blip(
+    [(0.0, 1), (0.5, 4 + late), (0.0, 1), (0.5, 2)],
+    [(0.0, 3), (0.5, 1), (0.0, 2 + late), (0.5, 2)],
+    stderr,
+  )
+}
+
+test "if the crossing never comes, a stream is warned while it's open, but a file isn't"
+    with scenarios {
+  (first, warning, in_stream, in_file): (F32, Str, Str, Str) = each(
+    (0.5, off_time, "ends before ducking can start", "never crosses zero"),
+    (
+      0.0,
+      overdue,
+      "ends with no zero crossing after the alert",
+      "ends with no zero crossing after the alert",
+    ),
+  )
+  input = capture_of(runs_of([(first, 1), (0.5, 199)]), 800)
+  with_blip(() => {
+    process = start_command("live {blip}")
+    process.type_bytes(input)
+    expect becomes_true(1s, () => process.stderr() == warning)
+    process.close_input()
+    expect process.wait_for_exit(1s) == 1
+    expect process.stderr() == "{warning}splice: the program {in_stream}\n"
+
+    write_file("in", input)
+    expect run_command("file in -o out {blip}") == refusal(1, "the program {in_file}")
+  })
+}
+
+test "a delay that only the samples held back show is warned of when they go out" with scenarios {
+  input = capture_of(runs_of([(0.5, 100)]), 800)
+  with_blip(() => {
+    expect run_live("{blip} --depth 12", input)
+      == (1, input, "{off_time}splice: the program ends before ducking can start\n")
+  })
+}
