@@ -3,6 +3,7 @@
 import half { F16 }
 import math { tau }
 import sim
+import tasks
 import server/scenarios {
   CommandResult, check_all_or_nothing, read_file_bytes, run_command, start_command, becomes_true,
   write_file,
@@ -464,5 +465,64 @@ test "a delay that only the samples held back show is warned of when they go out
   with_blip(() => {
     expect run_live("{blip} --depth 12", input)
       == (1, input, "{off_time}splice: the program ends before ducking can start\n")
+  })
+}
+
+// At these rates 100 ms has 0, 0, 2, 4, 12 and 25 samples, and each sample is on a millisecond.
+fn each_slow_rate() -> Int { each(1, 5, 25, 40, 125, 250) }
+
+fn Case.settings_at(self, rate: Int) -> Text {
+  (at, ramp) = (Int(@at) * 1000 / rate, @ramp * 1000 / rate)
+  "--alert alert --at {at}ms --depth {@depth} --ramp {ramp}ms"
+}
+
+fn Case.timing(self, rate: Int, start: Int?) -> model.Timing {
+  model.Timing { rate, target: @at, start, alert_end: @ramp + @alert_size }
+}
+
+fn expect_delays(stderr: Str, timing: model.Timing, sent: [F16]) {
+  (earlier, _) = stderr.cut_text("splice: ducked at")
+  expect stderr.count("for want of") == earlier.count("for want of")
+  expect earlier.count(off_time) == if timing.shows_off_time(sent) { 1 } else { 0 }
+  expect earlier.count(overdue) == if timing.shows_overdue(sent) { 1 } else { 0 }
+}
+
+test "a file's delays are warned of as the model says" (case: Case, zeros: u8) with scenarios {
+  (rate, samples) = (each_slow_rate(), case.program(zeros))
+  timing = case.timing(rate, model.nearest(samples, case.at))
+  with_tool(() => {
+    write_file("in", capture_of(samples, u32(rate)))
+    write_file("alert", capture_of(case.alert(), u32(rate)))
+    run = run_command("file in -o out {case.settings_at(rate)}")
+    expect run.exit_code is 0 | 1
+    expect_delays(run.stderr, timing, if run.exit_code == 0 { samples[..] } else { samples[..0] })
+  })
+}
+
+test "a stream's delays are warned of as soon as its output shows them" (
+  case: Case,
+  zeros: u8,
+  block_size: Short,
+) with scenarios {
+  (rate, samples) = (each_slow_rate(), case.program(zeros))
+  reach = rate.ceil_div(80)
+  timing = case.timing(rate, model.live_start(samples, case.at, reach))
+  input = capture_of(samples, u32(rate))
+  with_tool(() => {
+    write_file("alert", capture_of(case.alert(), u32(rate)))
+    process = start_command("live {case.settings_at(rate)}")
+    process.type_bytes(input[..16])
+    for from in 0..samples.size by block_size {
+      to = min(from + block_size, samples.size)
+      process.type_bytes(input[16 + 2 * from..16 + 2 * to])
+      sent = max(to - 2 * reach, 0)
+      _ = tasks.sleep(10ms)
+      expect process.stdout_bytes().size == 16 + 2 * sent
+      expect_delays(process.stderr(), timing, samples[..sent])
+    }
+
+    process.close_input()
+    expect process.wait_for_exit(1s) is some(0 | 1)
+    expect_delays(process.stderr(), timing, samples)
   })
 }

@@ -103,6 +103,23 @@ pub fn splice(program: [F16], alert: [F16], start: Int?, decibels: F64, ramp: In
   Expected { program, levels, is_complete: phase == :done }
 }
 
+// `alert_end` is the sample that follows the alert's last, counted from the start of the duck.
+pub data Timing { rate: Int, target: Int, start: Int?, alert_end: Int }
+
+// Whether these samples, the first of a program, show that the duck is off time.
+pub fn Timing.shows_off_time(self, sent: [F16]) -> Bool {
+  soonest = min(@start else sent.size, sent.size)
+  is_early = soonest < sent.size and @target - soonest > samples_in(100, @rate)
+  is_early or soonest - @target > samples_in(100, @rate)
+}
+
+// Whether they show that the release is overdue.
+pub fn Timing.shows_overdue(self, sent: [F16]) -> Bool {
+  due = (@start else return false) + @alert_end
+  soonest = crossings(sent).first_where(at => at >= due) else sent.size
+  soonest - due > samples_in(100, @rate)
+}
+
 type Phase = waiting | falling | playing | holding | rising | done
 
 // Checks a capture's samples. A mixed one may be off by half of a 16-bit float's last place.
