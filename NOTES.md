@@ -16,7 +16,7 @@
    one, with a single channel. If the station has its own, src/capture.stet is the place to change.
 5. **How long may it wait for a crossing?** There's no limit. Silence with a slight DC offset
    never crosses zero, so ten seconds of it make a live alert ten seconds late, or keep the program
-   ducked for that long, and the run still succeeds. A limit would need an exception to rule 3.
+   ducked for that long, and the run succeeds with a warning. A limit would need an exception to rule 3.
 6. **Should a poor clip be refused?** One stray loud sample turns the whole clip down.
 7. **Is a capture that's still being recorded a fair input?** `file` refuses it if it grows during
    the run. `live < FILE` stops at the size that it had at the start, and doesn't say so. To follow
@@ -36,6 +36,7 @@
 6. Mixing a live block never pauses: it doesn't touch the heap, wait or loop forever.
 7. A fade changes only the 2 ms at its end of the clip, and makes no sample louder. A clip that
    begins and ends on zero isn't changed by it at all.
+8. A run that succeeds warns of a delayed duck or release exactly when that delay is over 100 ms.
 
 ## Other rules
 
@@ -50,6 +51,11 @@
   smaller is used alone. Each result is the nearest 16-bit float, or from halfway the even one. The
   faded clip is the alert from then on. At 250 samples a second or fewer, F is 0 and nothing fades.
 - The gain stays down after the alert for as long as the program doesn't cross zero.
+- The duck's delay is its distance from `--at`, either way, and the release's is counted from the
+  sample that follows the alert's last. 100 ms is rounded to samples, and just that many gives no
+  warning. Each warning is said once at most, before the "ducked at" line, and changes neither the
+  audio nor the exit code. `file` says them only if it succeeds. `live` says each straight after it
+  has written the block that shows it, whether or not the run goes on to succeed.
 - In the ducked span, a program sample that's already beyond full scale is ducked and then limited
   if it has to be, and one that's infinite or a NaN counts as silence. The tool says how many there
   were. Outside the span they're copied like any other.

@@ -23,6 +23,10 @@ turned down, and the tool says by how much. If it's all zeros, it's refused.
   behind. Its output is the same as `file`'s if there's a crossing within 12.5 ms of `--at`.
   Otherwise it starts at the next crossing, however late that is.
 
+Both wait for a crossing for as long as it takes, and warn if the duck is more than 100 ms from
+`--at`, or the release more than 100 ms after the alert. `live` does so as soon as its output shows
+it, even if the crossing never comes.
+
 The exit code is 1 if the splice doesn't fit, 2 for a bad option or input, and 3 if the output can't
 be written. On the machine where it was written, an hour of 48 kHz audio takes 0.2 s as a file and
 0.1 s as a stream, and mixing takes about 10 ns a sample. Only the alert is held in memory whole.

@@ -4,6 +4,7 @@ import half { F16 }
 import io
 import ./capture { Header, Rate, header_size, sample_size, samples_of_capture }
 import ./crossing { is_crossing, is_nearest, silence }
+import ./delays { Watch }
 import ./job { Clip, Failure, Request }
 import ./splicer { Splicer }
 
@@ -80,6 +81,8 @@ pub fn run(request: Request, take clip: Clip, input: Path, output: Path) {
     }
   }
 
+  var watch = Watch(splice.target, program.rate)
+  watch.check(splice.splicer)
   job.say(outcome)
   job.say(job.level_warning(splice.splicer))
   job.say(job.overs_warning(splice.splicer))

@@ -6,6 +6,7 @@ import io
 import system
 import ./capture { Header, header_size, sample_size, samples_in, samples_of_capture }
 import ./crossing { silence }
+import ./delays { Watch }
 import ./filter { Filter, is_start, max_block }
 import ./job { Clip, Failure, Request }
 import ./splicer { max_position }
@@ -43,6 +44,7 @@ pub fn run(request: Request, take clip: Clip) fails Failure {
   splice = job.prepare(request, clip, header.rate)
   job.say(job.level_warning(splice.splicer))
   var mixer = Mixer(Filter(splice.splicer, splice.target, header.rate))
+  var watch = Watch(splice.target, header.rate)
   spec header_bytes = input.buffered()[..header_size]
 
   // The header is read before `relay` begins, so its claims don't say that it's the input's.
@@ -54,7 +56,7 @@ pub fn run(request: Request, take clip: Clip) fails Failure {
     }
   }
 
-  relay(edit input, edit mixer) catch failure {
+  relay(edit input, edit mixer, edit watch) catch failure {
     job.say(job.overs_warning(mixer.filter.splicer))
     fail failure
   }
@@ -78,8 +80,9 @@ pub fn run(request: Request, take clip: Clip) fails Failure {
   job.say(job.outcome(mixer.filter.splicer, header.rate))
 }
 
-// Passes on the header, and then every whole sample, by way of the mixer.
-fn relay(edit input: io.Reader, edit mixer: Mixer) fails Failure {
+// Passes on the header, and then every whole sample, by way of the mixer. A delay is warned of once
+// the samples that show it have gone out.
+fn relay(edit input: io.Reader, edit mixer: Mixer, edit watch: Watch) fails Failure {
   proved require input.position() == 0 and input.end == system.no_limit
   proved require input.buffered().size >= header_size
   proved require mixer.filter.received().is_empty() and not mixer.filter.has_ended
@@ -150,6 +153,7 @@ fn relay(edit input: io.Reader, edit mixer: Mixer) fails Failure {
     size = mixer.process(input.buffered()[..sample_size * count], is_last)
     proof capture.extends(io.printed() else [], mixer.bytes[..size])
     send(mixer.bytes[..size])
+    watch.check(mixer.filter.splicer)
     input.skip(sample_size * count)
     if is_last { break }
   }

@@ -1,0 +1,51 @@
+// Warns the engineer when the wait for a zero crossing puts a ramp far from its time.
+
+import ./capture { Rate }
+import ./job
+import ./splicer { Splicer }
+
+table Delay | warning: Str {
+  duck      | "the duck is more than 100 ms off time, for want of a zero crossing"
+  release   | "the release is more than 100 ms overdue, for want of a zero crossing"
+}
+
+// Remembers which warnings have been given. `target` and `limit` are in samples.
+pub type Watch {
+  pub readonly target: Size,
+  pub readonly limit: Size,
+  pub readonly warned_of_duck: Bool = false,
+  pub readonly warned_of_release: Bool = false,
+}
+
+pub fn Watch.new(target: Size, rate: Rate) -> Watch {
+  Watch { target, limit: job.to_samples(100ms, rate) else panic("100 ms is in range") }
+}
+
+// Gives each warning that the splicer's output so far calls for, unless it has been given before.
+// It only writes or allocates when it does give one.
+pub fn Watch.check(edit self, splicer: Splicer) {
+  if not @warned_of_duck and @is_duck_off_time(splicer) {
+    warn(:duck)
+    @warned_of_duck = true
+  }
+
+  if not @warned_of_release and @is_release_overdue(splicer) {
+    warn(:release)
+    @warned_of_release = true
+  }
+}
+
+// A ramp that hasn't begun can begin no sooner than the splicer's next sample.
+fn Watch.is_duck_off_time(self, splicer: Splicer) -> Bool {
+  start = splicer.envelope.start else return splicer.position - @target > @limit
+  (start - @target).abs() > @limit
+}
+
+fn Watch.is_release_overdue(self, splicer: Splicer) -> Bool {
+  envelope = splicer.envelope
+  start = envelope.start else return false
+  alert_end = start + envelope.ramp.length + envelope.alert_size
+  (envelope.release else splicer.position) - alert_end > @limit
+}
+
+fn warn(delay: Delay) { job.say(delay.warning) }
