@@ -64,6 +64,8 @@ cut into blocks, as long as a file doesn't change while it's read.
 - All of the alert plays, once, while the program is fully ducked. It's only turned down if its peak
   wouldn't fit over a ducked full-scale program, and then just enough. That doesn't mean that it can
   be heard: a very shallow duck leaves almost no room for it.
+- Each warning of a delay is given once if that delay is more than 100 ms, and otherwise not at all.
+  A run of `file` that fails gives neither.
 - `--at` and `--ramp` are rounded to the nearest sample. The gain falls to the amplitude that's
   worked out from `--depth`, to within 2^-42 for each sample of the ramp.
 
@@ -88,7 +90,9 @@ These hold for each block of a live stream.
 - They take `pow` on trust, so turning decibels into an amplitude is only tested.
 - Of a program sample that's beyond full scale or isn't a number, they only say that it comes out of
   the ducked span within full scale. Its level, and the count of such samples, are only tested.
-- The live loop's reads and writes aren't covered by the proof about the heap. That it answers one
-  block before it waits for the next is only tested.
+- The live loop's reads, writes and warnings come between blocks, and aren't covered by the proof
+  about the heap and waiting. That it answers one block before it waits for the next is only tested.
+- The proofs count the calls of `warn` in src/delays.stet. What it prints, and how soon `live` calls
+  it, are only tested.
 - So are which headers are refused, what a damaged stream's samples become, the messages and the
   exit codes.

@@ -37,6 +37,16 @@ pub fn run(request: Request, take clip: Clip, input: Path, output: Path) {
     }
   }
 
+  // A delay is warned of just if it's too long, and the output was saved.
+  claim if fails {
+    delays.has_warned(false, false)
+  } else {
+    any job.outcome(splicer, _) returned _ {
+      job.to_samples(request.at, (old clip).rate) is some(target)
+        and delays.has_warned_of(splicer.envelope, target, (old clip).rate)
+    }
+  }
+
   program = Program.open(input)
   var splice = job.prepare(request, clip, program.rate)
   if splice.target >= program.count {

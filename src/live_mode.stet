@@ -38,6 +38,14 @@ pub fn run(request: Request, take clip: Clip) fails Failure {
     }
   }
 
+  // A delay is warned of just if it's too long.
+  claim if succeeds {
+    any job.outcome(splicer, _) returned _ {
+      job.to_samples(request.at, (old clip).rate) is some(target)
+        and delays.has_warned_of(splicer.envelope, target, (old clip).rate)
+    }
+  }
+
   var input = io.stdin()
   fill(edit input, header_size)
   header = Header.parse(input.buffered()) catch damage { fail job.damaged("program", damage) }
@@ -77,6 +85,14 @@ pub fn run(request: Request, take clip: Clip) fails Failure {
   body_size = sample_size * mixer.filter.splicer.position + input.buffered().size
   _ = header.count_samples(body_size) catch damage { fail job.damaged("program", damage) }
   prove io.printed() is some(out) and out.size == header_size + body_size
+  prove job.is_set_up(mixer.filter.splicer, request, old clip, header.rate)
+  prove every contents: List<u8> {
+    if stdin_holds(contents) and mixer.filter.splicer.is_complete() {
+      io.printed() is some(out)
+        and job.is_done(request, old clip, contents, out, mixer.filter.splicer)
+    }
+  }
+
   job.say(job.outcome(mixer.filter.splicer, header.rate))
 }
 
@@ -86,6 +102,8 @@ fn relay(edit input: io.Reader, edit mixer: Mixer, edit watch: Watch) fails Fail
   proved require input.position() == 0 and input.end == system.no_limit
   proved require input.buffered().size >= header_size
   proved require mixer.filter.received().is_empty() and not mixer.filter.has_ended
+  proved require watch.is_up_to_date(mixer.filter.splicer)
+  proved require not watch.warned_of_duck and not watch.warned_of_release
   claim never uses files except [files.read]
   claim if succeeds {
     mixer.filter.is_set_like(old mixer.filter) and input.name == (old input).name
@@ -110,6 +128,12 @@ fn relay(edit input: io.Reader, edit mixer: Mixer, edit watch: Watch) fails Fail
     }
   }
 
+  claim watch.target == old watch.target and watch.limit == old watch.limit
+  claim if succeeds {
+    watch.is_up_to_date(mixer.filter.splicer)
+      and delays.has_warned(watch.warned_of_duck, watch.warned_of_release)
+  }
+
   send(input.buffered()[..header_size])
   input.skip(header_size)
 
@@ -120,6 +144,9 @@ fn relay(edit input: io.Reader, edit mixer: Mixer, edit watch: Watch) fails Fail
     invariant not mixer.filter.has_ended and mixer.filter.is_set_like(old mixer.filter)
     invariant input.position() == header_size + sample_size * mixer.filter.received().size
     invariant has_printed(header, mixer.filter.splicer.output)
+    invariant watch.target == old watch.target and watch.limit == old watch.limit
+    invariant watch.is_up_to_date(mixer.filter.splicer)
+    invariant delays.has_warned(watch.warned_of_duck, watch.warned_of_release)
     invariant every contents: List<u8> {
       if read_failure is none and io.holds(input.name, contents) and contents.size >= header_size {
         input.position() <= contents.size
@@ -209,6 +236,7 @@ fn Mixer.process(edit self, block: [u8], is_last: Bool) -> Size {
   claim @filter.received() == before.received() + samples_in(block)
   claim @filter.splicer.output == before.splicer.output + samples_in(@bytes[..result])
   claim @filter.is_set_like(before) and @filter.has_ended == is_last
+  claim @filter.splicer.continues(before.splicer)
   claim if is_last { @filter.is_finished() }
 
   count = block.size / sample_size

@@ -102,6 +102,20 @@ pub spec fn Splicer.is_set_like(self, other: Splicer) -> Bool {
   identical(@alert, other.alert) and @envelope.ramp == other.envelope.ramp
 }
 
+// Whether this has carried on from `earlier`, without moving a ramp or putting one in the past.
+pub spec fn Splicer.continues(self, earlier: Splicer) -> Bool {
+  (now, before) = (@envelope, earlier.envelope)
+  @position >= earlier.position
+    and now.ramp == before.ramp
+    and now.alert_size == before.alert_size
+    and is_kept(before.start, now.start, earlier.position)
+    and is_kept(before.release, now.release, earlier.position)
+}
+
+spec fn is_kept(before: Size?, after: Size?, position: Int) -> Bool {
+  if before is none { (after else position) >= position } else { after == before }
+}
+
 // Whether the gain has come all the way back up.
 pub fn Splicer.is_complete(self) -> Bool {
   // It has been ducked, and its last sample went out at full gain.
