@@ -2,35 +2,18 @@
 
 ## Open questions
 
-1. **Where does ducking "end"?** A ramp of a fixed length can't both begin and finish on a zero
-   crossing. The spec says that the gain is raised "at a later zero crossing", so both ramps *begin*
-   on one. The ducked span includes the rising ramp, whose last sample needn't be a crossing.
-2. **What is "nearest" in a live stream?** The filter can't wait without limit to see whether a later
-   crossing is nearer. It looks 12.5 ms each way, which is enough for any tone of 20 Hz or more, and
-   so runs 25 ms behind its input. If there's no crossing that near, it takes the next one, even
-   if an earlier one was nearer. That's the one case in which rule 3's "nearest" isn't met.
-3. **What gives way when the alert is too loud for the depth?** The alert does. The whole clip is
-   turned down until its peak fits above a full-scale program that's been ducked. So a shallow duck
-   makes for a quiet alert, even over a quiet program. The tool says by how much.
-4. **What is the capture format?** The spec only says that it holds 16-bit floats. README.md defines
-   one, with a single channel. If the station has its own, src/capture.stet is the place to change.
-5. **How long may it wait for a crossing?** There's no limit. Silence with a slight DC offset
-   never crosses zero, so ten seconds of it make a live alert ten seconds late, or keep the program
-   ducked for that long, and the run succeeds with a warning. A limit would need an exception to rule 3.
-6. **Should a poor clip be refused?** One stray loud sample turns the whole clip down.
-7. **Is a capture that's still being recorded a fair input?** `file` refuses it if it grows during
-   the run. `live < FILE` stops at the size that it had at the start, and doesn't say so. To follow
-   it, pipe `tail -c +1 -f FILE` into `live`.
-8. **Should Ctrl-C finish tidily?** A signal ends the tool at once. `live` drops the 25 ms that it
-   holds, and never says where it ducked. `file` leaves the output as it was, with a hidden, partly
-   written file beside it.
+1. **May `live` drop or put off a warning if nobody is reading standard error?** It writes a warning
+   of delay between two blocks, and waits for that write as it does for standard output. So if
+   standard error is a full pipe or a stopped terminal, the stream stands still until it's read.
+   Rule 6 is taken to be about the mixing, and not those writes.
 
 ## Rules that must always hold
 
 1. No mixed sample, once rounded to a 16-bit float, is beyond full scale (1.0).
 2. During a ramp the gain moves by exactly one step each sample. It never skips or turns back.
-3. Ducking starts and ends only where the program is zero or changes sign, and starts at the
-   crossing nearest the requested time.
+3. Ducking starts and ends only where the program is zero or changes sign. That's where each ramp
+   begins, and its last sample needn't be a crossing. It starts at the crossing nearest the
+   requested time, except that `live` takes the next one if there's none within 12.5 ms.
 4. The output has exactly as many samples as the program.
 5. Samples outside the ducked span are copied bit for bit.
 6. Mixing a live block never pauses: it doesn't touch the heap, wait or loop forever.
@@ -50,7 +33,11 @@
   in 2 ms, the factors from that end inward are 1/(F+1) to F/(F+1), and where the fades overlap the
   smaller is used alone. Each result is the nearest 16-bit float, or from halfway the even one. The
   faded clip is the alert from then on. At 250 samples a second or fewer, F is 0 and nothing fades.
-- The gain stays down after the alert for as long as the program doesn't cross zero.
+- There's no limit on the wait for a crossing, so the gain stays down after the alert for as long as
+  the program doesn't cross zero.
+- The alert gives way when it's too loud for the depth, even over a quiet program. One stray loud
+  sample turns the whole clip down, with the usual warning.
+- The ducked span includes the rising ramp.
 - The duck's delay is its distance from `--at`, either way, and the release's is counted from the
   sample that follows the alert's last. 100 ms is rounded to samples, and just that many gives no
   warning. Each warning is said once at most, before the "ducked at" line, and changes neither the
@@ -63,8 +50,7 @@
   finite, a depth of 0 or less, a ramp that rounds to no samples, a depth too small to give a step
   of 2^-42, and an output that's one of the inputs.
 - `file` needs regular files for the program and the output. Pipes are for `live`.
-- `file` saves nothing if the program's size or modification time changes while it's being read. So
-  it refuses a capture that's still being recorded.
+- `file` saves nothing if the program's size or modification time changes while it's being read.
 - `live` checks the options, the alert and the stream's header before it writes anything. If the
   stream then ends too soon, can't be read any further or disagrees with its header, every whole
   sample that came in is still passed on, and the problem is reported at the end.

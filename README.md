@@ -31,6 +31,17 @@ The exit code is 1 if the splice doesn't fit, 2 for a bad option or input, and 3
 be written. On the machine where it was written, an hour of 48 kHz audio takes 0.2 s as a file and
 0.1 s as a stream, and mixing takes about 10 ns a sample. Only the alert is held in memory whole.
 
+## Limits
+
+- **A capture that's still being recorded.** `file` refuses it if it grows during the run.
+  `live < FILE` stops at the size that it had at the start, and doesn't say so. To follow it, pipe
+  `tail -c +1 -f FILE` into `live`.
+- **A signal,** such as Ctrl-C, ends the tool at once. `live` drops the 25 ms that it holds, and
+  never says where it ducked. `file` leaves the output as it was, with a hidden, partly written file
+  beside it.
+- **Standard error has to be read.** If it's a full pipe or a stopped terminal when `live` has a
+  warning to give, the stream waits for it.
+
 ## The capture format
 
 There's one channel, and every number is little-endian. The alert needs the program's sample rate.
