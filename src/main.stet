@@ -44,7 +44,20 @@ fn refuse_overwriting(input: Path, output: Path) fails Failure {
   if is_same { fail Failure.bad_input("--out is one of the inputs") }
 }
 
+// A repeat of these would drop an alert. std/cli can only refuse a repeat of every option, and of
+// the others the last one counts. It has already refused any value that looks like an option.
+fn refuse_repeats() fails Failure {
+  arguments = Env.args()
+  options = arguments[..arguments.find_where(argument => argument == "--") else arguments.size]
+  for name in ["--alert", "--at"] {
+    if options.count(option => option.cut('=').0 == name) > 1 {
+      fail Failure.bad_input("{name} was given twice (see --help)")
+    }
+  }
+}
+
 fn run(options: Options) fails Failure {
+  refuse_repeats()
   request = Request { at: options.at, decibels: options.depth, ramp: options.ramp }
   clip = read_clip(options.alert.path())
   match options.command {

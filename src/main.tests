@@ -78,7 +78,7 @@ test "bad files are refused" with scenarios {
       == refusal(2, "the program can't be used: it has fewer samples than its header says")
     expect run_command("file empty -o out --at 0s {settings}")
       == refusal(2, "the program can't be used: it doesn't begin with a capture's header")
-    expect run_command("file in -o out --at 0s {settings} --alert cut")
+    expect run_command("file in -o out --at 0s --alert cut --depth 6 --ramp 2ms")
       == refusal(2, "the alert can't be used: it has fewer samples than its header says")
     expect run_command("file x -o out --at 0s {settings}")
       == refusal(2, "\"x\": no such file or folder")
@@ -95,13 +95,26 @@ test "bad files are refused" with scenarios {
 
 test "bad settings are refused" with scenarios {
   (setting, message) = each(
-    ("--depth 0", "--depth: has to be more than 0 (see --help)"),
-    ("--depth=-12", "--depth: has to be more than 0 (see --help)"),
+    ("--at 0s --depth 0", "--depth: has to be more than 0 (see --help)"),
+    ("--at 0s --depth=-12", "--depth: has to be more than 0 (see --help)"),
     ("--at=-1s", "--at has to be a length of time, such as 250ms, 30s or 1h30m (see --help)"),
-    ("--ramp 0s", "--ramp is shorter than one sample"),
+    ("--at 0s --ramp 0s", "--ramp is shorter than one sample"),
   )
   with_tool(() => {
-    expect run_command("file in -o out --at 0s {settings} {setting}") == refusal(2, message)
+    expect run_command("file in -o out {settings} {setting}") == refusal(2, message)
+  })
+}
+
+test "the alert and its time can't be repeated, but the other options can" with scenarios {
+  command = "file -o out --at 3ms {settings}"
+  with_tool(() => {
+    expect run_command("{command} --alert in in")
+      == refusal(2, "--alert was given twice (see --help)")
+    expect run_command("{command} --at=3ms in") == refusal(2, "--at was given twice (see --help)")
+
+    write_file("--at", capture_of(program()))
+    expect run_command("{command} --depth 6.0206 --ramp 2ms -o out -- --at")
+      == CommandResult { stderr: placed }
   })
 }
 
