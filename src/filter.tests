@@ -1,5 +1,5 @@
 import ./envelope { Ramp }
-import ./helpers { capture_of, samples_of }
+import ./helpers { capture_of, samples_of, track_of }
 import ./model
 
 // At this rate the reach is 5 samples, and the delay is 10.
@@ -8,7 +8,7 @@ const alert: List<F32> = [0.25, -1.0, 0.5]
 
 fn filter_for(target: Size) -> Filter {
   ramp = Ramp.of(4, 12.0) else panic("it's a fair ramp")
-  Filter(Splicer.of(samples_of(alert), ramp) else panic("the clip is finite"), target, rate)
+  Filter(Splicer(track_of(alert), ramp), target, rate)
 }
 
 // Passes the program through in blocks of these sizes, and then of the size `rest`.

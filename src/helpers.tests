@@ -1,6 +1,22 @@
 import half { F16 }
+import ./track { Sound, Track }
 
 pub fn samples_of(values: [F32]) -> List<F16> { values.map(value => F16.from_f32(value)) }
+
+pub fn sound_of(values: [F32]) -> Frozen<Sound> {
+  Frozen.of(Sound.of(samples_of(values)) else panic("the clip is finite"))
+}
+
+// A track of one clip.
+pub fn track_of(values: [F32]) -> Track {
+  var track = Track()
+  track.add_sound(sound_of(values)) catch _ { panic("the clip is short") }
+  track
+}
+
+pub fn written_out(track: Track) -> List<F16> {
+  List.filled_by(track.size, index => track.piece_at(index).sample(index))
+}
 
 // Writes a capture by hand. An open-ended one doesn't say how many samples it has.
 pub fn capture_of(samples: [F16], rate: u32 = 1000, is_open_ended: Bool = false) -> List<u8> {

@@ -6,6 +6,7 @@ import ./capture { Header, Rate, header_size }
 import ./envelope { Ramp, is_ramp_for }
 import ./fade { is_faded }
 import ./splicer { Splicer, is_splice, max_position }
+import ./track { Sound, Track }
 
 // The ways that a run can fail. Each one holds the message for the user.
 pub type Failure = does_not_fit(Text) | bad_input(Text) | write_failed(Text)
@@ -53,9 +54,11 @@ pub fn prepare(request: Request, take clip: Clip, rate: Rate) -> Job fails Failu
   var alert = take clip.samples
   fade.fade_ends(edit alert, to_samples(2ms, rate) else panic("2 ms is in range"))
   if alert.all(sample => sample.to_f32() == 0.0) { fail :bad_input("the alert is silent") }
-  splicer = Splicer.of(alert, ramp)
-    else fail :bad_input("the alert has a sample that's infinite or not a number")
-  Job { splicer, target }
+  sound =
+    Sound.of(alert) else fail :bad_input("the alert has a sample that's infinite or not a number")
+  var track = Track()
+  track.add_sound(Frozen.of(sound)) catch _ { fail :bad_input("the alert is too long") }
+  Job { splicer: Splicer(track, ramp), target }
 }
 
 // Whether the splicer plays this clip, with the ramp and the depth that were asked for.
@@ -63,7 +66,7 @@ pub spec fn is_set_up(splicer: Splicer, request: Request, clip: Clip, rate: Int)
   opaque
   ramp = splicer.envelope.ramp
   clip.rate == rate
-    and is_alert_from(clip, splicer.alert.samples)
+    and is_alert_from(clip, splicer.alert.track.samples)
     and is_rounded(request.ramp, rate, ramp.length)
     and is_ramp_for(ramp.length, F64(10).pow(-request.decibels / 20.0), ramp)
 }

@@ -1,4 +1,4 @@
-import ./helpers { capture_of, samples_of }
+import ./helpers { capture_of, samples_of, written_out }
 import ./model
 
 const request = Request { at: 1ms, decibels: 20.0, ramp: 2ms }
@@ -61,7 +61,7 @@ test "a clip is faded or refused as the model says, at any rate" (runs: List<mod
   } else if expected.all(sample => sample.bits() & 0x7fff == 0) {
     expect prepare(slow, clip, rate) fails :bad_input("the alert is silent")
   } else {
-    expect prepare(slow, clip, rate).splicer.alert.samples == expected
+    expect written_out(prepare(slow, clip, rate).splicer.alert.track) == expected
   }
 }
 

@@ -5,6 +5,7 @@ must not panic
 
 import half { F16 }
 import ./envelope { Floor, Gain, unity }
+import ./track { Track }
 
 const full_scale = F16.from_bits(0x3c00)
 const negative_full_scale = F16.from_bits(0xbc00)
@@ -41,6 +42,12 @@ pub spec fn is_unclipped(mixed: F16, program: F16, gain: Gain, level: F64) -> Bo
   is_close(mixed, value(program) * fraction(gain) + level)
 }
 
+// Whether `mixed` is within full scale, and is unclipped if the program was within it too.
+pub spec fn is_mixed(mixed: F16, program: F16, gain: Gain, level: F64) -> Bool {
+  is_within_full_scale(mixed)
+    and if is_within_full_scale(program) { is_unclipped(mixed, program, gain, level) }
+}
+
 // Rounding to 11 bits is off by at most one part in 2,048, or by 3e-8 next to zero.
 spec fn is_close(rounded: F16, exact: F64) -> Bool {
   (value(rounded) - exact).abs() <= exact.abs() / 2000.0 + 1e-7
@@ -71,19 +78,15 @@ fn to_sample(exact: F64) -> F16 {
   if exact < 0.0 { negative_full_scale } else { full_scale }
 }
 
-// An alert clip, with the one factor that makes it fit over a program that's ducked to `floor`.
-pub type Alert {
-  pub readonly samples: List<F16>,
-  pub readonly scale: F64,
-  pub readonly floor: Floor,
-}
-  claim every sample in @samples { fits(value(sample) * @scale, @floor) }
+// A track, with the one factor that makes it fit over a program that's ducked to `floor`.
+pub type Alert { pub readonly track: Track, pub readonly scale: F64, pub readonly floor: Floor }
+  claim every sample in @track.samples { fits(value(sample) * @scale, @floor) }
 
   // It's never silenced, inverted or turned up.
   claim 0.0 < @scale <= 1.0
 
   // It's only turned down if it's too loud, and then its peak still fills the headroom.
-  claim @scale == 1.0 or any sample in @samples { fills(value(sample), @scale, @floor) }
+  claim @scale == 1.0 or any sample in @track.samples { fills(value(sample), @scale, @floor) }
 
 // Whether a level is too loud for the headroom at this gain, and takes all of it once it's scaled.
 spec fn fills(level: F64, scale: F64, gain: Gain) -> Bool {
@@ -94,35 +97,35 @@ spec fn fills(level: F64, scale: F64, gain: Gain) -> Bool {
 // This is false for an infinity or a NaN.
 pub spec fn is_finite(sample: F16) -> Bool { -65_504.0 <= sample.to_f32() <= 65_504.0 }
 
-// Turns the clip down only if its peak needs that. Returns none if a sample is infinite or a NaN.
-pub fn Alert.fit(take samples: List<F16>, floor: Floor) -> Alert? {
-  claim (result is not none) == every sample in old samples { is_finite(sample) }
-  claim if result is some(alert) { alert.samples == old samples and alert.floor == floor }
-
-  var peak = 0.0
-  for i, sample in samples {
-    invariant 0.0 <= peak <= 65_504.0
-    invariant every k in 0..i { value(samples[k]).abs() <= peak }
-    invariant peak == 0.0 or any k in 0..i { value(samples[k]).abs() == peak }
-
-    size = value(sample).abs()
-    if not (size <= 65_504.0) { return none }
-    if size > peak { peak = size }
-  }
+// Turns the track down only if its peak needs that.
+pub fn Alert.fit(take track: Track, floor: Floor) -> Alert {
+  claim identical(result.track, old track) and result.floor == floor
 
   headroom = 1.0 - fraction(floor)
-  Alert { samples, scale: if peak <= headroom { 1.0 } else { headroom / peak }, floor }
+  scale = if track.peak <= headroom { 1.0 } else { headroom / track.peak }
+  Alert { track, scale, floor }
 }
 
-// The level that one of the clip's samples has to play at. It's silent outside the clip.
+// The level that one of the track's samples has to play at. It's silent outside the track.
 pub spec fn Alert.scaled(self, index: Int) -> F64 {
-  if 0 <= index < @samples.size { F64(@samples[index].to_f32()) * @scale } else { 0.0 }
+  if 0 <= index < @track.size { F64(@track.samples[index].to_f32()) * @scale } else { 0.0 }
 }
 
-pub fn Alert.level(self, index: Size) -> F64 {
-  require index < @samples.size
-  claim fits(result, @floor)
-  claim identical(result, @scaled(index))
+// Mixes the track, from this index to the end of its piece, into a program that's fully ducked.
+// Returns how many of the block's samples that took.
+pub fn Alert.play(self, index: Size, edit block: [F16]) -> Size {
+  require index < @track.size, block.size > 0
+  claim 0 < result <= block.size and index + result <= @track.size
+  claim block[result..] == (old block)[result..]
+  claim every i in 0..result {
+    is_mixed(block[i], (old block)[i], @floor, @scaled(index + i))
+  }
 
-  value(@samples[index]) * @scale
+  piece = @track.piece_at(index)
+  size = min(piece.end - index, block.size)
+  for i in 0..size {
+    block[i] = mix(block[i], @floor, value(piece.sample(index + i)) * @scale)
+  }
+
+  size
 }

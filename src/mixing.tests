@@ -1,12 +1,12 @@
-import ./helpers { samples_of }
+import ./helpers { samples_of, sound_of, track_of }
 
 fn mixed(program: F32, gain: Gain, level: F64) -> F32 {
   mix(F16.from_f32(program), gain, level).to_f32()
 }
 
-fn alert_of(values: [F32], floor: Floor) -> Alert {
-  Alert.fit(samples_of(values), floor) else panic("the clip is finite")
-}
+fn alert_of(values: [F32], floor: Floor) -> Alert { Alert.fit(track_of(values), floor) }
+
+fn Alert.level(self, index: Size) -> F64 { value(@track.piece_at(index).sample(index)) * @scale }
 
 test "a mixed sample is the ducked program plus the alert" {
   expect mixed(0.5, unity / 4, 0.25) == 0.375
@@ -39,8 +39,17 @@ test "a louder alert is turned down as a whole, and no further than it has to be
   expect alert.level(0) == 0.5 * alert.scale
 }
 
-test "an alert has to be finite" {
-  expect Alert.fit(samples_of([0.5, each(F32.nan(), -F32.infinity())]), unity / 2) is none
+test "an alert plays a piece at a time, all turned down by its highest peak" {
+  var track = track_of([0.25, -0.25])
+  track.add_pause(1)
+  track.add_sound(sound_of([1.0]))
+  alert = Alert.fit(track, unity / 2)
+
+  var block = samples_of([0.5; 5])
+  expect alert.play(0, edit block) == 2
+  expect alert.play(2, edit block[2..]) == 1
+  expect alert.play(3, edit block[3..]) == 1
+  expect block == samples_of([0.375, 0.125, 0.25, 0.75, 0.5])
 }
 
 test "the least headroom still leaves some of the loudest alert" {

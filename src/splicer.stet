@@ -5,7 +5,8 @@ must not panic
 import half { F16 }
 import ./crossing { is_crossing, is_first, silence }
 import ./envelope { Envelope, Ramp, unity }
-import ./mixing { Alert, is_unclipped, is_within_full_scale }
+import ./mixing { Alert, is_mixed }
+import ./track { Track }
 
 // Positions are Sizes. At the highest rate, this many samples last for thousands of years.
 pub const max_position = 1 << 56
@@ -41,20 +42,15 @@ pub spec fn is_splice(envelope: Envelope, alert: Alert, program: [F16], output: 
 }
 
 spec fn is_made_for(alert: Alert, envelope: Envelope) -> Bool {
-  alert.floor == envelope.ramp.floor() and alert.samples.size == envelope.alert_size
+  alert.floor == envelope.ramp.floor() and alert.track.size == envelope.alert_size
 }
 
-// Returns none if the clip has a sample that's infinite or a NaN.
-pub fn Splicer.of(take clip: List<F16>, ramp: Ramp) -> Splicer? {
-  claim (result is not none) == every sample in old clip { mixing.is_finite(sample) }
-  claim if result is some(splicer) {
-    splicer.position == 0
-      and splicer.alert.samples == old clip
-      and splicer.envelope == Envelope { ramp, alert_size: (old clip).size }
-  }
+pub fn Splicer.new(take track: Track, ramp: Ramp) -> Splicer {
+  claim result.position == 0 and identical(result.alert.track, old track)
+  claim result.envelope == Envelope { ramp, alert_size: (old track).size }
 
-  alert = try Alert.fit(clip, ramp.floor())
-  Splicer { envelope: Envelope { ramp, alert_size: alert.samples.size }, alert }
+  alert = Alert.fit(track, ramp.floor())
+  Splicer { envelope: Envelope { ramp, alert_size: alert.track.size }, alert }
 }
 
 // Takes the program's next block. Ducking starts at the first crossing at or after `cue`.
@@ -133,15 +129,7 @@ pub spec fn is_spliced(
   output: F16,
 ) -> Bool {
   if not envelope.covers(position) { return output.bits() == program.bits() }
-  is_within_full_scale(output)
-    and if is_within_full_scale(program) {
-      is_unclipped(
-        output,
-        program,
-        envelope.gain_at(position),
-        level_due(envelope, alert, position),
-      )
-    }
+  is_mixed(output, program, envelope.gain_at(position), level_due(envelope, alert, position))
 }
 
 // The whole alert plays once, straight after the falling ramp.
@@ -224,17 +212,20 @@ fn mix_span(envelope: Envelope, alert: Alert, position: Size, edit block: [F16])
   }
 
   overs = block[from..to].count(sample => mixing.is_over(sample))
-  for i in from..to {
-    at = position + i
-    block[i] = mixing.mix(block[i], envelope.gain_at(at), level_at(envelope, alert, at))
+  var next = from
+  while next < to {
+    invariant from <= next <= to and block[next..] == (old block)[next..]
+    invariant every i in 0..next {
+      is_spliced(envelope, alert, position + i, (old block)[i], block[i])
+    }
+
+    if envelope.alert_index(position + next) is some(index) {
+      next += alert.play(index, edit block[next..to])
+    } else {
+      block[next] = mixing.mix(block[next], envelope.gain_at(position + next), 0.0)
+      next += 1
+    }
   }
 
   overs
-}
-
-fn level_at(envelope: Envelope, alert: Alert, position: Int) -> F64 {
-  require alert.samples.size == envelope.alert_size
-  claim identical(result, level_due(envelope, alert, position))
-
-  if envelope.alert_index(position) is some(index) { alert.level(index) } else { 0.0 }
 }

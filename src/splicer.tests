@@ -1,9 +1,9 @@
-import ./helpers { samples_of }
+import ./helpers { samples_of, track_of }
 
 // The gain falls to a half in two steps, and the alert has two samples.
 fn small_splicer() -> Splicer {
   ramp = Ramp { length: 2, step: unity / 4 }
-  Splicer.of(samples_of([0.125, -0.125]), ramp) else panic("the clip is finite")
+  Splicer(track_of([0.125, -0.125]), ramp)
 }
 
 test "a splice, worked by hand, in blocks of any size" {
