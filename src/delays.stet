@@ -61,12 +61,12 @@ pub spec fn Watch.is_up_to_date(self, splicer: Splicer) -> Bool {
 
 // A ramp that hasn't begun can begin no sooner than the splicer's next sample.
 fn Watch.is_duck_off_time(self, splicer: Splicer) -> Bool {
-  start = splicer.envelope.start else return splicer.position - @target > @limit
+  start = splicer.envelopes[0].start else return splicer.position - @target > @limit
   (start - @target).abs() > @limit
 }
 
 fn Watch.is_release_overdue(self, splicer: Splicer) -> Bool {
-  envelope = splicer.envelope
+  envelope = splicer.envelopes[0]
   start = envelope.start else return false
   alert_end = start + envelope.ramp.length + envelope.alert_size
   (envelope.release else splicer.position) - alert_end > @limit

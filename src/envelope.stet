@@ -85,6 +85,9 @@ pub fn Envelope.alert_index(self, position: Int) -> Size? {
 // Returns the first position at which the gain is back at unity, once that's known.
 pub fn Envelope.end(self) -> Int? { try @release + @ramp.length - 1 }
 
+// Returns the position after the rising ramp's last step, where the next cue may start.
+pub fn Envelope.after(self) -> Int? { try @release + @ramp.length }
+
 // Whether this position is in the ducked span.
 pub spec fn Envelope.covers(self, position: Int) -> Bool {
   @start is some(start) and start <= position and if @end() is some(end) { position < end }

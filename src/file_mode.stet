@@ -32,7 +32,7 @@ pub fn run(request: Request, take clip: Clip, input: Path, output: Path) {
       any Program.write_spliced(_, splicer, _, _) returned written {
         job.is_done(request, old clip, contents, written, splicer)
           and job.to_samples(request.at, (old clip).rate) is some(target)
-          and is_nearest(silence, samples_of_capture(contents), target, splicer.envelope.start)
+          and is_nearest(silence, samples_of_capture(contents), target, splicer.envelopes[0].start)
       }
     }
   }
@@ -43,7 +43,7 @@ pub fn run(request: Request, take clip: Clip, input: Path, output: Path) {
   } else {
     any job.outcome(splicer, _) returned _ {
       job.to_samples(request.at, (old clip).rate) is some(target)
-        and delays.has_warned_of(splicer.envelope, target, (old clip).rate)
+        and delays.has_warned_of(splicer.envelopes[0], target, (old clip).rate)
     }
   }
 
@@ -78,7 +78,7 @@ pub fn run(request: Request, take clip: Clip, input: Path, output: Path) {
   prove every contents: List<u8> {
     if io.holds(input.display(), contents) {
       splice.splicer.program == samples_of_capture(contents)
-        and splice.splicer.envelope.start == start
+        and splice.splicer.envelopes[0].start == start
     }
   }
 
@@ -108,7 +108,9 @@ fn Program.write_spliced(
   require splicer.position == 0
   claim if succeeds { capture.is_capture(result, @header_bytes, splicer.output) }
   claim if succeeds {
-    splicer.position == @count and splicer.starts_from(start) and splicer.is_set_like(old splicer)
+    splicer.position == @count
+      and splicer.starts_from(0, start)
+      and splicer.is_set_like(old splicer)
   }
 
   claim every contents: List<u8> {
@@ -130,7 +132,11 @@ fn Program.write_spliced(
 
     size = min(block_size, @count - splicer.position)
     @read(splicer.position, edit bytes[..sample_size * size], edit samples[..size])
-    splicer.process(edit samples[..size], cue: start)
+    var done = 0
+    while done < size {
+      done += splicer.process(edit samples[done..size], aim: start)
+    }
+
     capture.encode(samples[..size], edit bytes[..sample_size * size])
     proof capture.extends(written, bytes[..sample_size * size])
     write(bytes[..sample_size * size], add, edit written)

@@ -9,7 +9,7 @@ must not panic
 import half { F16 }
 import ./capture { Rate }
 import ./crossing { is_crossing, is_first, is_nearest, silence }
-import ./splicer { Splicer, follows, is_spliced, max_position }
+import ./splicer { Splicer, max_position }
 
 pub const max_block = 1 << 15
 
@@ -20,7 +20,7 @@ pub type Filter {
   pub readonly splicer: Splicer,
   pub readonly target: Size,
   pub readonly reach: u16,
-  pub readonly cue: Size,  // the target, until a crossing is found within reach of it
+  pub readonly aim: Size,  // the target, until a crossing is found within reach of it
   line: List<F16>,         // the samples that are held back, and then room for a block
   held: Size = 0,
   pub readonly has_ended: ProofOnly<Bool> = proof_only(false),
@@ -30,17 +30,17 @@ pub type Filter {
   // Until the stream ends, it holds back as much as the delay allows.
   claim @held == if @has_ended { 0 } else { min(@splicer.position + @held, 2 * @reach) }
 
-  // The cue was never moved too late for the splicer to use it.
-  claim @splicer.starts_from(@cue)
-  claim is_cue(@splicer.program + @line[..@held], @has_ended, @target, @reach, @cue)
+  // The aim was never moved too late for the splicer to use it.
+  claim @splicer.starts_from(0, @aim)
+  claim is_aim(@splicer.program + @line[..@held], @has_ended, @target, @reach, @aim)
 
-// Whether `cue` is right for the samples that have come in so far. It's the target until all those
+// Whether `aim` is right for the samples that have come in so far. It's the target until all those
 // within reach are there, and then it's the nearest crossing among them, if there is one.
-pub spec fn is_cue(received: [F16], has_ended: Bool, target: Int, reach: Int, cue: Int) -> Bool {
+pub spec fn is_aim(received: [F16], has_ended: Bool, target: Int, reach: Int, aim: Int) -> Bool {
   if can_choose(received.size, has_ended, target, reach) and crosses_near(received, target, reach) {
-    is_nearest(silence, received, target, cue)
+    is_nearest(silence, received, target, aim)
   } else {
-    cue == target
+    aim == target
   }
 }
 
@@ -73,7 +73,7 @@ pub fn Filter.new(take splicer: Splicer, target: Size, rate: Rate) -> Filter {
 
   reach = u16(rate.ceil_div(reaches_per_second))
   line = List.filled(2 * Int(reach) + max_block, silence)
-  Filter { splicer, target, reach, cue: target, line }
+  Filter { splicer, target, reach, aim: target, line }
 }
 
 pub fn Filter.delay(self) -> Size {
@@ -96,7 +96,7 @@ pub spec fn Filter.is_set_like(self, other: Filter) -> Bool {
 // Whether all that came in has been spliced, and from the right crossing.
 pub spec fn Filter.is_finished(self) -> Bool {
   @splicer.program == @received()
-    and is_start(@splicer.program, @target, @reach, @splicer.envelope.start)
+    and is_start(@splicer.program, @target, @reach, @splicer.envelopes[0].start)
 }
 
 // Takes the next block, and returns how many samples it put at the start of `output`. After the
@@ -114,20 +114,11 @@ pub fn Filter.process(edit self, block: [F16], is_last: Bool, edit output: [F16]
   claim result == if is_last { queue.size } else { max(queue.size - @delay(), 0) }
   claim @waiting() == queue[result..] and @delay() == old @delay()
 
-  // Those that go out are spliced.
+  // Those that go out are spliced, since a Splicer claims that of its whole output.
   spec before = old @splicer
   claim @splicer.position == before.position + result
-  claim follows(
-    before.envelope,
-    @splicer.envelope,
-    before.previous,
-    queue[..result],
-    before.position,
-    @cue,
-  )
-  claim every i in 0..result {
-    is_spliced(@splicer.envelope, @splicer.alert, before.position + i, queue[i], output[i])
-  }
+  claim @splicer.continues(before)
+  claim @splicer.program == before.program + queue[..result]
 
   // The next block carries on from this one.
   claim @is_set_like(old self) and @has_ended == is_last
@@ -136,26 +127,27 @@ pub fn Filter.process(edit self, block: [F16], is_last: Bool, edit output: [F16]
   claim @splicer.output == before.output + output[..result]
 
   // By the end of the stream, it has started on the right crossing.
-  claim is_cue(@received(), is_last, @target, @reach, @cue)
+  claim is_aim(@received(), is_last, @target, @reach, @aim)
   claim if is_last { @is_finished() }
 
   filled = @held + block.size
   ready = if is_last { filled } else { max(filled - @delay(), 0) }
   @line[@held..filled].copy_from(block)
 
-  // The cue is chosen once, as soon as all of the samples within reach have come in.
+  // The aim is chosen once, as soon as all of the samples within reach have come in.
   offset = @target - @splicer.position
   last_needed = offset + @reach
   if @held <= last_needed and (last_needed < filled or (is_last and offset < filled)) {
     found = crossing.nearest(@splicer.previous, @line[..filled], offset)
-    if found is some(at) and (at - offset).abs() <= @reach { @cue = @splicer.position + at }
-    proof chosen_in_queue(before.program, queue, is_last, @target, @reach, found, @cue)
+    if found is some(at) and (at - offset).abs() <= @reach { @aim = @splicer.position + at }
+    proof chosen_in_queue(before.program, queue, is_last, @target, @reach, found, @aim)
   }
 
-  proof stays_chosen((old self).received(), block, is_last, @target, @reach, old @cue)
+  proof stays_chosen((old self).received(), block, is_last, @target, @reach, old @aim)
 
   output[..ready].copy_from(@line[..ready])
-  @splicer.process(edit output[..ready], @cue)
+  var sent = 0
+  while sent < ready { sent += @splicer.process(edit output[sent..ready], @aim) }
   @line.copy_items(ready, 0, filled - ready)
   @held = filled - ready
   @has_ended = proof_only(is_last)
@@ -171,34 +163,34 @@ proof fn chosen_in_queue(
   target: Int,
   reach: Int,
   found: Int?,
-  cue: Int,
+  aim: Int,
 ) {
   require reach >= 0, sent.is_empty() or sent.size <= target - reach
   require can_choose(sent.size + queue.size, is_last, target, reach)
   require is_nearest(sent.last() else silence, queue, target - sent.size, found)
-  require cue
+  require aim
     == if found is some(at) and (sent.size + at - target).abs() <= reach {
       sent.size + at
     } else {
       target
     }
 
-  claim is_cue(sent + queue, is_last, target, reach, cue)
+  claim is_aim(sent + queue, is_last, target, reach, aim)
 }
 
-// A block only changes the cue if it brings the last sample within reach.
+// A block only changes the aim if it brings the last sample within reach.
 proof fn stays_chosen(
   received: [F16],
   block: [F16],
   is_last: Bool,
   target: Int,
   reach: Int,
-  cue: Int,
+  aim: Int,
 ) {
-  require reach >= 0, is_cue(received, false, target, reach, cue)
+  require reach >= 0, is_aim(received, false, target, reach, aim)
 
   spec could_choose = can_choose(received.size, false, target, reach)
   claim if could_choose == can_choose(received.size + block.size, is_last, target, reach) {
-    is_cue(received + block, is_last, target, reach, cue)
+    is_aim(received + block, is_last, target, reach, aim)
   }
 }

@@ -1,5 +1,5 @@
 import ./envelope { Ramp }
-import ./helpers { capture_of, samples_of, track_of }
+import ./helpers { capture_of, samples_of, splicer_of }
 import ./model
 
 // At this rate the reach is 5 samples, and the delay is 10.
@@ -8,7 +8,7 @@ const alert: List<F32> = [0.25, -1.0, 0.5]
 
 fn filter_for(target: Size) -> Filter {
   ramp = Ramp.of(4, 12.0) else panic("it's a fair ramp")
-  Filter(Splicer(track_of(alert), ramp), target, rate)
+  Filter(splicer_of([(target, alert)], ramp), target, rate)
 }
 
 // Passes the program through in blocks of these sizes, and then of the size `rest`.
@@ -30,7 +30,7 @@ fn start_with_zeros_at(zeros: [Int], target: Size, block_size: Size) -> Size? {
   var filter = filter_for(target)
   program = List.filled_by(40, at => F16.from_f32(if zeros.has(at) { 0.0 } else { 0.5 }))
   _ = filter.run(program, [], block_size)
-  filter.splicer.envelope.start
+  filter.splicer.envelopes[0].start
 }
 
 test "it starts at the nearest crossing within reach, or else at the next one" {

@@ -1,4 +1,7 @@
 import half { F16 }
+import ./envelope { Ramp }
+import ./mixing { Alert }
+import ./splicer { Cue, Splicer }
 import ./track { Sound, Track }
 
 pub fn samples_of(values: [F32]) -> List<F16> { values.map(value => F16.from_f32(value)) }
@@ -12,6 +15,24 @@ pub fn track_of(values: [F32]) -> Track {
   var track = Track()
   track.add_sound(sound_of(values)) catch _ { panic("the clip is short") }
   track
+}
+
+// Each cue is given as its target and its one clip.
+pub fn splicer_of(cues: [(Size, List<F32>)], ramp: Ramp) -> Splicer {
+  made = cues.map(((target, clip)) => {
+    Cue { line: none, target, alert: Alert.fit(track_of(clip), ramp.floor()) }
+  })
+
+  Splicer(made, ramp)
+}
+
+// Passes a whole block through the splicer, with each cue aimed at its target.
+pub fn splice_block(edit splicer: Splicer, edit block: [F16]) {
+  var done = 0
+  while done < block.size {
+    aim = splicer.cues.get(splicer.finished)?.target else 0
+    done += splicer.process(edit block[done..], aim)
+  }
 }
 
 pub fn written_out(track: Track) -> List<F16> {

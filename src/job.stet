@@ -5,7 +5,8 @@ import io
 import ./capture { Header, Rate, header_size }
 import ./envelope { Ramp, is_ramp_for }
 import ./fade { is_faded }
-import ./splicer { Splicer, is_splice, max_position }
+import ./mixing { Alert }
+import ./splicer { Cue, Splicer, is_splice, max_position }
 import ./track { Sound, Track }
 
 // The ways that a run can fail. Each one holds the message for the user.
@@ -58,15 +59,16 @@ pub fn prepare(request: Request, take clip: Clip, rate: Rate) -> Job fails Failu
     Sound.of(alert) else fail :bad_input("the alert has a sample that's infinite or not a number")
   var track = Track()
   track.add_sound(Frozen.of(sound)) catch _ { fail :bad_input("the alert is too long") }
-  Job { splicer: Splicer(track, ramp), target }
+  cue = Cue { line: none, target, alert: Alert.fit(track, ramp.floor()) }
+  Job { splicer: Splicer([cue], ramp), target }
 }
 
 // Whether the splicer plays this clip, with the ramp and the depth that were asked for.
 pub spec fn is_set_up(splicer: Splicer, request: Request, clip: Clip, rate: Int) -> Bool {
   opaque
-  ramp = splicer.envelope.ramp
+  ramp = splicer.ramp
   clip.rate == rate
-    and is_alert_from(clip, splicer.alert.track.samples)
+    and is_alert_from(clip, splicer.cues[0].alert.track.samples)
     and is_rounded(request.ramp, rate, ramp.length)
     and is_ramp_for(ramp.length, F64(10).pow(-request.decibels / 20.0), ramp)
 }
@@ -93,8 +95,8 @@ pub spec fn is_done(
     and output[..header_size] == input[..header_size]
     and is_set_up(splicer, request, clip, capture.rate_in(input))
     and is_splice(
-      splicer.envelope,
-      splicer.alert,
+      splicer.cues,
+      splicer.envelopes,
       capture.samples_of_capture(input),
       capture.samples_of_capture(output),
     )
@@ -118,7 +120,7 @@ pub fn to_samples(time: Duration, rate: Rate) -> Size? {
 pub fn outcome(splicer: Splicer, rate: Rate) -> Text fails Failure {
   claim succeeds == splicer.is_complete()
 
-  envelope = splicer.envelope
+  envelope = splicer.envelopes[0]
   start = envelope.start else fail :does_not_fit("the program ends before ducking can start")
   release = envelope.release
     else fail :does_not_fit("the program ends with no zero crossing after the alert")
@@ -131,8 +133,8 @@ pub fn outcome(splicer: Splicer, rate: Rate) -> Text fails Failure {
 
 // This is known before the first sample is mixed.
 pub fn level_warning(splicer: Splicer) -> Text? {
-  if splicer.alert.scale == 1.0 { return none }
-  decibels = -20.0 * splicer.alert.scale.log10()
+  if splicer.cues[0].alert.scale == 1.0 { return none }
+  decibels = -20.0 * splicer.cues[0].alert.scale.log10()
   "the alert was turned down by {decibels.to_fixed(2)} dB, so that it can't clip"
 }
 

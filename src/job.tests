@@ -7,7 +7,7 @@ fn clip_of(values: [F32]) -> Clip { Clip { rate: 1000, samples: samples_of(value
 
 fn outcome_of(program: [F32], alert: [F32] = [0.5]) -> List<Text> {
   var job = prepare(request, clip_of(alert), 1000), samples = samples_of(program)
-  job.splicer.process(edit samples, job.target)
+  _ = job.splicer.process(edit samples, job.target)
   warnings = [level_warning(job.splicer), overs_warning(job.splicer)].filter_map(line => line)
   [outcome(job.splicer, 1000)] + warnings
 }
@@ -61,7 +61,7 @@ test "a clip is faded or refused as the model says, at any rate" (runs: List<mod
   } else if expected.all(sample => sample.bits() & 0x7fff == 0) {
     expect prepare(slow, clip, rate) fails :bad_input("the alert is silent")
   } else {
-    expect written_out(prepare(slow, clip, rate).splicer.alert.track) == expected
+    expect written_out(prepare(slow, clip, rate).splicer.cues[0].alert.track) == expected
   }
 }
 

@@ -25,7 +25,7 @@ pub fn run(request: Request, take clip: Clip) fails Failure {
             samples_of_capture(contents),
             target,
             (old clip).rate.ceil_div(80),
-            splicer.envelope.start,
+            splicer.envelopes[0].start,
           )
       }
     }
@@ -42,7 +42,7 @@ pub fn run(request: Request, take clip: Clip) fails Failure {
   claim if succeeds {
     any job.outcome(splicer, _) returned _ {
       job.to_samples(request.at, (old clip).rate) is some(target)
-        and delays.has_warned_of(splicer.envelope, target, (old clip).rate)
+        and delays.has_warned_of(splicer.envelopes[0], target, (old clip).rate)
     }
   }
 

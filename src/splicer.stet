@@ -1,4 +1,4 @@
-// Splices the alert into a program that arrives in blocks of any size, in place.
+// Splices each cue's alert in turn into a program that arrives in blocks of any size, in place.
 
 must not panic
 
@@ -6,34 +6,57 @@ import half { F16 }
 import ./crossing { is_crossing, is_first, silence }
 import ./envelope { Envelope, Ramp, unity }
 import ./mixing { Alert, is_mixed }
-import ./track { Track }
 
 // Positions are Sizes. At the highest rate, this many samples last for thousands of years.
 pub const max_position = 1 << 56
 
+// `target` is the requested time, in samples. `line` is the cue's line, if it's from a sheet.
+pub data Cue { line: Size?, target: Size, alert: Alert }
+
 pub type Splicer {
-  pub readonly alert: Alert,
-  pub readonly envelope: Envelope,
-  pub readonly position: Size = 0,       // how many samples it has been through
-  pub readonly previous: F16 = silence,  // the last of those, as it was before mixing
-  // how many in the ducked span weren't within full scale to begin with
+  pub readonly cues: List<Cue>,
+  pub readonly ramp: Ramp,
+  pub readonly envelopes: List<Envelope>,  // one for each cue
+  pub readonly finished: Size = 0,         // how many cues are over, so it's the next one's turn
+  pub readonly position: Size = 0,         // how many samples it has been through
+  pub readonly previous: F16 = silence,    // the last of those, as it was before mixing
+  // how many in the ducked spans weren't within full scale to begin with
   pub readonly overs: Size = 0,
 
   // Every sample that has come in, and every one that has gone out. Only proofs keep these.
   pub readonly program: ProofOnly<List<F16>> = proof_only([]),
   pub readonly output: ProofOnly<List<F16>> = proof_only([]),
 }
-  claim is_made_for(@alert, @envelope)
+  claim @finished <= @cues.size == @envelopes.size
+  claim every index in 0..@cues.size { is_made_for(@cues[index].alert, @ramp, @envelopes[index]) }
+  claim is_progress(@envelopes, @finished, @position)
   claim @overs <= @position
   claim @position == @program.size and @previous == (@program.last() else silence)
-  claim is_splice(@envelope, @alert, @program, @output)
+  claim is_splice(@cues, @envelopes, @program, @output)
 
-// Whether `output` is this whole program with the alert spliced in, however it was cut into blocks.
-// Which crossing to start on is left to the caller.
-pub spec fn is_splice(envelope: Envelope, alert: Alert, program: [F16], output: [F16]) -> Bool {
+// Whether `output` is this whole program with the cues spliced in, however it was cut into blocks.
+// Which crossing each one starts on is left to the caller.
+pub spec fn is_splice(cues: [Cue], envelopes: [Envelope], program: [F16], output: [F16]) -> Bool {
   opaque
   output.size == program.size
-    and (every at in 0..program.size { is_spliced(envelope, alert, at, program[at], output[at]) })
+    and envelopes.size == cues.size
+    and (every index in 0..cues.size {
+      is_played(envelopes[index], cues[index].alert, program, output)
+        and waits_its_turn(envelopes, index)
+    })
+    and every at in 0..program.size {
+      output[at].bits() == program[at].bits()
+        or any index in 0..cues.size { envelopes[index].covers(at) }
+    }
+}
+
+// Whether the envelope's ramps begin on crossings, and its span has the alert mixed in.
+spec fn is_played(envelope: Envelope, alert: Alert, program: [F16], output: [F16]) -> Bool {
+  opaque
+  output.size == program.size
+    and (every at in 0..program.size {
+      if envelope.covers(at) { is_spliced(envelope, alert, at, program[at], output[at]) }
+    })
     and if envelope.start is some(start) {
       alert_end = start + envelope.ramp.length + envelope.alert_size
       is_crossing(silence, program, start)
@@ -41,87 +64,139 @@ pub spec fn is_splice(envelope: Envelope, alert: Alert, program: [F16], output: 
     }
 }
 
-spec fn is_made_for(alert: Alert, envelope: Envelope) -> Bool {
-  alert.floor == envelope.ramp.floor() and alert.track.size == envelope.alert_size
+spec fn waits_its_turn(envelopes: [Envelope], index: Int) -> Bool {
+  if 0 < index < envelopes.size and envelopes[index].start is some(start) {
+    envelopes[index - 1].after() is some(after) and after <= start
+  }
 }
 
-pub fn Splicer.new(take track: Track, ramp: Ramp) -> Splicer {
-  claim result.position == 0 and identical(result.alert.track, old track)
-  claim result.envelope == Envelope { ramp, alert_size: (old track).size }
-
-  alert = Alert.fit(track, ramp.floor())
-  Splicer { envelope: Envelope { ramp, alert_size: alert.track.size }, alert }
+// The first position at which a cue may start, once the one before it has been released.
+pub spec fn turn_of(envelopes: [Envelope], index: Int) -> Int {
+  if 0 < index <= envelopes.size { envelopes[index - 1].after() else 0 } else { 0 }
 }
 
-// Takes the program's next block. Ducking starts at the first crossing at or after `cue`.
-pub fn Splicer.process(edit self, edit block: [F16], cue: Size) {
-  require block.size <= max_position - @position
+// Whether just the first `finished` cues are over, and only the next one may have begun.
+pub spec fn is_progress(envelopes: [Envelope], finished: Int, position: Int) -> Bool {
+  every index in 0..envelopes.size {
+    envelope = envelopes[index]
+    (index < finished) == (envelope.after() is some(after) and after <= position)
+      and (if envelope.start is some(start) { index <= finished and start < position })
+      and if envelope.release is some(release) { release < position }
+  }
+}
+
+spec fn is_made_for(alert: Alert, ramp: Ramp, envelope: Envelope) -> Bool {
+  envelope.ramp == ramp and alert.floor == ramp.floor() and alert.track.size == envelope.alert_size
+}
+
+pub fn Splicer.new(take cues: List<Cue>, ramp: Ramp) -> Splicer {
+  proved require every cue in cues { cue.alert.floor == ramp.floor() }
+  claim result.position == 0 and result.finished == 0
+  claim identical(result.cues, old cues) and result.ramp == ramp
+
+  envelopes = cues.map(cue => Envelope { ramp, alert_size: cue.alert.track.size })
+  Splicer { cues, ramp, envelopes }
+}
+
+// Takes the program's next block, or as much of it as brings the current cue to its end, and
+// returns how many samples that was. The cue starts at the first crossing at or after `aim`.
+pub fn Splicer.process(edit self, edit block: [F16], aim: Size) -> Size {
+  require 0 < block.size <= max_position - @position
   claim never allocates
   claim never frees
   claim terminates
-  claim @position == old @position + block.size
-  claim @previous == ((old block).last() else old @previous)
-  claim identical(@alert, old @alert)
-  claim follows(old @envelope, @envelope, old @previous, old block, old @position, cue)
-  claim every i in 0..block.size {
-    is_spliced(@envelope, @alert, old @position + i, (old block)[i], block[i])
+  claim 0 < result <= block.size and block[result..] == (old block)[result..]
+  claim @position == old @position + result
+  claim @program == old @program + (old block)[..result]
+  claim @output == old @output + block[..result]
+  claim @is_set_like(old self) and @continues(old self)
+
+  // Only the current cue changes, and it stops short just where that one is over.
+  spec current = old @finished
+  claim every index in 0..@cues.size {
+    index == current or @envelopes[index] == (old @envelopes)[index]
   }
 
-  claim @program == old @program + old block and @output == old @output + block
+  claim if @finished == current {
+    result == block.size
+  } else {
+    @finished == current + 1 and turn_of(@envelopes, @finished) == @position
+  }
 
-  // If the cue is the same for every block, it's the first such crossing in the whole program.
-  claim if (old self).starts_from(cue) { @starts_from(cue) }
+  // If the aim is the same for all of a cue's blocks, it's the first such crossing in its turn.
+  claim if (old self).starts_from(current, aim) { @starts_from(current, aim) }
 
   // The gain of a sample that has gone out stays as it was, so the ramps join up across blocks.
-  claim every earlier in 0..old @position {
-    @envelope.gain_at(earlier) == (old @envelope).gain_at(earlier)
+  claim every index in 0..@cues.size {
+    every earlier in 0..old @position {
+      @envelopes[index].gain_at(earlier) == (old @envelopes)[index].gain_at(earlier)
+    }
   }
 
-  envelope = with_crossings(@envelope, @previous, block, @position, cue)
-  last = block.last() else @previous
-  @program = proof_only(@program + block)
-  overs = mix_span(envelope, @alert, @position, edit block)
-  @output = proof_only(@output + block)
-  @envelope = envelope
-  @previous = last
-  @position += block.size
-  @overs += overs
+  if @is_complete() {
+    @program = proof_only(@program + block)
+    @output = proof_only(@output + block)
+    @previous = block[block.size - 1]
+    @position += block.size
+    return block.size
+  }
+
+  envelope = with_crossings(@envelopes[@finished], @previous, block, @position, aim)
+  rest = if envelope.after() is some(after) { after - @position } else { block.size + 1 }
+  size = min(rest, block.size)
+  @previous = block[size - 1]
+  @program = proof_only(@program + block[..size])
+  @overs += mix_span(envelope, @cues[@finished].alert, @position, edit block[..size])
+  @output = proof_only(@output + block[..size])
+  @envelopes[@finished] = envelope
+  @position += size
+  if size == rest { @finished += 1 }
+  size
 }
 
-// Whether ducking started on the first crossing at or after `cue`, or is still waiting for one.
-pub spec fn Splicer.starts_from(self, cue: Int) -> Bool {
-  is_first(silence, @program, cue, @envelope.start)
+// Whether a cue started on the first crossing in its turn that's at or after `aim`, or is still
+// waiting for one.
+pub spec fn Splicer.starts_from(self, index: Int, aim: Int) -> Bool {
+  if 0 <= index < @envelopes.size {
+    is_first(silence, @program, max(aim, turn_of(@envelopes, index)), @envelopes[index].start)
+  }
 }
 
-// Whether this has the alert and the ramp that `other` has.
+// Whether this has the cues and the ramp that `other` has.
 pub spec fn Splicer.is_set_like(self, other: Splicer) -> Bool {
-  identical(@alert, other.alert) and @envelope.ramp == other.envelope.ramp
+  identical(@cues, other.cues) and @ramp == other.ramp
 }
 
 // Whether this has carried on from `earlier`, without moving a ramp or putting one in the past.
 pub spec fn Splicer.continues(self, earlier: Splicer) -> Bool {
-  (now, before) = (@envelope, earlier.envelope)
   @position >= earlier.position
-    and now.ramp == before.ramp
-    and now.alert_size == before.alert_size
-    and is_kept(before.start, now.start, earlier.position)
-    and is_kept(before.release, now.release, earlier.position)
+    and @finished >= earlier.finished
+    and @envelopes.size == earlier.envelopes.size
+    and every index in 0..@envelopes.size {
+      (now, before) = (@envelopes[index], earlier.envelopes[index])
+      now.ramp == before.ramp
+        and now.alert_size == before.alert_size
+        and is_kept(before.start, now.start, earlier.position)
+        and is_kept(before.release, now.release, earlier.position)
+    }
 }
 
 spec fn is_kept(before: Size?, after: Size?, position: Int) -> Bool {
   if before is none { (after else position) >= position } else { after == before }
 }
 
-// Whether the gain has come all the way back up.
+// Whether every cue has played, and the gain has come all the way back up.
 pub fn Splicer.is_complete(self) -> Bool {
-  // It has been ducked, and its last sample went out at full gain.
-  claim result == (@envelope.start is not none and @envelope.gain_at(@position - 1) == unity)
+  // Each has ducked the program, and has let the last sample go out at full gain.
+  claim result == every envelope in @envelopes {
+    envelope.start is not none and envelope.gain_at(@position - 1) == unity
+  }
 
-  @envelope.end() is some(end) and end < @position
+  @finished == @cues.size
 }
 
 // What becomes of the program's sample at a position.
-pub spec fn is_spliced(
+spec fn is_spliced(
   envelope: Envelope,
   alert: Alert,
   position: Int,
@@ -140,17 +215,17 @@ spec fn level_due(envelope: Envelope, alert: Alert, position: Int) -> F64 {
 
 // How a block that begins at `position` changes the envelope. Each ramp is put on the first
 // crossing that it may use, and then never moves.
-pub spec fn follows(
+spec fn follows(
   before: Envelope,
   after: Envelope,
   previous: F16,
   block: [F16],
   position: Int,
-  cue: Int,
+  aim: Int,
 ) -> Bool {
   after.ramp == before.ramp
     and after.alert_size == before.alert_size
-    and is_placed(before.start, after.start, previous, block, position, cue)
+    and is_placed(before.start, after.start, previous, block, position, aim)
     and if after.start is some(start) {
       alert_end = start + after.ramp.length + after.alert_size
       is_placed(before.release, after.release, previous, block, position, alert_end)
@@ -175,13 +250,13 @@ fn with_crossings(
   previous: F16,
   block: [F16],
   position: Size,
-  cue: Size,
+  aim: Size,
 ) -> Envelope {
   require block.size <= max_position - position
-  claim follows(envelope, result, previous, block, position, cue)
+  claim follows(envelope, result, previous, block, position, aim)
 
   if envelope.release is not none { return envelope }
-  start = envelope.start else next_crossing(previous, block, position, cue) else return envelope
+  start = envelope.start else next_crossing(previous, block, position, aim) else return envelope
   alert_end = start + envelope.ramp.length + envelope.alert_size
   Envelope { ..envelope, start, release: next_crossing(previous, block, position, alert_end) }
 }
@@ -197,7 +272,7 @@ fn next_crossing(previous: F16, block: [F16], position: Size, earliest: Int) -> 
 // Mixes the part of the block that's in the ducked span, and doesn't look at the rest. Returns how
 // many of those samples weren't within full scale.
 fn mix_span(envelope: Envelope, alert: Alert, position: Size, edit block: [F16]) -> Size {
-  proved require is_made_for(alert, envelope)
+  proved require is_made_for(alert, envelope.ramp, envelope)
   claim result <= block.size
   claim every i in 0..block.size {
     is_spliced(envelope, alert, position + i, (old block)[i], block[i])
