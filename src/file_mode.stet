@@ -20,7 +20,7 @@ spec fn Program.is_read_from(self, contents: [u8]) -> Bool {
 }
 
 // Saves the output only if the whole splice fits.
-pub fn run(request: Request, take clip: Clip, input: Path, output: Path) {
+pub fn run(request: Request, take clips: List<Clip>, input: Path, output: Path) {
   claim never uses files except [files.read, io.save_with]
   claim before io.save_with(path, _, _) { path == output }
   claim Program.write_spliced.calls.size <= 1
@@ -30,8 +30,8 @@ pub fn run(request: Request, take clip: Clip, input: Path, output: Path) {
   claim every contents: List<u8> {
     if succeeds and io.holds(input.display(), contents) {
       any Program.write_spliced(_, splicer, _, _) returned written {
-        job.is_done(request, old clip, contents, written, splicer)
-          and job.to_samples(request.at, (old clip).rate) is some(target)
+        job.is_done(request, old clips, contents, written, splicer)
+          and splicer.cues.first()?.target is some(target)
           and is_nearest(silence, samples_of_capture(contents), target, splicer.envelopes[0].start)
       }
     }
@@ -41,19 +41,20 @@ pub fn run(request: Request, take clip: Clip, input: Path, output: Path) {
   claim if fails {
     delays.has_warned(false, false)
   } else {
-    any job.outcome(splicer, _) returned _ {
-      job.to_samples(request.at, (old clip).rate) is some(target)
-        and delays.has_warned_of(splicer.envelopes[0], target, (old clip).rate)
+    any job.check_fit(splicer) returned _ {
+      splicer.cues.first()?.target is some(target)
+        and delays.has_warned_of(splicer.envelopes[0], target, (old clips)[0].rate)
     }
   }
 
   program = Program.open(input)
-  var splice = job.prepare(request, clip, program.rate)
-  if splice.target >= program.count {
+  var splicer = job.prepare(request, clips, program.rate)
+  target = splicer.cues[0].target
+  if target >= program.count {
     fail Failure.does_not_fit("--at is past the program's last sample")
   }
 
-  start = program.nearest_crossing(splice.target)
+  start = program.nearest_crossing(target)
     else fail Failure.does_not_fit("the program never crosses zero")
 
   // This step saves the prover a long search.
@@ -62,40 +63,37 @@ pub fn run(request: Request, take clip: Clip, input: Path, output: Path) {
       program.is_read_from(contents)
         and program.header_bytes == contents[..header_size]
         and program.rate == capture.rate_in(contents)
-        and is_nearest(silence, samples_of_capture(contents), splice.target, start)
+        and is_nearest(silence, samples_of_capture(contents), target, start)
     }
   }
 
-  var outcome = ""
   io.save_with(output, add => {
-    _ = program.write_spliced(edit splice.splicer, start, add)
-    outcome = job.outcome(splice.splicer, program.rate)
+    _ = program.write_spliced(edit splicer, start, add)
+    job.check_fit(splicer)
   }) catch io.Error(e) {
     fail Failure.write_failed("{e}")
   }
 
-  prove job.is_set_up(splice.splicer, request, old clip, program.rate)
+  prove job.is_set_up(splicer, request, old clips, program.rate)
   prove every contents: List<u8> {
     if io.holds(input.display(), contents) {
-      splice.splicer.program == samples_of_capture(contents)
-        and splice.splicer.envelopes[0].start == start
+      splicer.program == samples_of_capture(contents) and splicer.envelopes[0].start == start
     }
   }
 
   prove every contents: List<u8> {
     if io.holds(input.display(), contents) {
-      every Program.write_spliced(_, splicer, _, _) returned written {
-        identical(splicer, splice.splicer)
-          and job.is_done(request, old clip, contents, written, splice.splicer)
+      every Program.write_spliced(_, used, _, _) returned written {
+        identical(used, splicer) and job.is_done(request, old clips, contents, written, splicer)
       }
     }
   }
 
-  var watch = Watch(splice.target, program.rate)
-  watch.check(splice.splicer)
-  job.say(outcome)
-  job.say(job.level_warning(splice.splicer))
-  job.say(job.overs_warning(splice.splicer))
+  var watch = Watch(target, program.rate)
+  watch.check(splicer)
+  job.say(job.placement(splicer, 0, program.rate))
+  job.say(job.level_warning(splicer.cues[0]))
+  job.say(job.overs_warning(splicer))
 }
 
 // Passes the header and all of the spliced samples to `add`. The result is those bytes.

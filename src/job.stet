@@ -7,7 +7,7 @@ import ./envelope { Ramp, is_ramp_for }
 import ./fade { is_faded }
 import ./mixing { Alert }
 import ./splicer { Cue, Splicer, is_splice, max_position }
-import ./track { Sound, Track }
+import ./track { Piece, Sound, TooLong, Track }
 
 // The ways that a run can fail. Each one holds the message for the user.
 pub type Failure = does_not_fit(Text) | bad_input(Text) | write_failed(Text)
@@ -16,11 +16,35 @@ pub fn damaged(what: Str, damage: capture.Damaged) -> Failure {
   :bad_input("the {what} can't be used: {damage.message}")
 }
 
-pub data Request { at: Duration, decibels: F64, ramp: Duration }
-pub data Clip { rate: Rate, samples: List<F16> }
+// Begins a message about one cue with its line, if it's from a sheet.
+pub fn about(line: Size?, message: Str) -> Text {
+  if line is some(number) { "line {number}: {message}" } else { copy message }
+}
 
-// `target` is the requested time, in samples.
-pub data Job { splicer: Splicer, target: Size }
+// What a message calls a cue's time.
+pub fn time_name(line: Size?) -> Str {
+  if line is none { "--at" } else { "the cue's time" }
+}
+
+pub data Request { entries: List<Entry>, decibels: F64, ramp: Duration }
+
+// A cue, as it was asked for. `--alert` and `--at` make one that has no line.
+pub data Entry { line: Size?, at: Duration, parts: List<Part> }
+
+// A clip is given by its index among the run's clips, so that each is only held once.
+pub type Part = clip(Size) | pause(Duration)
+
+pub fn Entry.of_alert(at: Duration) -> Entry { Entry { line: none, at, parts: [:clip(0)] } }
+
+pub data Clip { rate: Rate, samples: List<F16>, mention: Mention? = none }
+
+// Where a sheet first names a clip.
+pub data Mention { line: Size, name: Text }
+
+pub fn bad_clip(mention: Mention?, message: Str) -> Failure {
+  first = mention else return :bad_input(copy message)
+  :bad_input(about(first.line, "{message} ({first.name})"))
+}
 
 pub fn Clip.parse(bytes: [u8]) -> Clip fails capture.Damaged {
   claim if succeeds {
@@ -35,42 +59,96 @@ pub fn Clip.parse(bytes: [u8]) -> Clip fails capture.Damaged {
 }
 
 // Does all the checking and allocating that a splice needs, for a program at this rate.
-pub fn prepare(request: Request, take clip: Clip, rate: Rate) -> Job fails Failure {
+pub fn prepare(request: Request, take clips: List<Clip>, rate: Rate) -> Splicer fails Failure {
   claim if succeeds {
-    result.splicer.position == 0
-      and to_samples(request.at, rate) == result.target
-      and is_set_up(result.splicer, request, old clip, rate)
+    result.position == 0 and result.finished == 0 and is_set_up(result, request, old clips, rate)
   }
 
-  if clip.rate != rate {
-    fail :bad_input("the alert has {clip.rate} samples a second, but the program has {rate}")
-  }
-
-  if clip.samples.is_empty() { fail :bad_input("the alert has no samples") }
-  target = to_samples(request.at, rate) else fail :bad_input("--at is out of range")
+  for clip in clips { clip.check_header(rate) }
   length = to_samples(request.ramp, rate) else fail :bad_input("--ramp is out of range")
   if length == 0 { fail :bad_input("--ramp is shorter than one sample") }
   ramp = Ramp.of(length, request.decibels)
     else fail :bad_input("--depth is too small to divide into {length} steps")
-  var alert = take clip.samples
-  fade.fade_ends(edit alert, to_samples(2ms, rate) else panic("2 ms is in range"))
-  if alert.all(sample => sample.to_f32() == 0.0) { fail :bad_input("the alert is silent") }
-  sound =
-    Sound.of(alert) else fail :bad_input("the alert has a sample that's infinite or not a number")
-  var track = Track()
-  track.add_sound(Frozen.of(sound)) catch _ { fail :bad_input("the alert is too long") }
-  cue = Cue { line: none, target, alert: Alert.fit(track, ramp.floor()) }
-  Job { splicer: Splicer([cue], ramp), target }
+
+  var sounds = List<Frozen<Sound>>()
+  for clip in take clips { sounds.push(Frozen.of(clip.into_sound())) }
+  Splicer(request.entries.map(entry => entry.to_cue(sounds, ramp, rate)), ramp)
 }
 
-// Whether the splicer plays this clip, with the ramp and the depth that were asked for.
-pub spec fn is_set_up(splicer: Splicer, request: Request, clip: Clip, rate: Int) -> Bool {
+fn Clip.check_header(self, rate: Rate) fails Failure {
+  if @rate != rate {
+    fail bad_clip(@mention, "the alert has {@rate} samples a second, but the program has {rate}")
+  }
+
+  if @samples.is_empty() { fail bad_clip(@mention, "the alert has no samples") }
+}
+
+fn Clip.into_sound(take self) -> Sound fails Failure {
+  claim if succeeds { is_alert_from(old self, result.samples) }
+
+  var samples = take @samples
+  fade.fade_ends(edit samples, to_samples(2ms, @rate) else panic("2 ms is in range"))
+  if samples.all(sample => sample.to_f32() == 0.0) {
+    fail bad_clip(@mention, "the alert is silent")
+  }
+
+  Sound.of(samples)
+    else fail bad_clip(@mention, "the alert has a sample that's infinite or not a number")
+}
+
+fn Entry.to_cue(self, sounds: [Frozen<Sound>], ramp: Ramp, rate: Rate) -> Cue fails Failure {
+  target =
+    to_samples(@at, rate) else fail :bad_input(about(@line, "{time_name(@line)} is out of range"))
+  track = join(@parts, sounds, rate) catch _ {
+    fail :bad_input(about(@line, "the cue is too long"))
+  }
+
+  Cue { line: @line, target, alert: Alert.fit(track, ramp.floor()) }
+}
+
+fn join(parts: [Part], sounds: [Frozen<Sound>], rate: Rate) -> Track fails TooLong {
+  var track = Track()
+  for part in parts {
+    match part {
+      :clip(index) => track.add_sound(sounds[index])
+      :pause(time) => track.add_pause(to_samples(time, rate) else fail TooLong {})
+    }
+  }
+
+  track
+}
+
+// Whether the splicer has just these cues, in order, with the ramp and the depth that were asked
+// for.
+pub spec fn is_set_up(splicer: Splicer, request: Request, clips: [Clip], rate: Rate) -> Bool {
   opaque
   ramp = splicer.ramp
-  clip.rate == rate
-    and is_alert_from(clip, splicer.cues[0].alert.track.samples)
+  splicer.cues.size == request.entries.size
+    and (every index, entry in request.entries {
+      is_cue_for(entry, clips, rate, splicer.cues[index])
+    })
     and is_rounded(request.ramp, rate, ramp.length)
     and is_ramp_for(ramp.length, F64(10).pow(-request.decibels / 20.0), ramp)
+}
+
+// Whether the cue has the entry's line and time, and a piece for each of its parts, in order.
+spec fn is_cue_for(entry: Entry, clips: [Clip], rate: Rate, cue: Cue) -> Bool {
+  opaque
+  pieces = cue.alert.track.pieces
+  cue.line == entry.line
+    and to_samples(entry.at, rate) == cue.target
+    and pieces.size == entry.parts.size
+    and every index, part in entry.parts { is_piece_for(part, clips, rate, pieces[index]) }
+}
+
+spec fn is_piece_for(part: Part, clips: [Clip], rate: Rate, piece: Piece) -> Bool {
+  match part {
+    :clip(index) => index < clips.size
+      and clips[index].rate == rate
+      and piece.sound is some(sound)
+      and is_alert_from(clips[index], sound.samples)
+    :pause(time) => piece.sound is none and is_rounded(time, rate, piece.end - piece.start)
+  }
 }
 
 // Whether the alert is this clip with its ends faded over 2 ms, and still has something to play.
@@ -81,19 +159,20 @@ spec fn is_alert_from(clip: Clip, alert: [F16]) -> Bool {
     and any sample in alert { sample.to_f32() != 0.0 }
 }
 
-// Whether `output` is the capture `input` with all of the clip spliced in, as was asked, and is
-// just as long. The splicer says where the ramps are, and each command says where the first has to
-// be.
+// Whether `output` is the capture `input` with all of every cue spliced in, as was asked, and is
+// just as long. The splicer says where the ramps are, and each command says where a cue's first has
+// to be.
 pub spec fn is_done(
   request: Request,
-  clip: Clip,
+  clips: [Clip],
   input: [u8],
   output: [u8],
   splicer: Splicer,
 ) -> Bool {
   output.size == input.size >= header_size
     and output[..header_size] == input[..header_size]
-    and is_set_up(splicer, request, clip, capture.rate_in(input))
+    and Rate.of(capture.rate_in(input)) is some(rate)
+    and is_set_up(splicer, request, clips, rate)
     and is_splice(
       splicer.cues,
       splicer.envelopes,
@@ -116,26 +195,41 @@ pub fn to_samples(time: Duration, rate: Rate) -> Size? {
   Size.of(try time.micros().mul_div(rate, 1_000_000, :half_even))
 }
 
-// Says where the splice went, once the whole program has been through the splicer.
-pub fn outcome(splicer: Splicer, rate: Rate) -> Text fails Failure {
+// Names the first cue that isn't over, once the whole program has been through the splicer.
+pub fn check_fit(splicer: Splicer) fails Failure {
   claim succeeds == splicer.is_complete()
 
-  envelope = splicer.envelopes[0]
-  start = envelope.start else fail :does_not_fit("the program ends before ducking can start")
-  release = envelope.release
-    else fail :does_not_fit("the program ends with no zero crossing after the alert")
-  if not splicer.is_complete() {
-    fail :does_not_fit("the program ends before its gain is back up")
+  if splicer.is_complete() { return }
+  envelope = splicer.envelopes[splicer.finished]
+  reason = if envelope.start is none {
+    "before ducking can start"
+  } else if envelope.release is none {
+    "with no zero crossing after the alert"
+  } else {
+    "before its gain is back up"
   }
 
-  "ducked at {place(start, rate)}, released at {place(release, rate)}"
+  fail :does_not_fit(about(splicer.cues[splicer.finished].line, "the program ends {reason}"))
+}
+
+// Says where a cue went, once it's over.
+pub fn placement(splicer: Splicer, index: Size, rate: Rate) -> Text {
+  require index < splicer.finished
+
+  envelope = splicer.envelopes[index]
+  (some(start), some(release)) =
+    (envelope.start, envelope.release) else panic("a cue that's over has both ramps")
+  about(
+    splicer.cues[index].line,
+    "ducked at {place(start, rate)}, released at {place(release, rate)}",
+  )
 }
 
 // This is known before the first sample is mixed.
-pub fn level_warning(splicer: Splicer) -> Text? {
-  if splicer.cues[0].alert.scale == 1.0 { return none }
-  decibels = -20.0 * splicer.cues[0].alert.scale.log10()
-  "the alert was turned down by {decibels.to_fixed(2)} dB, so that it can't clip"
+pub fn level_warning(cue: Cue) -> Text? {
+  if cue.alert.scale == 1.0 { return none }
+  decibels = -20.0 * cue.alert.scale.log10()
+  about(cue.line, "the alert was turned down by {decibels.to_fixed(2)} dB, so that it can't clip")
 }
 
 pub fn overs_warning(splicer: Splicer) -> Text? {

@@ -1,15 +1,16 @@
-import ./helpers { capture_of, samples_of, written_out }
+import ./helpers { capture_of, samples_of, splice_block, written_out }
 import ./model
 
-const request = Request { at: 1ms, decibels: 20.0, ramp: 2ms }
+const request = Request { entries: [Entry.of_alert(1ms)], decibels: 20.0, ramp: 2ms }
 
 fn clip_of(values: [F32]) -> Clip { Clip { rate: 1000, samples: samples_of(values) } }
 
 fn outcome_of(program: [F32], alert: [F32] = [0.5]) -> List<Text> {
-  var job = prepare(request, clip_of(alert), 1000), samples = samples_of(program)
-  _ = job.splicer.process(edit samples, job.target)
-  warnings = [level_warning(job.splicer), overs_warning(job.splicer)].filter_map(line => line)
-  [outcome(job.splicer, 1000)] + warnings
+  var splicer = prepare(request, [clip_of(alert)], 1000), samples = samples_of(program)
+  splice_block(edit splicer, edit samples)
+  check_fit(splicer)
+  warnings = [level_warning(splicer.cues[0]), overs_warning(splicer)].filter_map(line => line)
+  [placement(splicer, 0, 1000)] + warnings
 }
 
 test "a clip is a whole capture" {
@@ -26,23 +27,25 @@ test "times are rounded to the nearest sample" {
 }
 
 test "a job that can't be done is refused before it starts" {
-  expect prepare(request, clip_of([0.5]), 2000) fails :bad_input(
+  expect prepare(request, [clip_of([0.5])], 2000) fails :bad_input(
     "the alert has 1000 samples a second, but the program has 2000"
   )
-  expect prepare(request, clip_of([]), 1000) fails :bad_input("the alert has no samples")
-  expect prepare(request, clip_of([F32.nan()]), 1000) fails :bad_input(
+  expect prepare(request, [clip_of([])], 1000) fails :bad_input("the alert has no samples")
+  expect prepare(request, [clip_of([F32.nan()])], 1000) fails :bad_input(
     "the alert has a sample that's infinite or not a number"
   )
-  expect prepare(Request { ..request, at: -1s }, clip_of([0.5]), 1000) fails :bad_input(
-    "--at is out of range"
-  )
-  expect prepare(Request { ..request, ramp: -1s }, clip_of([0.5]), 1000) fails :bad_input(
+  expect prepare(
+    Request { ..request, entries: [Entry.of_alert(-1s)] },
+    [clip_of([0.5])],
+    1000,
+  ) fails :bad_input("--at is out of range")
+  expect prepare(Request { ..request, ramp: -1s }, [clip_of([0.5])], 1000) fails :bad_input(
     "--ramp is out of range"
   )
-  expect prepare(Request { ..request, ramp: 400us }, clip_of([0.5]), 1000) fails :bad_input(
+  expect prepare(Request { ..request, ramp: 400us }, [clip_of([0.5])], 1000) fails :bad_input(
     "--ramp is shorter than one sample"
   )
-  expect prepare(Request { ..request, decibels: 1e-15 }, clip_of([0.5]), 1000) fails :bad_input(
+  expect prepare(Request { ..request, decibels: 1e-15 }, [clip_of([0.5])], 1000) fails :bad_input(
     "--depth is too small to divide into 2 steps"
   )
 }
@@ -53,15 +56,15 @@ test "a clip is faded or refused as the model says, at any rate" (runs: List<mod
   (slow, clip) = (Request { ..request, ramp: 1s }, Clip { rate, samples: model.program_of(runs) })
   expected = model.faded(clip.samples, rate)
   if expected.is_empty() {
-    expect prepare(slow, clip, rate) fails :bad_input("the alert has no samples")
+    expect prepare(slow, [clip], rate) fails :bad_input("the alert has no samples")
   } else if expected.any(sample => not sample.to_f32().is_finite()) {
-    expect prepare(slow, clip, rate) fails :bad_input(
+    expect prepare(slow, [clip], rate) fails :bad_input(
       "the alert has a sample that's infinite or not a number"
     )
   } else if expected.all(sample => sample.bits() & 0x7fff == 0) {
-    expect prepare(slow, clip, rate) fails :bad_input("the alert is silent")
+    expect prepare(slow, [clip], rate) fails :bad_input("the alert is silent")
   } else {
-    expect written_out(prepare(slow, clip, rate).splicer.cues[0].alert.track) == expected
+    expect written_out(prepare(slow, [clip], rate).cues[0].alert.track) == expected
   }
 }
 
@@ -81,4 +84,47 @@ test "the outcome is a failure if the program ends too soon" {
     "the program ends with no zero crossing after the alert"
   )
   expect outcome_of([0.0; 5]) fails :does_not_fit("the program ends before its gain is back up")
+}
+
+// Its cues are on lines 1, 2 and so on, and are all due at once.
+fn request_of(cues: [List<Part>]) -> Request {
+  entries =
+    List.filled_by(cues.size, index => Entry { line: index + 1, at: 0s, parts: cues[index] })
+  Request { ..request, entries }
+}
+
+test "each clip of a cue is faded by itself, and each pause is rounded by itself" {
+  parts: List<Part> = [:pause(1400us), :clip(1), :clip(0), :pause(1400us), :pause(1400us), :clip(1)]
+  splicer = prepare(request_of([parts]), [clip_of([0.75; 3]), clip_of([-0.375])], 1000)
+  expect written_out(splicer.cues[0].alert.track)
+    == samples_of([0.0, -0.125, 0.25, 0.5, 0.25, 0.0, 0.0, -0.125])
+}
+
+test "only a cue that's too loud is turned down" {
+  cues: List<List<Part>> = [[:clip(0)], [:clip(0), :clip(1)], [:clip(0)]]
+  splicer = prepare(request_of(cues), [clip_of([0.5]), clip_of([3.0])], 1000)
+  expect splicer.cues.filter_map(level_warning)
+    == ["line 2: the alert was turned down by 0.92 dB, so that it can't clip"]
+}
+
+test "a failure names its cue's line" {
+  cues: List<List<Part>> = [[:clip(0)], [:clip(0)], [:clip(0)]]
+  var splicer = prepare(request_of(cues), [clip_of([0.5])], 1000), samples = samples_of([0.0; 9])
+  splice_block(edit splicer, edit samples)
+  expect check_fit(splicer) fails :does_not_fit(
+    "line 2: the program ends before its gain is back up"
+  )
+
+  silent = Clip { ..clip_of([0.0]), mention: Mention { line: 1, name: "mute.cap" } }
+  expect prepare(request_of(cues), [silent], 1000) fails :bad_input(
+    "line 1: the alert is silent (mute.cap)"
+  )
+
+  // At this rate, a position runs out after 2,975 years.
+  (fast, years) = (Clip { ..clip_of([0.5]), rate: 768_000 }, 24h * 365 * each(2000, 3000))
+  expect prepare(
+    request_of([[:clip(0), :pause(years), :pause(years)]]),
+    [fast],
+    768_000,
+  ) fails :bad_input("line 1: the cue is too long")
 }

@@ -12,19 +12,19 @@ import ./job { Clip, Failure, Request }
 import ./splicer { max_position }
 
 // What has gone out can't be taken back, so the warnings don't wait for the run to succeed.
-pub fn run(request: Request, take clip: Clip) fails Failure {
+pub fn run(request: Request, take clips: List<Clip>) fails Failure {
   claim never uses files except [files.read]
 
   // What goes out is what came in, with the alert spliced in from the right crossing.
   claim every contents: List<u8> {
     if succeeds and stdin_holds(contents) {
-      io.printed() is some(out) and any job.outcome(splicer, _) returned _ {
-        job.is_done(request, old clip, contents, out, splicer)
-          and job.to_samples(request.at, (old clip).rate) is some(target)
+      io.printed() is some(out) and any job.check_fit(splicer) returned _ {
+        job.is_done(request, old clips, contents, out, splicer)
+          and splicer.cues.first()?.target is some(target)
           and is_start(
             samples_of_capture(contents),
             target,
-            (old clip).rate.ceil_div(80),
+            (old clips)[0].rate.ceil_div(80),
             splicer.envelopes[0].start,
           )
       }
@@ -40,19 +40,20 @@ pub fn run(request: Request, take clip: Clip) fails Failure {
 
   // A delay is warned of just if it's too long.
   claim if succeeds {
-    any job.outcome(splicer, _) returned _ {
-      job.to_samples(request.at, (old clip).rate) is some(target)
-        and delays.has_warned_of(splicer.envelopes[0], target, (old clip).rate)
+    any job.check_fit(splicer) returned _ {
+      splicer.cues.first()?.target is some(target)
+        and delays.has_warned_of(splicer.envelopes[0], target, (old clips)[0].rate)
     }
   }
 
   var input = io.stdin()
   fill(edit input, header_size)
   header = Header.parse(input.buffered()) catch damage { fail job.damaged("program", damage) }
-  splice = job.prepare(request, clip, header.rate)
-  job.say(job.level_warning(splice.splicer))
-  var mixer = Mixer(Filter(splice.splicer, splice.target, header.rate))
-  var watch = Watch(splice.target, header.rate)
+  splicer = job.prepare(request, clips, header.rate)
+  target = splicer.cues[0].target
+  job.say(job.level_warning(splicer.cues[0]))
+  var mixer = Mixer(Filter(splicer, target, header.rate))
+  var watch = Watch(target, header.rate)
   spec header_bytes = input.buffered()[..header_size]
 
   // The header is read before `relay` begins, so its claims don't say that it's the input's.
@@ -85,15 +86,16 @@ pub fn run(request: Request, take clip: Clip) fails Failure {
   body_size = sample_size * mixer.filter.splicer.position + input.buffered().size
   _ = header.count_samples(body_size) catch damage { fail job.damaged("program", damage) }
   prove io.printed() is some(out) and out.size == header_size + body_size
-  prove job.is_set_up(mixer.filter.splicer, request, old clip, header.rate)
+  prove job.is_set_up(mixer.filter.splicer, request, old clips, header.rate)
   prove every contents: List<u8> {
     if stdin_holds(contents) and mixer.filter.splicer.is_complete() {
       io.printed() is some(out)
-        and job.is_done(request, old clip, contents, out, mixer.filter.splicer)
+        and job.is_done(request, old clips, contents, out, mixer.filter.splicer)
     }
   }
 
-  job.say(job.outcome(mixer.filter.splicer, header.rate))
+  job.check_fit(mixer.filter.splicer)
+  job.say(job.placement(mixer.filter.splicer, 0, header.rate))
 }
 
 // Passes on the header, and then every whole sample, by way of the mixer. A delay is warned of once

@@ -1,6 +1,7 @@
 import half { F16 }
 import system { FakeDisk, FakeStdout }
 import ./helpers { capture_of, samples_of }
+import ./job { Entry }
 import ./model
 
 // Standard input, which hands over its bytes a few at a time, and then closes or breaks.
@@ -25,13 +26,17 @@ Feed is Stdin {
 
 with Stdin = Feed {}, Stdout = FakeStdout.new(), Fs, Disk, FileInfo, FileControl = FakeDisk.new()
 
+fn request_at(at: Duration) -> Request {
+  Request { entries: [Entry.of_alert(at)], decibels: 12.0, ramp: 2ms }
+}
+
 fn clip_of(values: [F32]) -> Clip { Clip { rate: 1000, samples: samples_of(values) } }
 
 test "the samples that are held back still go out when the input breaks" {
   input = capture_of(List.filled(40, F16.from_f32(0.5)), is_open_ended: true)
   Stdin.bytes = input
   Stdin.breaks = true
-  expect run(Request { at: 1s, decibels: 12.0, ramp: 2ms }, clip_of([0.5])) fails :bad_input(
+  expect run(request_at(1s), [clip_of([0.5])]) fails :bad_input(
     "\"standard input\": the system reported an error"
   )
   expect Stdout.out == input
@@ -56,7 +61,7 @@ test "every whole sample that came in goes out, wherever and however the input e
   Stdin.breaks = breaks
 
   var failure: Failure? = none
-  run(Request { at: 1ms * target, decibels: 12.0, ramp: 2ms }, clip) catch e { failure = e }
+  run(request_at(1ms * target), [clip]) catch e { failure = e }
   model.check(expected, Stdout.out)
   if breaks or ends_in_a_sample or not is_open_ended {
     expect failure is some(:bad_input(_))

@@ -5,7 +5,7 @@ import io
 import system
 import ./capture
 import ./file_mode
-import ./job { Clip, Failure, Request }
+import ./job { Clip, Entry, Failure, Request }
 import ./live_mode
 
 // Ducks a program at a zero crossing, mixes in an alert, and brings the program back up.
@@ -58,15 +58,20 @@ fn refuse_repeats() fails Failure {
 
 fn run(options: Options) fails Failure {
   refuse_repeats()
-  request = Request { at: options.at, decibels: options.depth, ramp: options.ramp }
+  request = Request {
+    entries: [Entry.of_alert(options.at)],
+    decibels: options.depth,
+    ramp: options.ramp,
+  }
+
   clip = read_clip(options.alert.path())
   match options.command {
     :file(program, saving) => {
       refuse_overwriting(program.path(), saving.out.path())
       refuse_overwriting(options.alert.path(), saving.out.path())
-      file_mode.run(request, clip, program.path(), saving.out.path())
+      file_mode.run(request, [clip], program.path(), saving.out.path())
     }
-    :live => live_mode.run(request, clip)
+    :live => live_mode.run(request, [clip])
   }
 }
 
