@@ -25,14 +25,15 @@ pub spec fn is_first(previous: F16, samples: [F16], from: Int, found: Int?) -> B
     and every i in from..(found else samples.size) { not is_crossing(previous, samples, i) }
 }
 
-// Whether `found` is the crossing nearest to `target`, or is none because there isn't one. Of two
-// that are equally near, it has to be the earlier.
-pub spec fn is_nearest(previous: F16, samples: [F16], target: Int, found: Int?) -> Bool {
-  (if found is some(at) { is_crossing(previous, samples, at) }) and every other in 0..samples.size {
-    if is_crossing(previous, samples, other) {
-      found is some(at) and ((at - target).abs(), at) <= ((other - target).abs(), other)
+// Whether `found` is the nearest to `target` of the crossings at or after `from`, or is none
+// because there isn't one. Of two that are equally near, it has to be the earlier.
+pub spec fn is_nearest(previous: F16, samples: [F16], from: Int, target: Int, found: Int?) -> Bool {
+  (if found is some(at) { at >= from and is_crossing(previous, samples, at) })
+    and every other in from..samples.size {
+      if is_crossing(previous, samples, other) {
+        found is some(at) and ((at - target).abs(), at) <= ((other - target).abs(), other)
+      }
     }
-  }
 }
 
 // Returns the first crossing at or after `from`, which may be outside the run.
@@ -49,7 +50,7 @@ pub fn first(previous: F16, samples: [F16], from: Int) -> Size? {
 // Returns the crossing that's nearest to `target`, which may be outside the run. A tie goes to the
 // earlier one.
 pub fn nearest(previous: F16, samples: [F16], target: Offset) -> Size? {
-  claim is_nearest(previous, samples, target, result)
+  claim is_nearest(previous, samples, 0, target, result)
 
   nearer(target, last_before(previous, samples, target), first(previous, samples, target))
 }

@@ -6,9 +6,12 @@ import ./capture { Header, Rate, header_size, sample_size, samples_of_capture }
 import ./crossing { is_crossing, is_nearest, silence }
 import ./delays { Watch }
 import ./job { Clip, Failure, Request }
-import ./splicer { Splicer }
+import ./splicer { Splicer, turn_of }
 
 const block_size = 1 << 15
+
+// A crossing is nearly always close by, and a sheet has many to find, so a search begins small.
+const first_search_size = 1 << 9
 
 // `stat` is from before the file's first read.
 type Program { file: io.File, stat: io.Stat, header_bytes: List<u8>, rate: Rate, count: Size }
@@ -19,20 +22,19 @@ spec fn Program.is_read_from(self, contents: [u8]) -> Bool {
   io.holds(@file.name, contents) and contents.size == header_size + sample_size * @count
 }
 
-// Saves the output only if the whole splice fits.
+// Saves the output only if every cue fits.
 pub fn run(request: Request, take clips: List<Clip>, input: Path, output: Path) {
   claim never uses files except [files.read, io.save_with]
   claim before io.save_with(path, _, _) { path == output }
   claim Program.write_spliced.calls.size <= 1
   claim succeeds == (io.save_with returned _)
 
-  // What's saved is what the file holds, with the alert spliced in from the nearest crossing.
+  // What's saved is what the file holds, with each cue spliced in from its nearest crossing.
   claim every contents: List<u8> {
     if succeeds and io.holds(input.display(), contents) {
       any Program.write_spliced(_, splicer, _, _) returned written {
         job.is_done(request, old clips, contents, written, splicer)
-          and splicer.cues.first()?.target is some(target)
-          and is_nearest(silence, samples_of_capture(contents), target, splicer.envelopes[0].start)
+          and has_nearest_starts(splicer, samples_of_capture(contents))
       }
     }
   }
@@ -50,37 +52,15 @@ pub fn run(request: Request, take clips: List<Clip>, input: Path, output: Path) 
   program = Program.open(input)
   var splicer = job.prepare(request, clips, program.rate)
   target = splicer.cues[0].target
-  if target >= program.count {
-    fail Failure.does_not_fit("--at is past the program's last sample")
-  }
-
-  start = program.nearest_crossing(target)
-    else fail Failure.does_not_fit("the program never crosses zero")
-
-  // This step saves the prover a long search.
-  prove every contents: List<u8> {
-    if io.holds(input.display(), contents) {
-      program.is_read_from(contents)
-        and program.header_bytes == contents[..header_size]
-        and program.rate == capture.rate_in(contents)
-        and is_nearest(silence, samples_of_capture(contents), target, start)
-    }
-  }
-
+  aim = program.aim(splicer)
   io.save_with(output, add => {
-    _ = program.write_spliced(edit splicer, start, add)
+    _ = program.write_spliced(edit splicer, aim, add)
     job.check_fit(splicer)
   }) catch io.Error(e) {
     fail Failure.write_failed("{e}")
   }
 
   prove job.is_set_up(splicer, request, old clips, program.rate)
-  prove every contents: List<u8> {
-    if io.holds(input.display(), contents) {
-      splicer.program == samples_of_capture(contents) and splicer.envelopes[0].start == start
-    }
-  }
-
   prove every contents: List<u8> {
     if io.holds(input.display(), contents) {
       every Program.write_spliced(_, used, _, _) returned written {
@@ -96,28 +76,62 @@ pub fn run(request: Request, take clips: List<Clip>, input: Path, output: Path) 
   job.say(job.overs_warning(splicer))
 }
 
+// Whether each cue that's over started on the nearest of the crossings in its turn.
+spec fn has_nearest_starts(splicer: Splicer, program: [F16]) -> Bool {
+  opaque
+  every index in 0..splicer.finished {
+    is_nearest_for(splicer, index, program, splicer.envelopes[index].start)
+  }
+}
+
+// Whether the current cue, if there is one, is aimed at the nearest of the crossings in its turn.
+spec fn is_aimed(splicer: Splicer, program: [F16], aim: Size) -> Bool {
+  opaque
+  is_nearest_for(splicer, splicer.finished, program, aim)
+    and splicer.starts_from(splicer.finished, aim)
+}
+
+spec fn is_nearest_for(splicer: Splicer, index: Int, program: [F16], start: Int?) -> Bool {
+  if 0 <= index < splicer.cues.size {
+    is_nearest(
+      silence,
+      program,
+      turn_of(splicer.envelopes, index),
+      splicer.cues[index].target,
+      start,
+    )
+  }
+}
+
 // Passes the header and all of the spliced samples to `add`. The result is those bytes.
 fn Program.write_spliced(
   self,
   edit splicer: Splicer,
-  start: Size,
+  first_aim: Size,
   add: fn([u8]) fails io.Error,
 ) -> ProofOnly<List<u8>> {
   require splicer.position == 0
   claim if succeeds { capture.is_capture(result, @header_bytes, splicer.output) }
   claim if succeeds {
-    splicer.position == @count
-      and splicer.starts_from(0, start)
-      and splicer.is_set_like(old splicer)
+    splicer.position == @count and splicer.is_set_like(old splicer)
   }
 
   claim every contents: List<u8> {
     if succeeds and @is_read_from(contents) { splicer.program == samples_of_capture(contents) }
   }
 
+  claim every contents: List<u8> {
+    if succeeds
+        and @is_read_from(contents)
+        and is_aimed(old splicer, samples_of_capture(contents), first_aim) {
+      has_nearest_starts(splicer, samples_of_capture(contents))
+    }
+  }
+
   var bytes = List.filled(sample_size * block_size, u8(0))
   var samples = List.filled(block_size, silence)
   var written: ProofOnly<List<u8>> = proof_only([])
+  var aim = first_aim
   write(@header_bytes, add, edit written)
   while splicer.position < @count {
     // All that has been written is the splicer's output, and all that it has seen is from the file.
@@ -130,17 +144,42 @@ fn Program.write_spliced(
 
     size = min(block_size, @count - splicer.position)
     @read(splicer.position, edit bytes[..sample_size * size], edit samples[..size])
-    var done = 0
-    while done < size {
-      done += splicer.process(edit samples[done..size], aim: start)
-    }
-
+    @splice(edit splicer, edit aim, edit samples[..size])
     capture.encode(samples[..size], edit bytes[..sample_size * size])
     proof capture.extends(written, bytes[..sample_size * size])
     write(bytes[..sample_size * size], add, edit written)
   }
 
   written
+}
+
+// Splices a block, and aims each cue as its turn comes.
+fn Program.splice(self, edit splicer: Splicer, edit aim: Size, edit block: [F16]) fails Failure {
+  var done = 0
+  while done < block.size {
+    finished = splicer.finished
+    done += splicer.process(edit block[done..], aim)
+    if splicer.finished > finished { aim = @aim(splicer) }
+  }
+}
+
+// Finds the crossing for the cue whose turn has just come. After the last cue, any aim will do.
+fn Program.aim(self, splicer: Splicer) -> Size fails Failure {
+  cue = splicer.cues.get(splicer.finished) else return 0
+  if cue.target >= @count {
+    message = "{job.time_name(cue.line)} is past the program's last sample"
+    fail :does_not_fit(job.about(cue.line, message))
+  }
+
+  @nearest_crossing(splicer.position, max(cue.target, splicer.position)) else {
+    reason = if splicer.finished == 0 {
+      "never crosses zero"
+    } else {
+      "ends before ducking can start"
+    }
+
+    fail :does_not_fit(job.about(cue.line, "the program {reason}"))
+  }
 }
 
 // A proof can't see what `add` is given, so always call it through this, which keeps a record.
@@ -197,27 +236,32 @@ fn Program.read(self, at: Size, edit bytes: [u8], edit samples: [F16]) fails Fai
   capture.decode(bytes, edit samples)
 }
 
-// Searches outward from the target, a block each way at a time.
-fn Program.nearest_crossing(self, target: Size) -> Size? fails Failure {
+// Searches outward from the target, up to a block each way at a time, but not before `from`.
+fn Program.nearest_crossing(self, from: Size, target: Size) -> Size? fails Failure {
+  require from <= target
   claim never uses files except [files.read]
   claim every contents: List<u8> {
     if succeeds and @is_read_from(contents) {
-      is_nearest(silence, samples_of_capture(contents), target, result)
+      is_nearest(silence, samples_of_capture(contents), from, target, result)
     }
   }
 
-  for distance in 0..max(target, @count - target) by block_size {
+  var distance = 0
+  while distance < max(target - from, @count - target) {
+    invariant distance >= 0
     invariant every contents: List<u8> {
       if @is_read_from(contents) {
-        every at in target - distance..target + distance {
+        every at in max(target - distance, from)..target + distance {
           not is_crossing(silence, samples_of_capture(contents), at)
         }
       }
     }
 
-    earlier = @nearest_between(target - distance - block_size, target - distance, target)
-    later = @nearest_between(target + distance, target + distance + block_size, target)
+    farther = distance + distance.clamp(first_search_size, block_size)
+    earlier = @nearest_between(max(target - farther, from), target - distance, target)
+    later = @nearest_between(target + distance, target + farther, target)
     if crossing.nearer(target, earlier, later) is some(found) { return found }
+    distance = farther
   }
 
   none

@@ -38,7 +38,7 @@ pub type Filter {
 // within reach are there, and then it's the nearest crossing among them, if there is one.
 pub spec fn is_aim(received: [F16], has_ended: Bool, target: Int, reach: Int, aim: Int) -> Bool {
   if can_choose(received.size, has_ended, target, reach) and crosses_near(received, target, reach) {
-    is_nearest(silence, received, target, aim)
+    is_nearest(silence, received, 0, target, aim)
   } else {
     aim == target
   }
@@ -53,7 +53,7 @@ spec fn can_choose(count: Int, has_ended: Bool, target: Int, reach: Int) -> Bool
 pub spec fn is_start(program: [F16], target: Int, reach: Int, start: Int?) -> Bool {
   opaque
   if target < program.size and crosses_near(program, target, reach) {
-    is_nearest(silence, program, target, start)
+    is_nearest(silence, program, 0, target, start)
   } else {
     is_first(silence, program, target, start)
   }
@@ -167,7 +167,7 @@ proof fn chosen_in_queue(
 ) {
   require reach >= 0, sent.is_empty() or sent.size <= target - reach
   require can_choose(sent.size + queue.size, is_last, target, reach)
-  require is_nearest(sent.last() else silence, queue, target - sent.size, found)
+  require is_nearest(sent.last() else silence, queue, 0, target - sent.size, found)
   require aim
     == if found is some(at) and (sent.size + at - target).abs() <= reach {
       sent.size + at

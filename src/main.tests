@@ -186,7 +186,7 @@ test "a file is spliced as the model says" (case: Case, zeros: u8) with scenario
   })
 }
 
-// The search reads 32,768 samples each way at a time, so these are at the edges of its blocks.
+// The search reads up to 32,768 samples each way at a time, and these are at the edge of a step.
 test "the nearest crossing in a file may be far away" with scenarios {
   (before, after) = each(
     (32_768, 32_767),
