@@ -1,15 +1,15 @@
 // Runs the splicer on a live stream, a fixed number of samples behind its input.
 //
-// To choose a crossing that's `reach` samples before the target, it has to have seen as far after
+// To choose a crossing that's `reach` samples before a target, it has to have seen as far after
 // the target, so the delay is twice the reach. It keeps that delay for the whole stream, since to
-// start holding samples back just before the target would leave a gap in the output.
+// start holding samples back just before a target would leave a gap in the output.
 
 must not panic
 
 import half { F16 }
 import ./capture { Rate }
 import ./crossing { is_crossing, is_first, is_nearest, silence }
-import ./splicer { Splicer, max_position }
+import ./splicer { Splicer, max_position, turn_of }
 
 pub const max_block = 1 << 15
 
@@ -18,10 +18,9 @@ const reaches_per_second = 80
 
 pub type Filter {
   pub readonly splicer: Splicer,
-  pub readonly target: Size,
   pub readonly reach: u16,
-  pub readonly aim: Size,  // the target, until a crossing is found within reach of it
-  line: List<F16>,         // the samples that are held back, and then room for a block
+  aim: Size,        // the current cue's target, until a crossing is found within reach of it
+  line: List<F16>,  // the samples that are held back, and then room for a block
   held: Size = 0,
   pub readonly has_ended: ProofOnly<Bool> = proof_only(false),
 }
@@ -30,15 +29,57 @@ pub type Filter {
   // Until the stream ends, it holds back as much as the delay allows.
   claim @held == if @has_ended { 0 } else { min(@splicer.position + @held, 2 * @reach) }
 
-  // The aim was never moved too late for the splicer to use it.
-  claim @splicer.starts_from(0, @aim)
-  claim is_aim(@splicer.program + @line[..@held], @has_ended, @target, @reach, @aim)
+  claim has_starts(@splicer, @splicer.program + @line[..@held], @reach, @splicer.finished)
+  claim is_aimed(@splicer, @splicer.program + @line[..@held], @has_ended, @reach, @aim)
+
+// Whether each of the first `count` cues started where it had to in this stream.
+pub spec fn has_starts(splicer: Splicer, program: [F16], reach: Int, count: Int) -> Bool {
+  opaque
+  every index in 0..min(count, splicer.cues.size) {
+    (from, target) = (turn_of(splicer.envelopes, index), splicer.cues[index].target)
+    is_start(program, from, target, reach, splicer.envelopes[index].start)
+  }
+}
+
+// Whether `start` is where a cue has to start in this whole stream: on the nearest crossing if
+// there's one within reach, and otherwise on the next one. Those before `from` don't count.
+spec fn is_start(program: [F16], from: Int, target: Int, reach: Int, start: Int?) -> Bool {
+  opaque
+  if target < program.size and crosses_near(program, from, target, reach) {
+    is_nearest(silence, program, from, target, start)
+  } else {
+    is_first(silence, program, max(from, target), start)
+  }
+}
+
+spec fn crosses_near(program: [F16], from: Int, target: Int, reach: Int) -> Bool {
+  any at in target - reach..=target + reach { at >= from and is_crossing(silence, program, at) }
+}
+
+// Whether the current cue has the right aim, which was never moved too late for the splicer to use.
+spec fn is_aimed(splicer: Splicer, received: [F16], has_ended: Bool, reach: Int, aim: Int) -> Bool {
+  opaque
+  index = splicer.finished
+  if index < splicer.cues.size {
+    (from, target) = (turn_of(splicer.envelopes, index), splicer.cues[index].target)
+    splicer.starts_from(index, aim) and is_aim(received, has_ended, from, target, reach, aim)
+  }
+}
 
 // Whether `aim` is right for the samples that have come in so far. It's the target until all those
 // within reach are there, and then it's the nearest crossing among them, if there is one.
-pub spec fn is_aim(received: [F16], has_ended: Bool, target: Int, reach: Int, aim: Int) -> Bool {
-  if can_choose(received.size, has_ended, target, reach) and crosses_near(received, target, reach) {
-    is_nearest(silence, received, 0, target, aim)
+spec fn is_aim(
+  received: [F16],
+  has_ended: Bool,
+  from: Int,
+  target: Int,
+  reach: Int,
+  aim: Int,
+) -> Bool {
+  opaque
+  if can_choose(received.size, has_ended, target, reach)
+      and crosses_near(received, from, target, reach) {
+    is_nearest(silence, received, from, target, aim)
   } else {
     aim == target
   }
@@ -48,24 +89,9 @@ spec fn can_choose(count: Int, has_ended: Bool, target: Int, reach: Int) -> Bool
   count > target + reach or (has_ended and count > target)
 }
 
-// Whether `start` is where ducking has to start in this whole stream: on the nearest crossing if
-// there's one within reach, and otherwise on the next one.
-pub spec fn is_start(program: [F16], target: Int, reach: Int, start: Int?) -> Bool {
-  opaque
-  if target < program.size and crosses_near(program, target, reach) {
-    is_nearest(silence, program, 0, target, start)
-  } else {
-    is_first(silence, program, target, start)
-  }
-}
-
-spec fn crosses_near(program: [F16], target: Int, reach: Int) -> Bool {
-  any at in target - reach..=target + reach { is_crossing(silence, program, at) }
-}
-
-pub fn Filter.new(take splicer: Splicer, target: Size, rate: Rate) -> Filter {
+pub fn Filter.new(take splicer: Splicer, rate: Rate) -> Filter {
   proved require splicer.position == 0
-  claim identical(result.splicer, old splicer) and result.target == target
+  claim identical(result.splicer, old splicer)
   claim result.received().is_empty() and not result.has_ended
 
   // The reach is 12.5 ms, rounded up to whole samples.
@@ -73,7 +99,7 @@ pub fn Filter.new(take splicer: Splicer, target: Size, rate: Rate) -> Filter {
 
   reach = u16(rate.ceil_div(reaches_per_second))
   line = List.filled(2 * Int(reach) + max_block, silence)
-  Filter { splicer, target, reach, aim: target, line }
+  Filter { aim: choose_aim(splicer, [], false, reach), splicer, reach, line }
 }
 
 pub fn Filter.delay(self) -> Size {
@@ -88,15 +114,15 @@ pub fn Filter.waiting(self) -> [F16] { @line[..@held] }
 // Every sample that has come in.
 pub spec fn Filter.received(self) -> [F16] { @splicer.program + @waiting() }
 
-// Whether this has the alert, the ramp, the target and the reach that `other` has.
+// Whether this has the cues, the ramp and the reach that `other` has.
 pub spec fn Filter.is_set_like(self, other: Filter) -> Bool {
-  @splicer.is_set_like(other.splicer) and @target == other.target and @reach == other.reach
+  @splicer.is_set_like(other.splicer) and @reach == other.reach
 }
 
-// Whether all that came in has been spliced, and from the right crossing.
+// Whether all that came in has been spliced, and each cue whose turn came has the right crossing.
 pub spec fn Filter.is_finished(self) -> Bool {
   @splicer.program == @received()
-    and is_start(@splicer.program, @target, @reach, @splicer.envelopes[0].start)
+    and has_starts(@splicer, @splicer.program, @reach, @splicer.finished + 1)
 }
 
 // Takes the next block, and returns how many samples it put at the start of `output`. After the
@@ -126,28 +152,21 @@ pub fn Filter.process(edit self, block: [F16], is_last: Bool, edit output: [F16]
   claim @received() == (old self).received() + block
   claim @splicer.output == before.output + output[..result]
 
-  // By the end of the stream, it has started on the right crossing.
-  claim is_aim(@received(), is_last, @target, @reach, @aim)
+  // By the end of the stream, each cue has started on the right crossing.
   claim if is_last { @is_finished() }
 
   filled = @held + block.size
   ready = if is_last { filled } else { max(filled - @delay(), 0) }
   @line[@held..filled].copy_from(block)
 
-  // The aim is chosen once, as soon as all of the samples within reach have come in.
-  offset = @target - @splicer.position
-  last_needed = offset + @reach
-  if @held <= last_needed and (last_needed < filled or (is_last and offset < filled)) {
-    found = crossing.nearest(@splicer.previous, @line[..filled], offset)
-    if found is some(at) and (at - offset).abs() <= @reach { @aim = @splicer.position + at }
-    proof chosen_in_queue(before.program, queue, is_last, @target, @reach, found, @aim)
+  // An aim is final once all of the samples within reach have come in.
+  if @splicer.cues.get(@splicer.finished) is some(cue)
+      and @splicer.position + @held <= cue.target + @reach {
+    @aim = choose_aim(@splicer, @line[..filled], is_last, @reach)
   }
 
-  proof stays_chosen((old self).received(), block, is_last, @target, @reach, old @aim)
-
   output[..ready].copy_from(@line[..ready])
-  var sent = 0
-  while sent < ready { sent += @splicer.process(edit output[sent..ready], @aim) }
+  splice(edit @splicer, edit @aim, @line[..filled], is_last, @reach, edit output[..ready])
   @line.copy_items(ready, 0, filled - ready)
   @held = filled - ready
   @has_ended = proof_only(is_last)
@@ -155,42 +174,35 @@ pub fn Filter.process(edit self, block: [F16], is_last: Bool, edit output: [F16]
   ready
 }
 
-// The samples that have gone out are all out of reach, so it's enough to search the queue.
-proof fn chosen_in_queue(
-  sent: [F16],
+// Splices a block, which begins as a copy of the start of the queue, and aims each cue as its turn
+// comes.
+fn splice(
+  edit splicer: Splicer,
+  edit aim: Size,
   queue: [F16],
   is_last: Bool,
-  target: Int,
-  reach: Int,
-  found: Int?,
-  aim: Int,
+  reach: u16,
+  edit block: [F16],
 ) {
-  require reach >= 0, sent.is_empty() or sent.size <= target - reach
-  require can_choose(sent.size + queue.size, is_last, target, reach)
-  require is_nearest(sent.last() else silence, queue, 0, target - sent.size, found)
-  require aim
-    == if found is some(at) and (sent.size + at - target).abs() <= reach {
-      sent.size + at
-    } else {
-      target
-    }
+  require block.size <= queue.size <= max_position - splicer.position
 
-  claim is_aim(sent + queue, is_last, target, reach, aim)
+  var done = 0
+  while done < block.size {
+    finished = splicer.finished
+    done += splicer.process(edit block[done..], aim)
+    if splicer.finished > finished { aim = choose_aim(splicer, queue[done..], is_last, reach) }
+  }
 }
 
-// A block only changes the aim if it brings the last sample within reach.
-proof fn stays_chosen(
-  received: [F16],
-  block: [F16],
-  is_last: Bool,
-  target: Int,
-  reach: Int,
-  aim: Int,
-) {
-  require reach >= 0, is_aim(received, false, target, reach, aim)
+// Aims the current cue, given all of the samples that the splicer hasn't had yet. After the last
+// cue, any aim will do.
+fn choose_aim(splicer: Splicer, queue: [F16], is_last: Bool, reach: u16) -> Size {
+  require queue.size <= max_position - splicer.position
 
-  spec could_choose = can_choose(received.size, false, target, reach)
-  claim if could_choose == can_choose(received.size + block.size, is_last, target, reach) {
-    is_aim(received + block, is_last, target, reach, aim)
-  }
+  cue = splicer.cues.get(splicer.finished) else return 0
+  offset = cue.target - splicer.position
+  last_needed = if is_last { offset } else { offset + reach }
+  if last_needed >= queue.size { return cue.target }
+  at = crossing.nearest(splicer.previous, queue, offset) else return cue.target
+  if (at - offset).abs() <= reach { splicer.position + at } else { cue.target }
 }

@@ -6,9 +6,9 @@ import ./model
 const rate = 400
 const alert: List<F32> = [0.25, -1.0, 0.5]
 
-fn filter_for(target: Size) -> Filter {
+fn filter_for(targets: [Size]) -> Filter {
   ramp = Ramp.of(4, 12.0) else panic("it's a fair ramp")
-  Filter(splicer_of([(target, alert)], ramp), target, rate)
+  Filter(splicer_of(targets.map(target => (target, alert)), ramp), rate)
 }
 
 // Passes the program through in blocks of these sizes, and then of the size `rest`.
@@ -26,11 +26,15 @@ fn Filter.run(edit self, program: [F16], sizes: [Size], rest: Size) -> List<F16>
   sent
 }
 
-fn start_with_zeros_at(zeros: [Int], target: Size, block_size: Size) -> Size? {
-  var filter = filter_for(target)
+fn starts_with_zeros_at(zeros: [Int], targets: [Size], block_size: Size) -> List<Size?> {
+  var filter = filter_for(targets)
   program = List.filled_by(40, at => F16.from_f32(if zeros.has(at) { 0.0 } else { 0.5 }))
   _ = filter.run(program, [], block_size)
-  filter.splicer.envelopes[0].start
+  filter.splicer.envelopes.map(envelope => envelope.start)
+}
+
+fn start_with_zeros_at(zeros: [Int], target: Size, block_size: Size) -> Size? {
+  starts_with_zeros_at(zeros, [target], block_size)[0]
 }
 
 test "it starts at the nearest crossing within reach, or else at the next one" {
@@ -48,6 +52,16 @@ test "the target may be near either end of the stream, or past it" {
   expect start_with_zeros_at([39], target: 40, block_size) is none
 }
 
+// The first cue is released at 7, so the second may start at 11.
+test "a cue only takes a crossing that's after the one before is over" {
+  block_size = each(1..=40)
+  expect starts_with_zeros_at([0, 7, 10, 11, 17], [0, 14], block_size) == [0, 11]
+  expect starts_with_zeros_at([0, 7, 10, 17], [0, 12], block_size) == [0, 17]
+  expect starts_with_zeros_at([0, 7, 11, 30], [0, 17], block_size) == [0, 30]
+  expect starts_with_zeros_at([0, 7, 11, 18, 23], [0, 0, 0], block_size) == [0, 11, 23]
+  expect starts_with_zeros_at([0, 7, 10], [0, 10, 10], block_size) == [0, none, none]
+}
+
 test "a stream is spliced as the model says, whatever its blocks" (
   runs: List<model.Run>,
   target: u8,
@@ -58,7 +72,7 @@ test "a stream is spliced as the model says, whatever its blocks" (
   start = model.live_start(program, target, reach: 5)
   expected = model.splice(program, samples_of(alert), start, 12.0, ramp: 4)
 
-  var filter = filter_for(target)
+  var filter = filter_for([target])
   model.check(expected, capture_of(filter.run(program, sizes.map(size => Size(size)), rest)))
   expect filter.splicer.is_complete() == expected.is_complete
 }

@@ -7,7 +7,7 @@ import system
 import ./capture { Header, header_size, sample_size, samples_in, samples_of_capture }
 import ./crossing { silence }
 import ./delays { Watch }
-import ./filter { Filter, is_start, max_block }
+import ./filter { Filter, has_starts, max_block }
 import ./job { Clip, Failure, Request }
 import ./splicer { max_position }
 
@@ -15,17 +15,16 @@ import ./splicer { max_position }
 pub fn run(request: Request, take clips: List<Clip>) fails Failure {
   claim never uses files except [files.read]
 
-  // What goes out is what came in, with the alert spliced in from the right crossing.
+  // What goes out is what came in, with each cue spliced in from the right crossing.
   claim every contents: List<u8> {
     if succeeds and stdin_holds(contents) {
       io.printed() is some(out) and any job.check_fit(splicer) returned _ {
         job.is_done(request, old clips, contents, out, splicer)
-          and splicer.cues.first()?.target is some(target)
-          and is_start(
+          and has_starts(
+            splicer,
             samples_of_capture(contents),
-            target,
-            (old clips)[0].rate.ceil_div(80),
-            splicer.envelopes[0].start,
+            capture.rate_in(contents).ceil_div(80),
+            splicer.cues.size,
           )
       }
     }
@@ -52,7 +51,7 @@ pub fn run(request: Request, take clips: List<Clip>) fails Failure {
   splicer = job.prepare(request, clips, header.rate)
   target = splicer.cues[0].target
   job.say(job.level_warning(splicer.cues[0]))
-  var mixer = Mixer(Filter(splicer, target, header.rate))
+  var mixer = Mixer(Filter(splicer, header.rate))
   var watch = Watch(target, header.rate)
   spec header_bytes = input.buffered()[..header_size]
 
