@@ -41,17 +41,15 @@ pub fn run(request: Request, take clips: List<Clip>, input: Path, output: Path) 
 
   // A delay is warned of just if it's too long, and the output was saved.
   claim if fails {
-    delays.has_warned(false, false)
+    delays.has_never_warned()
   } else {
     any job.check_fit(splicer) returned _ {
-      splicer.cues.first()?.target is some(target)
-        and delays.has_warned_of(splicer.envelopes[0], target, (old clips)[0].rate)
+      any Program.open(_) returned program { delays.has_warned_of(splicer, program.rate) }
     }
   }
 
   program = Program.open(input)
   var splicer = job.prepare(request, clips, program.rate)
-  target = splicer.cues[0].target
   aim = program.aim(splicer)
   io.save_with(output, add => {
     _ = program.write_spliced(edit splicer, aim, add)
@@ -69,10 +67,21 @@ pub fn run(request: Request, take clips: List<Clip>, input: Path, output: Path) 
     }
   }
 
-  var watch = Watch(target, program.rate)
-  watch.check(splicer)
-  job.say(job.placement(splicer, 0, program.rate))
-  job.say(job.level_warning(splicer.cues[0]))
+  report(splicer, program.rate)
+}
+
+// Says what became of each cue, and then of the program.
+fn report(splicer: Splicer, rate: Rate) {
+  require splicer.is_complete()
+  claim delays.has_warned_of(splicer, rate)
+
+  var watch = Watch(rate)
+  for index, cue in splicer.cues {
+    watch.check(splicer, index + 1)
+    job.say(job.placement(splicer, index, rate))
+    job.say(job.level_warning(cue))
+  }
+
   job.say(job.overs_warning(splicer))
 }
 

@@ -4,12 +4,12 @@
 import half { F16 }
 import io
 import system
-import ./capture { Header, header_size, sample_size, samples_in, samples_of_capture }
+import ./capture { Header, Rate, header_size, sample_size, samples_in, samples_of_capture }
 import ./crossing { silence }
 import ./delays { Watch }
 import ./filter { Filter, has_starts, max_block }
 import ./job { Clip, Failure, Request }
-import ./splicer { max_position }
+import ./splicer { Splicer, max_position }
 
 // What has gone out can't be taken back, so the warnings don't wait for the run to succeed.
 pub fn run(request: Request, take clips: List<Clip>) fails Failure {
@@ -40,8 +40,7 @@ pub fn run(request: Request, take clips: List<Clip>) fails Failure {
   // A delay is warned of just if it's too long.
   claim if succeeds {
     any job.check_fit(splicer) returned _ {
-      splicer.cues.first()?.target is some(target)
-        and delays.has_warned_of(splicer.envelopes[0], target, (old clips)[0].rate)
+      any Header.parse(_) returned header { delays.has_warned_of(splicer, header.rate) }
     }
   }
 
@@ -49,10 +48,8 @@ pub fn run(request: Request, take clips: List<Clip>) fails Failure {
   fill(edit input, header_size)
   header = Header.parse(input.buffered()) catch damage { fail job.damaged("program", damage) }
   splicer = job.prepare(request, clips, header.rate)
-  target = splicer.cues[0].target
-  job.say(job.level_warning(splicer.cues[0]))
+  for cue in splicer.cues { job.say(job.level_warning(cue)) }
   var mixer = Mixer(Filter(splicer, header.rate))
-  var watch = Watch(target, header.rate)
   spec header_bytes = input.buffered()[..header_size]
 
   // The header is read before `relay` begins, so its claims don't say that it's the input's.
@@ -64,7 +61,7 @@ pub fn run(request: Request, take clips: List<Clip>) fails Failure {
     }
   }
 
-  relay(edit input, edit mixer, edit watch) catch failure {
+  relay(edit input, edit mixer, header.rate) catch failure {
     job.say(job.overs_warning(mixer.filter.splicer))
     fail failure
   }
@@ -94,17 +91,21 @@ pub fn run(request: Request, take clips: List<Clip>) fails Failure {
   }
 
   job.check_fit(mixer.filter.splicer)
-  job.say(job.placement(mixer.filter.splicer, 0, header.rate))
+
+  // A sheet's cues have each been announced already.
+  for index, cue in mixer.filter.splicer.cues {
+    if cue.line is none {
+      job.say(job.placement(mixer.filter.splicer, index, header.rate))
+    }
+  }
 }
 
 // Passes on the header, and then every whole sample, by way of the mixer. A delay is warned of once
 // the samples that show it have gone out.
-fn relay(edit input: io.Reader, edit mixer: Mixer, edit watch: Watch) fails Failure {
+fn relay(edit input: io.Reader, edit mixer: Mixer, rate: Rate) fails Failure {
   proved require input.position() == 0 and input.end == system.no_limit
   proved require input.buffered().size >= header_size
   proved require mixer.filter.received().is_empty() and not mixer.filter.has_ended
-  proved require watch.is_up_to_date(mixer.filter.splicer)
-  proved require not watch.warned_of_duck and not watch.warned_of_release
   claim never uses files except [files.read]
   claim if succeeds {
     mixer.filter.is_set_like(old mixer.filter) and input.name == (old input).name
@@ -129,14 +130,13 @@ fn relay(edit input: io.Reader, edit mixer: Mixer, edit watch: Watch) fails Fail
     }
   }
 
-  claim watch.target == old watch.target and watch.limit == old watch.limit
-  claim if succeeds {
-    watch.is_up_to_date(mixer.filter.splicer)
-      and delays.has_warned(watch.warned_of_duck, watch.warned_of_release)
+  claim if succeeds and mixer.filter.splicer.is_complete() {
+    delays.has_warned_of(mixer.filter.splicer, rate)
   }
 
   send(input.buffered()[..header_size])
   input.skip(header_size)
+  var watch = Watch(rate)
 
   // A read that fails ends the stream, and is reported once the held samples have gone out.
   var read_failure: Failure? = none
@@ -145,9 +145,6 @@ fn relay(edit input: io.Reader, edit mixer: Mixer, edit watch: Watch) fails Fail
     invariant not mixer.filter.has_ended and mixer.filter.is_set_like(old mixer.filter)
     invariant input.position() == header_size + sample_size * mixer.filter.received().size
     invariant has_printed(header, mixer.filter.splicer.output)
-    invariant watch.target == old watch.target and watch.limit == old watch.limit
-    invariant watch.is_up_to_date(mixer.filter.splicer)
-    invariant delays.has_warned(watch.warned_of_duck, watch.warned_of_release)
     invariant every contents: List<u8> {
       if read_failure is none and io.holds(input.name, contents) and contents.size >= header_size {
         input.position() <= contents.size
@@ -178,15 +175,26 @@ fn relay(edit input: io.Reader, edit mixer: Mixer, edit watch: Watch) fails Fail
         == contents[..at] + input.buffered()[..sample_size * count]
     }
 
+    finished = mixer.filter.splicer.finished
     size = mixer.process(input.buffered()[..sample_size * count], is_last)
     proof capture.extends(io.printed() else [], mixer.bytes[..size])
     send(mixer.bytes[..size])
-    watch.check(mixer.filter.splicer)
+    announce(mixer.filter.splicer, finished, edit watch, rate)
     input.skip(sample_size * count)
     if is_last { break }
   }
 
   if read_failure is some(failure) { fail failure }
+}
+
+// Says what the latest block has shown. `finished` is how many cues were over before it.
+fn announce(splicer: Splicer, finished: Size, edit watch: Watch, rate: Rate) {
+  for index in finished..splicer.finished {
+    watch.check(splicer, index + 1)
+    if splicer.cues[index].line is not none { job.say(job.placement(splicer, index, rate)) }
+  }
+
+  watch.check(splicer, splicer.cues.size)
 }
 
 spec fn stdin_holds(contents: [u8]) -> Bool {
