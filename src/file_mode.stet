@@ -219,7 +219,7 @@ fn Program.open(path: Path) -> Program fails Failure {
   } catch e {
     fail match e {
       io.Error(error) => Failure.bad_input("{error}")
-      capture.Damaged(damage) => job.damaged("program", damage)
+      capture.Damaged(damage) => job.damaged_program(damage)
     }
   }
 }

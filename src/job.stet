@@ -12,8 +12,12 @@ import ./track { Piece, Sound, TooLong, Track }
 // The ways that a run can fail. Each one holds the message for the user.
 pub type Failure = does_not_fit(Text) | bad_input(Text) | write_failed(Text)
 
-pub fn damaged(what: Str, damage: capture.Damaged) -> Failure {
-  :bad_input("the {what} can't be used: {damage.message}")
+pub fn unusable(what: Str, damage: capture.Damaged) -> Text {
+  "the {what} can't be used: {damage.message}"
+}
+
+pub fn damaged_program(damage: capture.Damaged) -> Failure {
+  :bad_input(unusable("program", damage))
 }
 
 // Begins a message about one cue with its line, if it's from a sheet.

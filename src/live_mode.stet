@@ -46,7 +46,7 @@ pub fn run(request: Request, take clips: List<Clip>) fails Failure {
 
   var input = io.stdin()
   fill(edit input, header_size)
-  header = Header.parse(input.buffered()) catch damage { fail job.damaged("program", damage) }
+  header = Header.parse(input.buffered()) catch damage { fail job.damaged_program(damage) }
   splicer = job.prepare(request, clips, header.rate)
   for cue in splicer.cues { job.say(job.level_warning(cue)) }
   var mixer = Mixer(Filter(splicer, header.rate))
@@ -80,7 +80,7 @@ pub fn run(request: Request, take clips: List<Clip>) fails Failure {
 
   // Damage is only reported now, so that every whole sample has gone out first.
   body_size = sample_size * mixer.filter.splicer.position + input.buffered().size
-  _ = header.count_samples(body_size) catch damage { fail job.damaged("program", damage) }
+  _ = header.count_samples(body_size) catch damage { fail job.damaged_program(damage) }
   prove io.printed() is some(out) and out.size == header_size + body_size
   prove job.is_set_up(mixer.filter.splicer, request, old clips, header.rate)
   prove every contents: List<u8> {

@@ -3,17 +3,18 @@
 import cli
 import io
 import system
-import ./capture
 import ./file_mode
-import ./job { Clip, Entry, Failure, Request }
+import ./job { Failure, Mention, Request }
 import ./live_mode
+import ./sheet { Sheet }
 
 // Ducks a program at a zero crossing, mixes in an alert, and brings the program back up.
 data Options {
-  alert: cli.File,  // the capture to mix in
-  at: Duration,     // when to start, counted from the program's first sample, such as 1m30.5s
-  depth: Decibels,  // how far to lower the program, in decibels
-  ramp: Duration,   // how long the gain takes to fall, and to rise again, such as 20ms
+  cues: cli.File?,   // a sheet of alerts and their times, in place of --alert and --at
+  alert: cli.File?,  // the capture to mix in
+  at: Duration?,     // when to start, counted from the program's first sample, such as 1m30.5s
+  depth: Decibels,   // how far to lower the program, in decibels
+  ramp: Duration,    // how long the gain takes to fall, and to rise again, such as 20ms
   command: Command,
 }
 
@@ -27,21 +28,15 @@ data Saving {
 
 type Decibels = F64 where it > 0.0 and it.is_finite(), "has to be more than 0"
 
-Options is cli.Cli { depth as "--depth DB", command as "COMMAND" }
-Saving is cli.Cli { out as "-o --out" }
-
-fn read_clip(path: Path) -> Clip fails Failure {
-  Clip.parse(io.read(path)) catch e {
-    fail match e {
-      io.Error(error) => Failure.bad_input("{error}")
-      capture.Damaged(damage) => job.damaged("alert", damage)
-    }
-  }
+Options is cli.Cli {
+  cues as "--cues SHEET", depth as "--depth DB", command as "COMMAND"
 }
 
-fn refuse_overwriting(input: Path, output: Path) fails Failure {
+Saving is cli.Cli { out as "-o --out" }
+
+fn refuse_overwriting(input: Path, output: Path, mention: Mention? = none) fails Failure {
   is_same = io.is_same_file(input, output) catch e { fail Failure.bad_input("{e}") }
-  if is_same { fail Failure.bad_input("--out is one of the inputs") }
+  if is_same { fail job.bad_clip(mention, "--out is one of the inputs") }
 }
 
 // A repeat of these would drop an alert. std/cli can only refuse a repeat of every option, and of
@@ -49,29 +44,41 @@ fn refuse_overwriting(input: Path, output: Path) fails Failure {
 fn refuse_repeats() fails Failure {
   arguments = Env.args()
   options = arguments[..arguments.find_where(argument => argument == "--") else arguments.size]
-  for name in ["--alert", "--at"] {
+  for name in ["--cues", "--alert", "--at"] {
     if options.count(option => option.cut('=').0 == name) > 1 {
-      fail Failure.bad_input("{name} was given twice (see --help)")
+      fail bad_usage("{name} was given twice")
     }
   }
 }
 
-fn run(options: Options) fails Failure {
-  refuse_repeats()
-  request = Request {
-    entries: [Entry.of_alert(options.at)],
-    decibels: options.depth,
-    ramp: options.ramp,
+fn read_cues(options: Options) -> Sheet fails Failure {
+  if options.cues is some(cues) {
+    if options.alert is not none or options.at is not none {
+      fail bad_usage("--cues can't be used with --alert or --at")
+    }
+
+    return Sheet.read(cues.path(), cues.setting().parent_folder())
   }
 
-  clip = read_clip(options.alert.path())
+  alert = options.alert else fail bad_usage("--alert is needed")
+  Sheet.of_alert(alert.path(), options.at else fail bad_usage("--at is needed"))
+}
+
+fn bad_usage(message: Str) -> Failure { :bad_input("{message} (see --help)") }
+
+fn run(options: Options) fails Failure {
+  refuse_repeats()
+  Sheet { entries, clips, paths } = read_cues(options)
+  request = Request { entries, decibels: options.depth, ramp: options.ramp }
   match options.command {
     :file(program, saving) => {
-      refuse_overwriting(program.path(), saving.out.path())
-      refuse_overwriting(options.alert.path(), saving.out.path())
-      file_mode.run(request, [clip], program.path(), saving.out.path())
+      output = saving.out.path()
+      refuse_overwriting(program.path(), output)
+      if options.cues is some(cues) { refuse_overwriting(cues.path(), output) }
+      for index, path in paths { refuse_overwriting(path, output, clips[index].mention) }
+      file_mode.run(request, clips, program.path(), output)
     }
-    :live => live_mode.run(request, [clip])
+    :live => live_mode.run(request, clips)
   }
 }
 

@@ -539,3 +539,54 @@ test "a stream's delays are warned of as soon as its output shows them" (
     expect_delays(process.stderr(), timing, samples)
   })
 }
+
+const sheet_settings = "--cues day/cues --depth 6.0206 --ramp 2ms"
+
+test "a sheet takes the place of --alert and --at" with scenarios {
+  (arguments, message) = each(
+    ("--cues cues --alert alert", "--cues can't be used with --alert or --at"),
+    ("--at 0s --cues cues", "--cues can't be used with --alert or --at"),
+    ("--cues cues --alert alert --at 0s", "--cues can't be used with --alert or --at"),
+    ("--cues cues --cues=cues", "--cues was given twice"),
+    ("--at 0s", "--alert is needed"),
+    ("--alert alert", "--at is needed"),
+  )
+  with_tool(() => {
+    write_file("cues", "0s alert")
+    expect run_command("{each("live", "file in -o out")} --depth 6 --ramp 2ms {arguments}")
+      == refusal(2, "{message} (see --help)")
+  })
+}
+
+test "a bad clip anywhere in a sheet is refused before anything is written" with scenarios {
+  (name, message) = each(
+    ("x", "\"day/x\": no such file or folder"),
+    ("cues", "the alert can't be used: it doesn't begin with a capture's header (cues)"),
+    ("fast", "the alert has 2000 samples a second, but the program has 1000 (fast)"),
+    ("empty", "the alert has no samples (empty)"),
+    ("mute", "the alert is silent (mute)"),
+    ("nan", "the alert has a sample that's infinite or not a number (nan)"),
+  )
+  with_tool(() => {
+    write_file("day/fast", capture_of(samples_of([0.5]), 2000))
+    write_file("day/empty", capture_of([]))
+    write_file("day/mute", capture_of(samples_of([6e-8])))
+    write_file("day/nan", capture_of(samples_of([F32.nan()])))
+    write_file("day/loud", capture_of(samples_of([3.0])))
+    write_file("day/cues", "0s loud\n\n1h ../alert {name}\n2h {name}")
+    expect run_live(sheet_settings, capture_of(program())) == (2, [], "splice: line 3: {message}\n")
+    expect run_command("file in -o out {sheet_settings}") == refusal(2, "line 3: {message}")
+    expect read_file_bytes("out") is none
+  })
+}
+
+test "the output can't be the sheet or one of its clips" with scenarios {
+  with_tool(() => {
+    write_file("day/cues", "0s ../in\n3ms ../alert")
+    write_file("program", capture_of(program()))
+    expect run_command("file program -o ./day/cues {sheet_settings}")
+      == refusal(2, "--out is one of the inputs")
+    expect run_command("file program -o alert {sheet_settings}")
+      == refusal(2, "line 2: --out is one of the inputs (../alert)")
+  })
+}

@@ -1,0 +1,57 @@
+import system { FakeDisk }
+import ./helpers { capture_of, samples_of }
+
+with Fs, Disk, FileInfo, FileControl = FakeDisk.new()
+
+// A clip's index is the size of its name.
+fn entries_in(text: Str) -> List<Entry> { parse(text, mention => mention.name.size) }
+
+test "a line is a time, and then clips and pauses" {
+  ending = each("\n", "\r\n")
+  lines = [
+    "# the weekly test", "10m  a +1s\tbb", " \t", "  #10m a", "\t25m30s +0s #cc ", "25m30s a",
+  ]
+  expect entries_in(lines.join(ending) + each("", ending)) == [
+    Entry { line: 2, at: 10m, parts: [:clip(1), :pause(1s), :clip(2)] },
+    Entry { line: 5, at: 1530s, parts: [:pause(0s), :clip(3)] },
+    Entry { line: 6, at: 1530s, parts: [:clip(1)] },
+  ]
+}
+
+test "a bad line is refused by its number" {
+  no_time = "a cue has to begin with a time, such as 30s or 1h30m"
+  (line, message): (Str, Str) = each(
+    ("a", no_time),
+    ("5 a", no_time),
+    ("-1s a", no_time),
+    ("1.0000005s a", no_time),
+    ("--help a", no_time),
+    ("999999us a", "the cue's time is earlier than the one before"),
+    ("2s", "the cue has no clip"),
+    ("2s +1s", "the cue has no clip"),
+    ("2s a + 1s", "a pause has to be + and a time, such as +250ms (+)"),
+    ("2s a +-1s", "a pause has to be + and a time, such as +250ms (+-1s)"),
+  )
+  expect entries_in("1s a\n\n{line}\nnonsense") fails :bad_input(said)
+    and said == "line 3: {message}"
+}
+
+test "a sheet needs a cue" {
+  expect entries_in(each("", "\n", "# 1s a\r\n")) fails :bad_input("the sheet has no cues")
+}
+
+test "names start from the sheet's folder, and two names for a file are one clip" {
+  io.make_folders("day")
+  io.save("day/a", capture_of(samples_of([0.5])))
+  io.save("a", capture_of(samples_of([0.25])))
+  io.save("day/cues", concat(["\u{feff}# caf", [u8(0xe9)], "\n0s a ./a\n1s ../a ../day/a a"]))
+  sheet = Sheet.read("day/cues", "day")
+  expect sheet.entries == [
+    Entry { line: 2, at: 0s, parts: [:clip(0), :clip(0)] },
+    Entry { line: 3, at: 1s, parts: [:clip(1), :clip(0), :clip(0)] },
+  ]
+  expect sheet.clips == [
+    Clip { rate: 1000, samples: samples_of([0.5]), mention: Mention { line: 2, name: "a" } },
+    Clip { rate: 1000, samples: samples_of([0.25]), mention: Mention { line: 3, name: "../a" } },
+  ]
+}
