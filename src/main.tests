@@ -590,3 +590,160 @@ test "the output can't be the sheet or one of its clips" with scenarios {
       == refusal(2, "line 2: --out is one of the inputs (../alert)")
   })
 }
+
+fn write_clips(rate: u32) {
+  write_file("day/a", capture_of(samples_of([0.0, 1.0, 0.0]), rate))
+  write_file("day/b", capture_of(samples_of([0.0, 0.25, 0.0]), rate))
+  write_file("day/soft", capture_of(samples_of([0.0, 0.5, 0.0]), rate))
+  write_file("day/loud", capture_of(samples_of([0.0, 2.0, 0.0]), rate))
+  write_file("day/long", capture_of(samples_of([0.5; 5]), rate))
+  write_file("day/short", capture_of(samples_of([0.5; 3]), rate))
+}
+
+// The program is silenced by a ramp of 2 samples.
+fn silencing(rate: u32) -> Text { "--cues day/cues --depth 400 --ramp {2_000_000 / rate}us" }
+
+// Plays the sheet by both commands, which have to give just this output and these messages. The
+// messages are in the order that `file` gives them.
+fn expect_sheet(sheet: Str, rate: u32, input: [F32], output: [F32], messages: [Str]) {
+  (original, expected) = (capture_of(samples_of(input), rate), capture_of(samples_of(output), rate))
+  lines = messages.map(message => "splice: {message}\n")
+  early = lines.filter(line => line.contains("turned down"))
+  with_tool(() => {
+    write_clips(rate)
+    write_file("day/cues", sheet)
+    write_file("in", original)
+    expect run_command("file in -o out {silencing(rate)}")
+      == CommandResult { stderr: lines.join("") }
+    expect read_file_bytes("out") == expected
+    expect run_live(silencing(rate), original)
+      == (0, expected, (early + lines.filter(line => not early.has(line))).join(""))
+  })
+}
+
+test "each cue of a sheet has its own duck" with scenarios {
+  expect_sheet(
+    "# today\r\n1.25ms a\r\n\r\n12.5ms\tb\r\n",
+    rate: 800,
+    input: [
+      0.5, 0.0, 0.5, 0.5, 0.5, 0.5, 0.0, 0.5, 0.5, 0.5, 0.0, 0.5, 0.5, 0.5, 0.5, 0.0, 0.5, 0.5,
+    ],
+    output: [
+      0.5, 0.0, 0.0, 0.0, 1.0, 0.0, 0.0, 0.5, 0.5, 0.5, 0.0, 0.0, 0.0, 0.25, 0.0, 0.0, 0.5, 0.5,
+    ],
+    messages: [
+      "line 2: ducked at 0.0013s (sample 1), released at 0.0075s (sample 6)",
+      "line 4: ducked at 0.0125s (sample 10), released at 0.0187s (sample 15)",
+    ],
+  )
+}
+
+test "a cue's clips are each faded, and play with its pauses under one duck" with scenarios {
+  expect_sheet(
+    "0ms long +1.25ms short short\n",
+    rate: 1600,
+    input: List.filled_by(19, at => F32(if at == 0 or at == 16 { 0.0 } else { 0.5 })),
+    output: [
+      0.0, 0.0, 0.125, 0.25, 0.375, 0.25, 0.125, 0.0, 0.0, 0.125, 0.25, 0.125, 0.125, 0.25, 0.125,
+      0.0, 0.0, 0.5, 0.5,
+    ],
+    messages: ["line 1: ducked at 0.0000s (sample 0), released at 0.0100s (sample 16)"],
+  )
+}
+
+// Silence, apart from these samples.
+fn spikes(size: Size, levels: [(Int, F32)]) -> List<F32> {
+  var samples = List.filled(size, F32(0.0))
+  for (at, level) in levels { samples[at] = level }
+  samples
+}
+
+test "a loud clip turns its whole cue down, and no other" with scenarios {
+  expect_sheet(
+    "0ms loud soft\n15ms soft\n",
+    rate: 800,
+    input: [0.0; 20],
+    output: spikes(20, [(3, 1.0), (6, 0.25), (15, 0.5)]),
+    messages: [
+      "line 1: ducked at 0.0000s (sample 0), released at 0.0100s (sample 8)",
+      "line 1: the alert was turned down by 6.02 dB, so that it can't clip",
+      "line 2: ducked at 0.0150s (sample 12), released at 0.0213s (sample 17)",
+    ],
+  )
+}
+
+test "cues that are due together play in the sheet's order" with scenarios {
+  expect_sheet(
+    "0ms a\n0ms b\n0ms a\n",
+    rate: 800,
+    input: [0.0; 21],
+    output: spikes(21, [(3, 1.0), (10, 0.25), (17, 1.0)]),
+    messages: [
+      "line 1: ducked at 0.0000s (sample 0), released at 0.0063s (sample 5)",
+      "line 2: ducked at 0.0088s (sample 7), released at 0.0150s (sample 12)",
+      "line 3: ducked at 0.0175s (sample 14), released at 0.0238s (sample 19)",
+    ],
+  )
+}
+
+test "a cue that waits for more than 100 ms is warned of" with scenarios {
+  expect_sheet(
+    "0ms a +100ms\n7.5ms b\n",
+    rate: 800,
+    input: [0.0; 100],
+    output: spikes(100, [(3, 1.0), (90, 0.25)]),
+    messages: [
+      "line 1: ducked at 0.0000s (sample 0), released at 0.1062s (sample 85)",
+      "line 2: the duck is more than 100 ms off time, behind the cue before",
+      "line 2: ducked at 0.1087s (sample 87), released at 0.1150s (sample 92)",
+    ],
+  )
+}
+
+test "the first cue that doesn't fit is named, and a stream has announced those before it"
+    with scenarios {
+  input = capture_of(samples_of([0.0, 0.5, 0.5, 0.5, 0.5, 0.0, 0.5, 0.5, 0.5, 0.5]), 800)
+  output = capture_of(samples_of([0.0, 0.0, 0.0, 1.0, 0.0, 0.0, 0.5, 0.5, 0.5, 0.5]), 800)
+  first = "splice: line 1: ducked at 0.0000s (sample 0), released at 0.0063s (sample 5)\n"
+  with_tool(() => {
+    write_clips(800)
+    write_file("day/cues", "0ms a\n500ms b\n1s b\n")
+    write_file("in", input)
+    expect run_live(silencing(800), input)
+      == (1, output, "{first}splice: line 2: the program ends before ducking can start\n")
+    expect run_command("file in -o out {silencing(800)}")
+      == refusal(1, "line 2: the cue's time is past the program's last sample")
+    expect read_file_bytes("out") is none
+  })
+}
+
+test "the samples beyond full scale are counted once for the whole sheet" with scenarios {
+  expect_sheet(
+    "0ms b\n0ms b\n",
+    rate: 800,
+    input: spikes(16, [(1, 4.0), (8, 4.0), (15, 4.0)]),
+    output: spikes(16, [(3, 0.25), (10, 0.25), (15, 4.0)]),
+    messages: [
+      "line 1: ducked at 0.0000s (sample 0), released at 0.0063s (sample 5)",
+      "line 2: ducked at 0.0088s (sample 7), released at 0.0150s (sample 12)",
+      "the program wasn't within full scale at 2 ducked samples, where the mix may be distorted",
+    ],
+  )
+}
+
+test "a sheet of one clip gives the same audio as --alert" (case: Case, zeros: u8) with scenarios {
+  input = capture_of(case.program(zeros))
+  by_sheet = "--cues cues --depth {case.depth} --ramp {case.ramp}ms"
+  with_tool(() => {
+    write_file("in", input)
+    write_file("alert", capture_of(case.alert()))
+    write_file("cues", "{case.at}ms alert")
+    (exit_code, output, _) = run_live(case.settings(), input)
+    expect run_live(by_sheet, input) is (code, streamed, _)
+      and code == exit_code
+      and streamed == output
+    expect run_command("file in -o out {case.settings()}").exit_code
+      == run_command("file in -o other {by_sheet}").exit_code
+    expect read_file_bytes("out") == read_file_bytes("other")
+  })
+}
