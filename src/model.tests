@@ -35,14 +35,15 @@ pub fn crossings(program: [F16]) -> List<Int> {
   found
 }
 
-pub fn nearest(program: [F16], target: Int) -> Int? {
-  copy crossings(program).min_by(at => ((at - target).abs(), at))
+// Only the crossings at or after `from` count.
+pub fn nearest(program: [F16], target: Int, from: Int = 0) -> Int? {
+  copy crossings(program).filter(at => at >= from).min_by(at => ((at - target).abs(), at))
 }
 
-pub fn live_start(program: [F16], target: Int, reach: Int) -> Int? {
+pub fn live_start(program: [F16], target: Int, reach: Int, from: Int = 0) -> Int? {
   if target >= program.size { return none }
-  if nearest(program, target) is some(at) and (at - target).abs() <= reach { return at }
-  copy crossings(program).first_where(at => at >= target)
+  if nearest(program, target, from) is some(at) and (at - target).abs() <= reach { return at }
+  copy crossings(program).first_where(at => at >= target and at >= from)
 }
 
 // Rounds to the nearest sample, and from halfway to the even one.
@@ -119,6 +120,78 @@ pub fn Timing.shows_overdue(self, sent: [F16]) -> Bool {
   soonest = crossings(sent).first_where(at => at >= due) else sent.size
   soonest - due > samples_in(100, @rate)
 }
+
+// A cue of a sheet. Its alert is its faded clips and its pauses, written out.
+pub data Cue { line: Int, target: Int, alert: List<F16> }
+
+// What became of a cue. `turn` is none if the cue before was never released.
+pub data Placed { line: Int, timing: Timing, turn: Int?, release: Int?, ramp: Int }
+
+// Splices each cue into the program by itself, and lays the results over each other. `reach` is
+// none for a file.
+pub fn splice_sheet(
+  program: [F16],
+  cues: [Cue],
+  rate: Int,
+  reach: Int?,
+  decibels: F64,
+  ramp: Int,
+) -> (Expected, List<Placed>) {
+  var all = splice(program, [], none, decibels, ramp), placed = List<Placed>()
+  var turn: Int? = 0
+  for cue in cues {
+    var start: Int? = none
+    if turn is some(from) and cue.target < program.size {
+      start = if reach is some(most) {
+        live_start(program, cue.target, most, from)
+      } else {
+        nearest(program, cue.target, from)
+      }
+    }
+
+    one = splice(program, cue.alert, start, decibels, ramp)
+    for at, level in one.levels {
+      if level is none { continue }
+      expect all.levels[at] is none
+      all.levels[at] = level
+    }
+
+    all.is_complete = one.is_complete
+    timing = Timing { rate, target: cue.target, start, alert_end: ramp + cue.alert.size }
+    release = copy crossings(program)
+      .first_where(at => start is some(down) and at >= down + timing.alert_end)
+    placed.push(Placed { line: cue.line, timing, turn, release, ramp })
+    turn = release.map(at => at + ramp)
+  }
+
+  (all, placed)
+}
+
+pub fn Placed.is_over(self, sent: [F16]) -> Bool {
+  @release is some(at) and at + @ramp <= sent.size
+}
+
+// The lines about this cue's timing that these samples, the first of a program, call for.
+pub fn Placed.messages(self, sent: [F16]) -> List<Text> {
+  var said = List<Text>()
+  if @timing.shows_off_time(sent) {
+    is_in_turn = @turn is some(from) and from <= @timing.target
+    cause = if is_in_turn { "for want of a zero crossing" } else { "behind the cue before" }
+    said.push("the duck is more than 100 ms off time, {cause}")
+  }
+
+  if @timing.shows_overdue(sent) {
+    said.push("the release is more than 100 ms overdue, for want of a zero crossing")
+  }
+
+  if @is_over(sent) and @timing.start is some(start) and @release is some(release) {
+    said.push("ducked at {place(start, @timing.rate)}, released at {place(release, @timing.rate)}")
+  }
+
+  said.map(message => "splice: line {@line}: {message}")
+}
+
+fn place(at: Int, rate: Int) -> Text { "{(F64(at) / F64(rate)).to_fixed(4)}s (sample {at})" }
 
 type Phase = waiting | falling | playing | holding | rising | done
 
