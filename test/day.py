@@ -1,0 +1,81 @@
+#!/usr/bin/env python3
+"""Plays the largest sheets through the built program, and checks every sample and message."""
+import decimal
+import os
+import signal
+import struct
+import subprocess
+
+RATE, RAMP, CUES = 48_000, 48, 10_000
+SETTINGS = ["--cues", "day/cues", "--depth", "400", "--ramp", "1ms"]
+HEADER = 16
+
+signal.alarm(120)
+decimal.getcontext().rounding = decimal.ROUND_HALF_UP  # as the messages round their seconds
+
+
+def capture(body):
+    return b"CAP1" + struct.pack("<IQ", RATE, len(body) // 2) + body
+
+
+def write(name, data):
+    with open(name, "wb") as file:
+        file.write(data)
+
+
+def read(name):
+    with open(name, "rb") as file:
+        return file.read()
+
+
+def run(arguments):
+    with open("in", "rb") as stdin:
+        return subprocess.run(
+            [os.environ["PROGRAM"], *arguments, *SETTINGS], stdin=stdin, capture_output=True
+        )
+
+
+# These begin and end on zero, so they aren't faded.
+burst, tone = struct.pack("<4e", 0, 0.5, -0.5, 0), struct.pack("<3e", 0, 0.25, 0)
+os.mkdir("day")
+write("day/burst", capture(burst))
+write("tone", capture(tone))
+os.symlink("../tone", "day/link")
+tones = ["../tone", "link", os.path.abspath("tone")]
+alert = burst + bytes(2 * 48) + tone
+SPAN = 2 * RAMP + len(alert) // 2
+
+# Every sample of a silent program is a crossing. The cues come 60 ms apart, and then all at once.
+silence = bytes(2 * 600 * RATE)
+write("in", capture(silence))
+for gap in [60, 0]:
+    lines = [f"{i * gap}ms burst +1ms {tones[i % 3]}\n" for i in range(CUES)]
+    write("day/cues", "".join(lines).encode())
+    expected, messages = bytearray(capture(silence)), []
+    for i in range(CUES):
+        target = i * gap * 48
+        start = max(target, i * SPAN)
+        release = start + SPAN - RAMP
+        expected[HEADER + 2 * (start + RAMP) : HEADER + 2 * release] = alert
+        if start - target > RATE // 10:
+            messages.append((i, "the duck is more than 100 ms off time, behind the cue before"))
+        places = [f"{decimal.Decimal(at / RATE):.4f}s (sample {at})" for at in [start, release]]
+        messages.append((i, "ducked at {}, released at {}".format(*places)))
+    said = [f"splice: line {i + 1}: {message}" for i, message in messages]
+
+    saved, live = run(["file", "in", "-o", "out"]), run(["live"])
+    assert saved.returncode == 0 and read("out") == expected
+    assert saved.stderr.decode().splitlines() == said
+    assert live.returncode == 0 and live.stdout == expected
+    by_line = sorted(live.stderr.decode().splitlines(), key=lambda line: int(line.split()[2][:-1]))
+    assert by_line == said
+
+# Written out, these cues would take petabytes. Only the first begins, and it doesn't fit.
+os.remove("out")
+write("day/long", capture(struct.pack("<e", 0.5) * 120 * RATE))
+write("day/cues", b"0s +1000h long long long +1000h\n" * CUES)
+refusal = b"splice: line 1: the program ends with no zero crossing after the alert\n"
+saved, live = run(["file", "in", "-o", "out"]), run(["live"])
+assert saved.returncode == 1 and saved.stderr == refusal
+assert sorted(os.listdir()) == ["day", "in", "tone"]
+assert live.returncode == 1 and live.stderr.endswith(refusal) and live.stdout == capture(silence)
