@@ -44,6 +44,8 @@ spec fn once_if(condition: Bool) -> Int {
 }
 
 pub fn Watch.new(rate: Rate) -> Watch {
+  claim job.to_samples(100ms, rate) == result.limit and result.ducks == 0 and result.releases == 0
+
   Watch { limit: job.to_samples(100ms, rate) else panic("100 ms is in range") }
 }
 
@@ -51,8 +53,15 @@ pub fn Watch.new(rate: Rate) -> Watch {
 // unless it has been given before. It only writes or allocates when it does give one.
 pub fn Watch.check(edit self, splicer: Splicer, count: Size) {
   require count <= splicer.cues.size
+  proved require @is_shown_by(splicer)
+  claim @limit == old @limit and @ducks >= old @ducks and @releases >= old @releases
+  claim @is_shown_by(splicer) and @has_warned_since(old @ducks, old @releases, splicer)
+  claim if splicer.is_complete() { @ducks >= count and @releases >= count }
 
   while @ducks < count and @shows_duck(splicer, @ducks) {
+    invariant @limit == old @limit and @ducks >= old @ducks and @releases == old @releases
+    invariant @is_shown_by(splicer) and @has_warned_since(old @ducks, old @releases, splicer)
+
     if @is_duck_off_time(splicer, @ducks) {
       warn(splicer, @ducks, if is_behind(splicer, @ducks) { :queue } else { :duck })
     }
@@ -61,28 +70,81 @@ pub fn Watch.check(edit self, splicer: Splicer, count: Size) {
   }
 
   while @releases < count and @shows_release(splicer, @releases) {
+    invariant @limit == old @limit and @ducks >= old @ducks and @releases >= old @releases
+    invariant @is_shown_by(splicer) and @has_warned_since(old @ducks, old @releases, splicer)
+
     if @is_release_overdue(splicer, @releases) { warn(splicer, @releases, :release) }
     @releases += 1
   }
 }
 
+// Whether the splicer's output settles all that has been judged.
+pub spec fn Watch.is_shown_by(self, splicer: Splicer) -> Bool {
+  max(@ducks, @releases) <= splicer.cues.size
+    and (every index in 0..@ducks { @shows_duck(splicer, index) })
+    and every index in 0..@releases { @shows_release(splicer, index) }
+}
+
+// Whether just the right warnings have been given, since this many had been judged.
+pub spec fn Watch.has_warned_since(self, ducks: Int, releases: Int, splicer: Splicer) -> Bool {
+  every index in 0..splicer.cues.size {
+    is_new = ducks <= index < @ducks
+    warnings(index, :duck) == once_if(is_new and is_due(splicer, @limit, index, :duck))
+      and warnings(index, :queue) == once_if(is_new and is_due(splicer, @limit, index, :queue))
+      and warnings(index, :release)
+        == once_if(releases <= index < @releases and is_due(splicer, @limit, index, :release))
+  }
+}
+
+spec fn is_due(splicer: Splicer, limit: Size, index: Size, delay: Delay) -> Bool {
+  opaque
+  watch = Watch { limit }
+  index < splicer.cues.size and match delay {
+    :duck => watch.is_duck_off_time(splicer, index) and not is_behind(splicer, index)
+    :queue => watch.is_duck_off_time(splicer, index) and is_behind(splicer, index)
+    :release => watch.is_release_overdue(splicer, index)
+  }
+}
+
+// Later samples don't change what has been judged.
+pub proof fn stays_judged(watch: Watch, before: Splicer, after: Splicer) {
+  require watch.is_shown_by(before), after.is_set_like(before), after.continues(before)
+  claim watch.is_shown_by(after)
+  claim every index in 0..watch.ducks {
+    is_due(after, watch.limit, index, :duck) == is_due(before, watch.limit, index, :duck)
+      and is_due(after, watch.limit, index, :queue) == is_due(before, watch.limit, index, :queue)
+  }
+
+  claim every index in 0..watch.releases {
+    is_due(after, watch.limit, index, :release) == is_due(before, watch.limit, index, :release)
+  }
+}
+
 // Whether the output so far settles if this cue's duck is off time.
 fn Watch.shows_duck(self, splicer: Splicer, index: Size) -> Bool {
+  require index < splicer.cues.size
+
   splicer.envelopes[index].start is not none or @is_duck_off_time(splicer, index)
 }
 
 fn Watch.shows_release(self, splicer: Splicer, index: Size) -> Bool {
+  require index < splicer.cues.size
+
   splicer.envelopes[index].release is not none or @is_release_overdue(splicer, index)
 }
 
 // A ramp that hasn't begun can begin no sooner than the splicer's next sample.
 fn Watch.is_duck_off_time(self, splicer: Splicer, index: Size) -> Bool {
+  require index < splicer.cues.size
+
   target = splicer.cues[index].target
   start = splicer.envelopes[index].start else return splicer.position - target > @limit
   (start - target).abs() > @limit
 }
 
 fn Watch.is_release_overdue(self, splicer: Splicer, index: Size) -> Bool {
+  require index < splicer.cues.size
+
   envelope = splicer.envelopes[index]
   start = envelope.start else return false
   alert_end = start + envelope.ramp.length + envelope.alert_size
@@ -92,6 +154,8 @@ fn Watch.is_release_overdue(self, splicer: Splicer, index: Size) -> Bool {
 // Whether the cue before wasn't over by this one's time. It's only asked once that time has passed
 // or this cue has begun.
 fn is_behind(splicer: Splicer, index: Size) -> Bool {
+  require index < splicer.cues.size
+
   if index == 0 { return false }
   after = splicer.envelopes[index - 1].after() else return true
   after > splicer.cues[index].target

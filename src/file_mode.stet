@@ -51,6 +51,17 @@ pub fn run(request: Request, take clips: List<Clip>, input: Path, output: Path) 
   program = Program.open(input)
   var splicer = job.prepare(request, clips, program.rate)
   aim = program.aim(splicer)
+
+  // This step saves the prover a long search.
+  prove every contents: List<u8> {
+    if io.holds(input.display(), contents) {
+      program.is_read_from(contents)
+        and program.header_bytes == contents[..header_size]
+        and program.rate == capture.rate_in(contents)
+        and is_on_course(splicer, samples_of_capture(contents), aim)
+    }
+  }
+
   io.save_with(output, add => {
     _ = program.write_spliced(edit splicer, aim, add)
     job.check_fit(splicer)
@@ -59,6 +70,13 @@ pub fn run(request: Request, take clips: List<Clip>, input: Path, output: Path) 
   }
 
   prove job.is_set_up(splicer, request, old clips, program.rate)
+  prove every contents: List<u8> {
+    if io.holds(input.display(), contents) {
+      splicer.program == samples_of_capture(contents)
+        and has_nearest_starts(splicer, samples_of_capture(contents))
+    }
+  }
+
   prove every contents: List<u8> {
     if io.holds(input.display(), contents) {
       every Program.write_spliced(_, used, _, _) returned written {
@@ -77,6 +95,10 @@ fn report(splicer: Splicer, rate: Rate) {
 
   var watch = Watch(rate)
   for index, cue in splicer.cues {
+    invariant job.to_samples(100ms, rate) == watch.limit and watch.is_shown_by(splicer)
+    invariant watch.ducks >= index and watch.releases >= index
+    invariant watch.has_warned_since(0, 0, splicer)
+
     watch.check(splicer, index + 1)
     job.say(job.placement(splicer, index, rate))
     job.say(job.level_warning(cue))
@@ -98,6 +120,29 @@ spec fn is_aimed(splicer: Splicer, program: [F16], aim: Size) -> Bool {
   opaque
   is_nearest_for(splicer, splicer.finished, program, aim)
     and splicer.starts_from(splicer.finished, aim)
+}
+
+spec fn is_on_course(splicer: Splicer, program: [F16], aim: Size) -> Bool {
+  has_nearest_starts(splicer, program) and is_aimed(splicer, program, aim)
+}
+
+// The splicer either ends the current cue, which started on its aim, or is still aimed at it.
+proof fn step(before: Splicer, after: Splicer, program: [F16], aim: Size) {
+  require is_on_course(before, program, aim), after.program.is_prefix_of(program)
+  require after.is_step_from(before), after.starts_from(before.finished, aim)
+  claim has_nearest_starts(after, program)
+  claim if after.finished == before.finished { is_aimed(after, program, aim) }
+
+  index = before.finished
+  prove every earlier in 0..=index {
+    turn_of(after.envelopes, earlier) == turn_of(before.envelopes, earlier)
+  }
+
+  prove every at in 0..after.program.size {
+    is_crossing(silence, after.program, at) == is_crossing(silence, program, at)
+  }
+
+  prove if after.finished > index { after.envelopes[index].start == aim }
 }
 
 spec fn is_nearest_for(splicer: Splicer, index: Int, program: [F16], start: Int?) -> Bool {
@@ -132,7 +177,7 @@ fn Program.write_spliced(
   claim every contents: List<u8> {
     if succeeds
         and @is_read_from(contents)
-        and is_aimed(old splicer, samples_of_capture(contents), first_aim) {
+        and is_on_course(old splicer, samples_of_capture(contents), first_aim) {
       has_nearest_starts(splicer, samples_of_capture(contents))
     }
   }
@@ -141,6 +186,7 @@ fn Program.write_spliced(
   var samples = List.filled(block_size, silence)
   var written: ProofOnly<List<u8>> = proof_only([])
   var aim = first_aim
+  prove splicer.output.is_empty()
   write(@header_bytes, add, edit written)
   while splicer.position < @count {
     // All that has been written is the splicer's output, and all that it has seen is from the file.
@@ -151,8 +197,23 @@ fn Program.write_spliced(
       }
     }
 
+    invariant splicer.position <= @count and splicer.is_set_like(old splicer)
+    invariant every contents: List<u8> {
+      if @is_read_from(contents)
+          and is_on_course(old splicer, samples_of_capture(contents), first_aim) {
+        is_on_course(splicer, samples_of_capture(contents), aim)
+      }
+    }
+
     size = min(block_size, @count - splicer.position)
     @read(splicer.position, edit bytes[..sample_size * size], edit samples[..size])
+    prove every contents: List<u8> {
+      if @is_read_from(contents) {
+        splicer.program + samples[..size] == samples_of_capture(contents)[..splicer.position + size]
+          and (splicer.program + samples[..size]).is_prefix_of(samples_of_capture(contents))
+      }
+    }
+
     @splice(edit splicer, edit aim, edit samples[..size])
     capture.encode(samples[..size], edit bytes[..sample_size * size])
     proof capture.extends(written, bytes[..sample_size * size])
@@ -164,16 +225,71 @@ fn Program.write_spliced(
 
 // Splices a block, and aims each cue as its turn comes.
 fn Program.splice(self, edit splicer: Splicer, edit aim: Size, edit block: [F16]) fails Failure {
+  require splicer.position + block.size <= @count
+  claim never uses files except [files.read]
+  claim if succeeds {
+    splicer.position == old splicer.position + block.size
+      and splicer.program == old splicer.program + old block
+      and splicer.output == old splicer.output + block
+      and splicer.is_set_like(old splicer)
+  }
+
+  claim every contents: List<u8> {
+    program = samples_of_capture(contents)
+    if succeeds
+        and @is_read_from(contents)
+        and (old splicer.program + old block).is_prefix_of(program)
+        and is_on_course(old splicer, program, old aim) {
+      is_on_course(splicer, program, aim)
+    }
+  }
+
   var done = 0
   while done < block.size {
+    invariant 0 <= done <= block.size and block[done..] == (old block)[done..]
+    invariant splicer.position == old splicer.position + done
+    invariant splicer.program == old splicer.program + (old block)[..done]
+    invariant splicer.output == old splicer.output + block[..done]
+    invariant splicer.is_set_like(old splicer)
+    invariant every contents: List<u8> {
+      program = samples_of_capture(contents)
+      if @is_read_from(contents)
+          and (old splicer.program + old block).is_prefix_of(program)
+          and is_on_course(old splicer, program, old aim) {
+        is_on_course(splicer, program, aim)
+      }
+    }
+
+    spec before = splicer
     finished = splicer.finished
     done += splicer.process(edit block[done..], aim)
+    prove splicer.program == old splicer.program + (old block)[..done]
+    prove every contents: List<u8> {
+      if (old splicer.program + old block).is_prefix_of(samples_of_capture(contents))
+          and is_on_course(before, samples_of_capture(contents), aim) {
+        has_nearest_starts(splicer, samples_of_capture(contents))
+          and if splicer.finished == finished {
+            is_aimed(splicer, samples_of_capture(contents), aim)
+          }
+      }
+    } by {
+      step(before, splicer, samples_of_capture(contents), aim)
+    }
+
     if splicer.finished > finished { aim = @aim(splicer) }
   }
 }
 
 // Finds the crossing for the cue whose turn has just come. After the last cue, any aim will do.
 fn Program.aim(self, splicer: Splicer) -> Size fails Failure {
+  proved require splicer.is_at_turn()
+  claim never uses files except [files.read]
+  claim every contents: List<u8> {
+    if succeeds and @is_read_from(contents) {
+      is_aimed(splicer, samples_of_capture(contents), result)
+    }
+  }
+
   cue = splicer.cues.get(splicer.finished) else return 0
   if cue.target >= @count {
     message = "{job.time_name(cue.line)} is past the program's last sample"

@@ -6,6 +6,8 @@
 
 must not panic
 
+part filter_proofs
+
 import half { F16 }
 import ./capture { Rate }
 import ./crossing { is_crossing, is_first, is_nearest, silence }
@@ -159,18 +161,28 @@ pub fn Filter.process(edit self, block: [F16], is_last: Bool, edit output: [F16]
   ready = if is_last { filled } else { max(filled - @delay(), 0) }
   @line[@held..filled].copy_from(block)
 
+  proof take_in(@splicer, (old self).received(), block, is_last, @reach, @aim)
+  prove @splicer.program + @line[..filled] == (old self).received() + block
+
   // An aim is final once all of the samples within reach have come in.
   if @splicer.cues.get(@splicer.finished) is some(cue)
       and @splicer.position + @held <= cue.target + @reach {
     @aim = choose_aim(@splicer, @line[..filled], is_last, @reach)
   }
 
+  prove is_aimed(@splicer, @splicer.program + @line[..filled], is_last, @reach, @aim)
   output[..ready].copy_from(@line[..ready])
   splice(edit @splicer, edit @aim, @line[..filled], is_last, @reach, edit output[..ready])
   @line.copy_items(ready, 0, filled - ready)
   @held = filled - ready
   @has_ended = proof_only(is_last)
   prove @splicer.program + @line[..@held] == (old self).received() + block
+  prove if is_last {
+    has_starts(@splicer, @splicer.program, @reach, @splicer.finished + 1)
+  } by {
+    end_stream(@splicer, @reach, @aim)
+  }
+
   ready
 }
 
@@ -186,10 +198,35 @@ fn splice(
 ) {
   require block.size <= queue.size <= max_position - splicer.position
 
+  spec received = old splicer.program + queue
+  proved require block == queue[..block.size]
+  proved require is_last or block.is_empty() or block.size + 2 * reach <= queue.size
+  proved require has_starts(splicer, splicer.program + queue, reach, splicer.finished)
+  proved require is_aimed(splicer, splicer.program + queue, is_last, reach, aim)
+  claim splicer.position == old splicer.position + block.size
+  claim splicer.program == old splicer.program + queue[..block.size]
+  claim splicer.output == old splicer.output + block
+  claim splicer.is_set_like(old splicer) and splicer.continues(old splicer)
+  claim has_starts(splicer, received, reach, splicer.finished)
+  claim is_aimed(splicer, received, is_last, reach, aim)
+
   var done = 0
   while done < block.size {
+    invariant 0 <= done <= block.size and block[done..] == queue[done..block.size]
+    invariant splicer.position == old splicer.position + done
+    invariant splicer.program == old splicer.program + queue[..done]
+    invariant splicer.output == old splicer.output + block[..done]
+    invariant splicer.is_set_like(old splicer) and splicer.continues(old splicer)
+    invariant has_starts(splicer, received, reach, splicer.finished)
+    invariant is_aimed(splicer, received, is_last, reach, aim)
+
+    spec before = splicer
     finished = splicer.finished
+    prove splicer.starts_from(finished, aim)
     done += splicer.process(edit block[done..], aim)
+    prove splicer.program == old splicer.program + queue[..done]
+    prove splicer.program + queue[done..] == received
+    proof step(before, splicer, queue[done..], is_last, reach, aim)
     if splicer.finished > finished { aim = choose_aim(splicer, queue[done..], is_last, reach) }
   }
 }
@@ -198,11 +235,38 @@ fn splice(
 // cue, any aim will do.
 fn choose_aim(splicer: Splicer, queue: [F16], is_last: Bool, reach: u16) -> Size {
   require queue.size <= max_position - splicer.position
+  claim if can_aim(splicer, reach) {
+    is_aimed(splicer, splicer.program + queue, is_last, reach, result)
+  }
 
   cue = splicer.cues.get(splicer.finished) else return 0
   offset = cue.target - splicer.position
   last_needed = if is_last { offset } else { offset + reach }
   if last_needed >= queue.size { return cue.target }
-  at = crossing.nearest(splicer.previous, queue, offset) else return cue.target
-  if (at - offset).abs() <= reach { splicer.position + at } else { cue.target }
+  found = crossing.nearest(splicer.previous, queue, offset)
+  aim = if found is some(at) and (at - offset).abs() <= reach {
+    splicer.position + at
+  } else {
+    cue.target
+  }
+
+  spec from = turn_of(splicer.envelopes, splicer.finished)
+  prove if can_aim(splicer, reach) {
+    is_aim(splicer.program + queue, is_last, from, cue.target, reach, aim)
+  } by {
+    chosen_in_queue(splicer.program, queue, is_last, from, cue.target, reach, found, aim)
+  }
+
+  aim
+}
+
+// Whether the current cue hasn't started, and no crossing within its reach has gone out in its
+// turn.
+spec fn can_aim(splicer: Splicer, reach: Int) -> Bool {
+  index = splicer.finished
+  if index < splicer.cues.size {
+    from = turn_of(splicer.envelopes, index)
+    splicer.envelopes[index].start is none
+      and 0 <= from <= splicer.position <= max(from, splicer.cues[index].target - reach)
+  }
 }

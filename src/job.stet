@@ -65,18 +65,39 @@ pub fn Clip.parse(bytes: [u8]) -> Clip fails capture.Damaged {
 // Does all the checking and allocating that a splice needs, for a program at this rate.
 pub fn prepare(request: Request, take clips: List<Clip>, rate: Rate) -> Splicer fails Failure {
   claim if succeeds {
-    result.position == 0 and result.finished == 0 and is_set_up(result, request, old clips, rate)
+    result.position == 0
+      and result.finished == 0
+      and result.is_at_turn()
+      and is_set_up(result, request, old clips, rate)
   }
 
   for clip in clips { clip.check_header(rate) }
+  prove every clip in clips { clip.rate == rate }
   length = to_samples(request.ramp, rate) else fail :bad_input("--ramp is out of range")
   if length == 0 { fail :bad_input("--ramp is shorter than one sample") }
   ramp = Ramp.of(length, request.decibels)
     else fail :bad_input("--depth is too small to divide into {length} steps")
 
   var sounds = List<Frozen<Sound>>()
-  for clip in take clips { sounds.push(Frozen.of(clip.into_sound())) }
-  Splicer(request.entries.map(entry => entry.to_cue(sounds, ramp, rate)), ramp)
+  for index, clip in take clips {
+    invariant sounds.size == index
+    invariant every k in 0..index { is_alert_from((old clips)[k], sounds[k].samples) }
+
+    sounds.push(Frozen.of(clip.into_sound()))
+  }
+
+  var cues = List<Cue>()
+  for index, entry in request.entries {
+    invariant cues.size == index
+    invariant every k in 0..index { is_cue_for(request.entries[k], old clips, rate, cues[k]) }
+    invariant every cue in cues { cue.alert.floor == ramp.floor() }
+
+    cue = entry.to_cue(sounds, ramp, rate)
+    prove is_cue_for(entry, old clips, rate, cue)
+    cues.push(cue)
+  }
+
+  Splicer(cues, ramp)
 }
 
 fn Clip.check_header(self, rate: Rate) fails Failure {
@@ -101,6 +122,13 @@ fn Clip.into_sound(take self) -> Sound fails Failure {
 }
 
 fn Entry.to_cue(self, sounds: [Frozen<Sound>], ramp: Ramp, rate: Rate) -> Cue fails Failure {
+  claim if succeeds {
+    result.line == @line
+      and to_samples(@at, rate) == result.target
+      and result.alert.floor == ramp.floor()
+      and is_joined(@parts, sounds, rate, result.alert.track.pieces)
+  }
+
   target =
     to_samples(@at, rate) else fail :bad_input(about(@line, "{time_name(@line)} is out of range"))
   track = join(@parts, sounds, rate) catch _ {
@@ -111,8 +139,12 @@ fn Entry.to_cue(self, sounds: [Frozen<Sound>], ramp: Ramp, rate: Rate) -> Cue fa
 }
 
 fn join(parts: [Part], sounds: [Frozen<Sound>], rate: Rate) -> Track fails TooLong {
+  claim if succeeds { is_joined(parts, sounds, rate, result.pieces) }
+
   var track = Track()
-  for part in parts {
+  for done, part in parts {
+    invariant is_joined(parts[..done], sounds, rate, track.pieces)
+
     match part {
       :clip(index) => track.add_sound(sounds[index])
       :pause(time) => track.add_pause(to_samples(time, rate) else fail TooLong {})
@@ -120,6 +152,17 @@ fn join(parts: [Part], sounds: [Frozen<Sound>], rate: Rate) -> Track fails TooLo
   }
 
   track
+}
+
+spec fn is_joined(parts: [Part], sounds: [Frozen<Sound>], rate: Rate, pieces: [Piece]) -> Bool {
+  pieces.size == parts.size and every at, piece in pieces {
+    match parts[at] {
+      :clip(index) => index < sounds.size
+        and piece.sound is some(sound)
+        and sound.samples == sounds[index].samples
+      :pause(time) => piece.sound is none and is_rounded(time, rate, piece.end - piece.start)
+    }
+  }
 }
 
 // Whether the splicer has just these cues, in order, with the ramp and the depth that were asked

@@ -145,6 +145,8 @@ fn relay(edit input: io.Reader, edit mixer: Mixer, rate: Rate) fails Failure {
     invariant not mixer.filter.has_ended and mixer.filter.is_set_like(old mixer.filter)
     invariant input.position() == header_size + sample_size * mixer.filter.received().size
     invariant has_printed(header, mixer.filter.splicer.output)
+    invariant job.to_samples(100ms, rate) == watch.limit and watch.is_shown_by(mixer.filter.splicer)
+    invariant watch.has_warned_since(0, 0, mixer.filter.splicer)
     invariant every contents: List<u8> {
       if read_failure is none and io.holds(input.name, contents) and contents.size >= header_size {
         input.position() <= contents.size
@@ -175,11 +177,15 @@ fn relay(edit input: io.Reader, edit mixer: Mixer, rate: Rate) fails Failure {
         == contents[..at] + input.buffered()[..sample_size * count]
     }
 
+    spec before = mixer.filter.splicer
     finished = mixer.filter.splicer.finished
     size = mixer.process(input.buffered()[..sample_size * count], is_last)
+    proof delays.stays_judged(watch, before, mixer.filter.splicer)
+    prove watch.has_warned_since(0, 0, mixer.filter.splicer)
     proof capture.extends(io.printed() else [], mixer.bytes[..size])
     send(mixer.bytes[..size])
     announce(mixer.filter.splicer, finished, edit watch, rate)
+    prove watch.has_warned_since(0, 0, mixer.filter.splicer)
     input.skip(sample_size * count)
     if is_last { break }
   }
@@ -189,7 +195,17 @@ fn relay(edit input: io.Reader, edit mixer: Mixer, rate: Rate) fails Failure {
 
 // Says what the latest block has shown. `finished` is how many cues were over before it.
 fn announce(splicer: Splicer, finished: Size, edit watch: Watch, rate: Rate) {
+  proved require watch.is_shown_by(splicer)
+  claim watch.limit == old watch.limit and watch.is_shown_by(splicer)
+  claim watch.ducks >= old watch.ducks and watch.releases >= old watch.releases
+  claim watch.has_warned_since(old watch.ducks, old watch.releases, splicer)
+  claim if splicer.is_complete() { min(watch.ducks, watch.releases) == splicer.cues.size }
+
   for index in finished..splicer.finished {
+    invariant watch.limit == old watch.limit and watch.is_shown_by(splicer)
+    invariant watch.ducks >= old watch.ducks and watch.releases >= old watch.releases
+    invariant watch.has_warned_since(old watch.ducks, old watch.releases, splicer)
+
     watch.check(splicer, index + 1)
     if splicer.cues[index].line is not none { job.say(job.placement(splicer, index, rate)) }
   }

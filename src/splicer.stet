@@ -31,7 +31,7 @@ pub type Splicer {
   claim every index in 0..@cues.size { is_made_for(@cues[index].alert, @ramp, @envelopes[index]) }
   claim is_progress(@envelopes, @finished, @position)
   claim @overs <= @position
-  claim @position == @program.size and @previous == (@program.last() else silence)
+  claim @position == @program.size == @output.size and @previous == (@program.last() else silence)
   claim is_splice(@cues, @envelopes, @program, @output)
 
 // Whether `output` is this whole program with the cues spliced in, however it was cut into blocks.
@@ -91,7 +91,7 @@ spec fn is_made_for(alert: Alert, ramp: Ramp, envelope: Envelope) -> Bool {
 
 pub fn Splicer.new(take cues: List<Cue>, ramp: Ramp) -> Splicer {
   proved require every cue in cues { cue.alert.floor == ramp.floor() }
-  claim result.position == 0 and result.finished == 0
+  claim result.position == 0 and result.finished == 0 and result.is_at_turn()
   claim identical(result.cues, old cues) and result.ramp == ramp
 
   envelopes = cues.map(cue => Envelope { ramp, alert_size: cue.alert.track.size })
@@ -109,19 +109,12 @@ pub fn Splicer.process(edit self, edit block: [F16], aim: Size) -> Size {
   claim @position == old @position + result
   claim @program == old @program + (old block)[..result]
   claim @output == old @output + block[..result]
-  claim @is_set_like(old self) and @continues(old self)
+  claim @continues(old self)
 
   // Only the current cue changes, and it stops short just where that one is over.
   spec current = old @finished
-  claim every index in 0..@cues.size {
-    index == current or @envelopes[index] == (old @envelopes)[index]
-  }
-
-  claim if @finished == current {
-    result == block.size
-  } else {
-    @finished == current + 1 and turn_of(@envelopes, @finished) == @position
-  }
+  claim @is_step_from(old self)
+  claim if @finished == current { result == block.size } else { @is_at_turn() }
 
   // If the aim is the same for all of a cue's blocks, it's the first such crossing in its turn.
   claim if (old self).starts_from(current, aim) { @starts_from(current, aim) }
@@ -160,6 +153,21 @@ pub spec fn Splicer.starts_from(self, index: Int, aim: Int) -> Bool {
   if 0 <= index < @envelopes.size {
     is_first(silence, @program, max(aim, turn_of(@envelopes, index)), @envelopes[index].start)
   }
+}
+
+// Whether the next sample is the first of the current cue's turn.
+pub spec fn Splicer.is_at_turn(self) -> Bool {
+  turn_of(@envelopes, @finished) == @position
+    and if @finished < @envelopes.size { @envelopes[@finished].start is none }
+}
+
+// Whether only the cue that was current in `earlier` has changed since.
+pub spec fn Splicer.is_step_from(self, earlier: Splicer) -> Bool {
+  @is_set_like(earlier)
+    and earlier.finished <= @finished <= earlier.finished + 1
+    and every index in 0..@cues.size {
+      index == earlier.finished or @envelopes[index] == earlier.envelopes[index]
+    }
 }
 
 // Whether this has the cues and the ramp that `other` has.

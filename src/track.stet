@@ -101,6 +101,7 @@ pub fn Track.add_pause(edit self, size: Size) fails TooLong {
   end = Size.of(@size + size) else fail TooLong {}
   @pieces.push(Piece { start: @size, end, sound: none })
   @size = end
+  prove F64(silence.to_f32()).abs() <= @peak
   @samples = proof_only(@samples + range_list(0, size).map(_ => silence))
 }
 
