@@ -86,7 +86,13 @@ pub fn Envelope.alert_index(self, position: Int) -> Size? {
 pub fn Envelope.end(self) -> Int? { try @release + @ramp.length - 1 }
 
 // Returns the position after the rising ramp's last step, where the next cue may start.
-pub fn Envelope.after(self) -> Int? { try @release + @ramp.length }
+pub fn Envelope.after(self) -> Int? {
+  // The claims about a cue's turn use this too, so here it's tied to the gain itself.
+  claim (result is none) == (@release is none)
+  claim if result is some(at) { @gain_at(at - 2) < unity and @gain_at(at - 1) == unity }
+
+  try @release + @ramp.length
+}
 
 // Whether this position is in the ducked span.
 pub spec fn Envelope.covers(self, position: Int) -> Bool {

@@ -203,6 +203,24 @@ pub fn Splicer.is_complete(self) -> Bool {
   @finished == @cues.size
 }
 
+// By the sample before a cue lowers the gain, every earlier cue has played all of its alert, and is
+// back at full gain. So no two are ever heard together, or out of order.
+pub proof fn cues_never_overlap(splicer: Splicer, earlier: Size, later: Size, position: Size) {
+  require earlier < later < splicer.cues.size
+  require splicer.envelopes[later].gain_at(position) < unity
+  decreases later
+
+  spec envelope = splicer.envelopes[earlier]
+  claim envelope.gain_at(position - 1) == unity
+  claim envelope.start is some(start)
+    and start + envelope.ramp.length + envelope.alert_size < position
+
+  prove waits_its_turn(splicer.envelopes, later)
+  if earlier < later - 1 and splicer.envelopes[later - 1].start is some(start) {
+    cues_never_overlap(splicer, earlier, later - 1, start)
+  }
+}
+
 // What becomes of the program's sample at a position.
 spec fn is_spliced(
   envelope: Envelope,
