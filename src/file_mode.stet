@@ -141,8 +141,6 @@ proof fn step(before: Splicer, after: Splicer, program: [F16], aim: Size) {
   prove every at in 0..after.program.size {
     is_crossing(silence, after.program, at) == is_crossing(silence, program, at)
   }
-
-  prove if after.finished > index { after.envelopes[index].start == aim }
 }
 
 spec fn is_nearest_for(splicer: Splicer, index: Int, program: [F16], start: Int?) -> Bool {
@@ -186,7 +184,6 @@ fn Program.write_spliced(
   var samples = List.filled(block_size, silence)
   var written: ProofOnly<List<u8>> = proof_only([])
   var aim = first_aim
-  prove splicer.output.is_empty()
   write(@header_bytes, add, edit written)
   while splicer.position < @count {
     // All that has been written is the splicer's output, and all that it has seen is from the file.
@@ -197,7 +194,6 @@ fn Program.write_spliced(
       }
     }
 
-    invariant splicer.position <= @count and splicer.is_set_like(old splicer)
     invariant every contents: List<u8> {
       if @is_read_from(contents)
           and is_on_course(old splicer, samples_of_capture(contents), first_aim) {
@@ -207,13 +203,6 @@ fn Program.write_spliced(
 
     size = min(block_size, @count - splicer.position)
     @read(splicer.position, edit bytes[..sample_size * size], edit samples[..size])
-    prove every contents: List<u8> {
-      if @is_read_from(contents) {
-        splicer.program + samples[..size] == samples_of_capture(contents)[..splicer.position + size]
-          and (splicer.program + samples[..size]).is_prefix_of(samples_of_capture(contents))
-      }
-    }
-
     @splice(edit splicer, edit aim, edit samples[..size])
     capture.encode(samples[..size], edit bytes[..sample_size * size])
     proof capture.extends(written, bytes[..sample_size * size])
@@ -373,7 +362,6 @@ fn Program.nearest_crossing(self, from: Size, target: Size) -> Size? fails Failu
 
   var distance = 0
   while distance < max(target - from, @count - target) {
-    invariant distance >= 0
     invariant every contents: List<u8> {
       if @is_read_from(contents) {
         every at in max(target - distance, from)..target + distance {

@@ -162,7 +162,6 @@ pub fn Filter.process(edit self, block: [F16], is_last: Bool, edit output: [F16]
   @line[@held..filled].copy_from(block)
 
   proof take_in(@splicer, (old self).received(), block, is_last, @reach, @aim)
-  prove @splicer.program + @line[..filled] == (old self).received() + block
 
   // An aim is final once all of the samples within reach have come in.
   if @splicer.cues.get(@splicer.finished) is some(cue)
@@ -170,13 +169,11 @@ pub fn Filter.process(edit self, block: [F16], is_last: Bool, edit output: [F16]
     @aim = choose_aim(@splicer, @line[..filled], is_last, @reach)
   }
 
-  prove is_aimed(@splicer, @splicer.program + @line[..filled], is_last, @reach, @aim)
   output[..ready].copy_from(@line[..ready])
   splice(edit @splicer, edit @aim, @line[..filled], is_last, @reach, edit output[..ready])
   @line.copy_items(ready, 0, filled - ready)
   @held = filled - ready
   @has_ended = proof_only(is_last)
-  prove @splicer.program + @line[..@held] == (old self).received() + block
   prove if is_last {
     has_starts(@splicer, @splicer.program, @reach, @splicer.finished + 1)
   } by {
@@ -213,19 +210,14 @@ fn splice(
   var done = 0
   while done < block.size {
     invariant 0 <= done <= block.size and block[done..] == queue[done..block.size]
-    invariant splicer.position == old splicer.position + done
     invariant splicer.program == old splicer.program + queue[..done]
     invariant splicer.output == old splicer.output + block[..done]
-    invariant splicer.is_set_like(old splicer) and splicer.continues(old splicer)
     invariant has_starts(splicer, received, reach, splicer.finished)
     invariant is_aimed(splicer, received, is_last, reach, aim)
 
     spec before = splicer
     finished = splicer.finished
-    prove splicer.starts_from(finished, aim)
     done += splicer.process(edit block[done..], aim)
-    prove splicer.program == old splicer.program + queue[..done]
-    prove splicer.program + queue[done..] == received
     proof step(before, splicer, queue[done..], is_last, reach, aim)
     if splicer.finished > finished { aim = choose_aim(splicer, queue[done..], is_last, reach) }
   }

@@ -26,20 +26,6 @@ proof fn chosen_in_queue(
     }
 
   claim is_aim(sent + queue, is_last, from, target, reach, aim)
-
-  prove every at in sent.size..sent.size + queue.size {
-    is_crossing(silence, sent + queue, at)
-      == is_crossing(sent.last() else silence, queue, at - sent.size)
-  }
-}
-
-// Later samples don't change which of the earlier ones are crossings.
-proof fn keeps_crossings(received: [F16], block: [F16]) {
-  claim every at: Int {
-    if at < received.size {
-      is_crossing(silence, received + block, at) == is_crossing(silence, received, at)
-    }
-  }
 }
 
 // A block only changes the aim if it brings the last sample within reach.
@@ -55,8 +41,6 @@ proof fn stays_chosen(
   require reach >= 0, is_aim(received, false, from, target, reach, aim)
   require can_choose(received.size, false, target, reach)
   claim is_aim(received + block, is_last, from, target, reach, aim)
-
-  keeps_crossings(received, block)
 }
 
 // A start that has waited for the delay is right, whatever comes later.
@@ -71,11 +55,6 @@ proof fn stays_started(
   require reach >= 0, start is some(at) and at + 2 * reach < received.size
   require is_start(received, from, target, reach, start)
   claim is_start(received + block, from, target, reach, start)
-
-  keeps_crossings(received, block)
-  prove target + reach < received.size
-  prove crosses_near(received + block, from, target, reach)
-    == crosses_near(received, from, target, reach)
 }
 
 // The first crossing from the right aim is the right start.
@@ -98,8 +77,6 @@ proof fn starts_on_aim(
   }
 
   claim is_start(sent + queue, from, target, reach, start)
-
-  keeps_crossings(sent, queue)
 }
 
 // A new block leaves the earlier cues' starts right. The current cue's aim is either final, or can
@@ -192,19 +169,4 @@ proof fn end_stream(splicer: Splicer, reach: Int, aim: Int) {
   require reach >= 0, has_starts(splicer, splicer.program, reach, splicer.finished)
   require is_aimed(splicer, splicer.program, true, reach, aim)
   claim has_starts(splicer, splicer.program, reach, splicer.finished + 1)
-
-  index = splicer.finished
-  if index < splicer.cues.size {
-    (from, target) = (turn_of(splicer.envelopes, index), splicer.cues[index].target)
-    starts_on_aim(
-      splicer.program,
-      [],
-      true,
-      from,
-      target,
-      reach,
-      aim,
-      splicer.envelopes[index].start,
-    )
-  }
 }

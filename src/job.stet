@@ -142,9 +142,7 @@ fn join(parts: [Part], sounds: [Frozen<Sound>], rate: Rate) -> Track fails TooLo
   claim if succeeds { is_joined(parts, sounds, rate, result.pieces) }
 
   var track = Track()
-  for done, part in parts {
-    invariant is_joined(parts[..done], sounds, rate, track.pieces)
-
+  for part in parts {
     match part {
       :clip(index) => track.add_sound(sounds[index])
       :pause(time) => track.add_pause(to_samples(time, rate) else fail TooLong {})

@@ -202,9 +202,7 @@ fn announce(splicer: Splicer, finished: Size, edit watch: Watch, rate: Rate) {
   claim if splicer.is_complete() { min(watch.ducks, watch.releases) == splicer.cues.size }
 
   for index in finished..splicer.finished {
-    invariant watch.limit == old watch.limit and watch.is_shown_by(splicer)
     invariant watch.ducks >= old watch.ducks and watch.releases >= old watch.releases
-    invariant watch.has_warned_since(old watch.ducks, old watch.releases, splicer)
 
     watch.check(splicer, index + 1)
     if splicer.cues[index].line is not none { job.say(job.placement(splicer, index, rate)) }

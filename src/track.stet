@@ -26,7 +26,6 @@ pub fn Sound.of(take samples: List<F16>) -> Sound? {
   for i, sample in samples {
     invariant 0.0 <= peak <= 65_504.0
     invariant every k in 0..i { F64(samples[k].to_f32()).abs() <= peak }
-    invariant peak == 0.0 or any k in 0..i { F64(samples[k].to_f32()).abs() == peak }
 
     size = F64(sample.to_f32()).abs()
     if not (size <= 65_504.0) { return none }
