@@ -1,24 +1,26 @@
 # splice
 
-Puts an alert into program audio without a click. It ducks the program from the zero crossing nearest
-the time that you give, mixes in the alert, and brings the gain back up from a later zero crossing.
+Puts an alert into program audio without a click. It ducks the program from the zero crossing
+nearest the time that you give, mixes in the alert, and brings the gain back up from a later zero
+crossing. With a cue sheet, it does that for a whole day's alerts in one run.
 
     stet build -o splice
     python3 demo/make_captures.py
 
-    ./splice file program.cap -o spliced.cap --alert alert.cap --at 3.5s --depth 12 --ramp 20ms
-    cat program.cap | ./splice live --alert alert.cap --at 3.5s --depth 12 --ramp 20ms > streamed.cap
+./splice file program.cap -o spliced.cap --alert alert.cap --at 3.5s --depth 12 --ramp 20ms cat
+program.cap | ./splice live --alert alert.cap --at 3.5s --depth 12 --ramp 20ms > streamed.cap
 
 Both print this on standard error:
 
     splice: ducked at 3.5001s (sample 168006), released at 5.5204s (sample 264977)
 
-`--at` counts from the program's first sample, `--depth` is in decibels, and `--ramp` is how long the
-gain takes to fall, and to rise again. Each end of the clip is faded over 2 ms, unless it's already
-on zero. If the faded clip is too loud to fit over a full-scale program at that depth, all of it is
-turned down, and the tool says by how much. If it's all zeros, it's refused.
+`--at` counts from the program's first sample, `--depth` is in decibels, and `--ramp` is how long
+the gain takes to fall, and to rise again. Each end of the clip is faded over 2 ms, unless it's
+already on zero. If the faded clip is too loud to fit over a full-scale program at that depth, all
+of it is turned down, and the tool says by how much. If it's all zeros, it's refused.
 
-- **`file`** saves the output only if the whole splice fits, and the program didn't change meanwhile.
+- **`file`** saves the output only if the whole splice fits, and the program didn't change
+  meanwhile.
 - **`live`** takes blocks of any size, and answers each before it reads the next, a steady 25 ms
   behind. Its output is the same as `file`'s if there's a crossing within 12.5 ms of `--at`.
   Otherwise it starts at the next crossing, however late that is.
@@ -29,7 +31,35 @@ it, even if the crossing never comes.
 
 The exit code is 1 if the splice doesn't fit, 2 for a bad option or input, and 3 if the output can't
 be written. On the machine where it was written, an hour of 48 kHz audio takes 0.2 s as a file and
-0.1 s as a stream, and mixing takes about 10 ns a sample. Only the alert is held in memory whole.
+0.1 s as a stream, and mixing takes about 10 ns a sample. Only the clips are held in memory whole.
+
+## Cue sheets
+
+Either command takes `--cues SHEET` in place of `--alert` and `--at`. `--depth` and `--ramp` apply
+to every cue.
+
+    # the weekly test
+    10m     burst.cap +1s burst.cap +1s tone.cap message.cap
+    25m30s  chime.cap
+
+Each line is a cue: a time, written as for `--at`, and then clips and pauses in playing order, with
+spaces or tabs between them. A pause is `+` and a time, and a cue needs at least one clip. Relative
+names start from the sheet's folder. Blank lines are skipped, and so are those whose first word
+begins with `#`. Times may repeat, but can't go backward. The whole sheet and all of its clips are
+checked before anything is written.
+
+- **A cue is one alert under one duck.** Each clip is faded by itself. If the cue is too loud, all
+  of it is turned down by its highest peak, and no other cue is.
+- **Cues never overlap.** Each one only takes a crossing that's after the last step of the previous
+  cue's rising ramp. If it's more than 100 ms late, and that cue wasn't over by its time, the
+  warning says that it's `behind the cue before`.
+- **A message about a cue begins with its line,** as in `splice: line 3: ducked at …`. `live` says
+  where each cue ducked as soon as its gain is back up, and warns of a late one while it's waiting.
+- **If a cue doesn't fit,** the exit code is 1 and the first such line is named. `file` saves
+  nothing, and `live` has still passed on every sample.
+
+Each file is held in memory once, however often it plays, and a pause takes no room. 10,000 short
+cues add about 0.1 s to an hour of audio.
 
 ## Limits
 
@@ -37,14 +67,16 @@ be written. On the machine where it was written, an hour of 48 kHz audio takes 0
   `live < FILE` stops at the size that it had at the start, and doesn't say so. To follow it, pipe
   `tail -c +1 -f FILE` into `live`.
 - **A signal,** such as Ctrl-C, ends the tool at once. `live` drops the 25 ms that it holds, and
-  never says where it ducked. `file` leaves the output as it was, with a hidden, partly written file
-  beside it.
+  with `--alert` never says where it ducked. `file` leaves the output as it was, with a hidden,
+  partly written file beside it.
 - **Standard error has to be read.** If it's a full pipe or a stopped terminal when `live` has a
-  warning to give, the stream waits for it.
+  message to give, the stream waits for it.
+- **A sheet can name any file that you can read,** by an absolute name, `..` or a link. It can't
+  name one with a space or a tab in it.
 
 ## The capture format
 
-There's one channel, and every number is little-endian. The alert needs the program's sample rate.
+There's one channel, and every number is little-endian. A clip needs the program's sample rate.
 
 | Bytes | Holds |
 |-|-|
@@ -56,31 +88,36 @@ There's one channel, and every number is little-endian. The alert needs the prog
 ## What's proved
 
 These hold for the whole output of any run of `file` or `live` that succeeds, however the input is
-cut into blocks, as long as a file doesn't change while it's read.
+cut into blocks, as long as a file doesn't change while it's read. They hold for every cue, and
+`--alert` with `--at` is one cue of one clip.
 
-- The output has the program's header, and exactly as many samples. Those outside the ducked span
+- The output has the program's header, and exactly as many samples. Those outside the ducked spans
   keep their bits. `live` gives as many as it read even if the splice doesn't fit, or its input
   breaks off.
-- `file` starts ducking at the crossing that's nearest to `--at` in the whole program, and so does
-  `live` if there's one within 12.5 ms. Otherwise `live` starts at the next one.
+- Every cue plays once, whole and in order. The gain is fully back up before the next duck begins.
+- Of the crossings after the cue before is over, `file` starts ducking at the one that's nearest to
+  the cue's time, and so does `live` if there's one within 12.5 ms. Otherwise `live` starts at the
+  next one.
 - The gain starts to rise at the first crossing after the alert, and is back up by the last sample.
   Both ramps begin on a crossing, but neither has to finish on one.
 - The gain moves by exactly one step on each sample of a ramp, and doesn't move anywhere else.
 - No sample in the ducked span is beyond full scale once it's rounded. That's checked on every
   sample, by a limiter. Wherever the program is itself within full scale, nothing is clipped: the
   output is the ducked program plus the scaled alert, to within 1 part in 2,000 plus 1e-7.
-- The alert is the clip with each end faded that isn't on zero. A fade changes only the 2 ms at its
-  end, makes no sample louder, and scales each to within 1 part in 2,000 plus 1e-7. The clip's other
-  samples keep their bits. At least one sample of the alert isn't zero.
-- All of the alert plays, once, while the program is fully ducked. It's only turned down if its peak
-  wouldn't fit over a ducked full-scale program, and then just enough. That doesn't mean that it can
-  be heard: a very shallow duck leaves almost no room for it.
+- A cue's alert is its clips and its silent pauses, end to end. Each end of a clip is faded if it
+  isn't on zero. A fade changes only the 2 ms at its end, makes no sample louder, and scales each to
+  within 1 part in 2,000 plus 1e-7. The clip's other samples keep their bits. At least one sample of
+  each faded clip isn't zero.
+- All of the alert plays, once, while the program is fully ducked. It's only turned down if its own
+  peak wouldn't fit over a ducked full-scale program, and then just enough. That doesn't mean that
+  it can be heard: a very shallow duck leaves almost no room for it.
 - Each warning of a delay is given once if that delay is more than 100 ms, and otherwise not at all.
-  A run of `file` that fails gives neither.
-- `--at` and `--ramp` are rounded to the nearest sample. The gain falls to the amplitude that's
-  worked out from `--depth`, to within 2^-42 for each sample of the ramp.
+  A late duck is put down to the cue before just if that wasn't over by its time. A run of `file`
+  that fails gives none of these warnings.
+- Times, pauses and `--ramp` are rounded to the nearest sample. The gain falls to the amplitude
+  that's worked out from `--depth`, to within 2^-42 for each sample of the ramp.
 
-These hold for each block of a live stream.
+These hold for each block of a live stream, however many cues it has.
 
 - It's answered with every sample that has waited for the delay, which is twice the 12.5 ms.
 - From its bytes to the output's, nothing allocates, frees, waits or loops forever. Nor does it
@@ -88,20 +125,22 @@ These hold for each block of a live stream.
 
 ## Where the proofs stop, and what's only tested
 
-- The proofs begin with the options and the alert's samples. Reading the command line and the
-  alert's file is only tested.
+- The proofs begin with the options, the list of cues and the clips' samples. Reading the command
+  line, the sheet and the clips' files is only tested. So is that a sheet of one clip gives the same
+  bits as `--alert`.
 - They end at the bytes that `live` writes to standard output, and that `file` hands to the save.
   A proof can't see into the save, so it goes by a record that `write` in src/file_mode.stet keeps.
   That the saved file is just those bytes, and that a failed run leaves it whole, is only tested.
 - That `file` refuses a program that changes is only tested. It goes by the file's size and time, so
   it misses a change that keeps both.
 - They don't say that a run succeeds whenever the splice fits. Both commands' exit codes and whole
-  output are compared with a plain model's, and a script checks ten minutes of audio in Python.
+  output are compared with a plain model's, and scripts check ten minutes of audio and sheets of
+  10,000 cues in Python.
 - That a faded sample is the very nearest 16-bit float is only tested.
 - They take `pow` on trust, so turning decibels into an amplitude is only tested.
 - Of a program sample that's beyond full scale or isn't a number, they only say that it comes out of
   the ducked span within full scale. Its level, and the count of such samples, are only tested.
-- The live loop's reads, writes and warnings come between blocks, and aren't covered by the proof
+- The live loop's reads, writes and messages come between blocks, and aren't covered by the proof
   about the heap and waiting. That it answers one block before it waits for the next is only tested.
 - The proofs count the calls of `warn` in src/delays.stet. What it prints, and how soon `live` calls
   it, are only tested.
