@@ -57,6 +57,7 @@ pub fn Watch.check(edit self, splicer: Splicer, count: Size) {
   claim @limit == old @limit and @ducks >= old @ducks and @releases >= old @releases
   claim @is_shown_by(splicer) and @has_warned_since(old @ducks, old @releases, splicer)
   claim if splicer.is_complete() { @ducks >= count and @releases >= count }
+  claim if count == splicer.cues.size { @is_up_to_date(splicer) }
 
   while @ducks < count and @shows_duck(splicer, @ducks) {
     invariant @limit == old @limit and @ducks >= old @ducks and @releases == old @releases
@@ -83,6 +84,31 @@ pub spec fn Watch.is_shown_by(self, splicer: Splicer) -> Bool {
   max(@ducks, @releases) <= splicer.cues.size
     and (every index in 0..@ducks { @shows_duck(splicer, index) })
     and every index in 0..@releases { @shows_release(splicer, index) }
+}
+
+// Whether the splicer's output doesn't yet settle the next duck or release to be judged.
+pub spec fn Watch.is_up_to_date(self, splicer: Splicer) -> Bool {
+  (@ducks >= splicer.cues.size or not @shows_duck(splicer, @ducks))
+    and (@releases >= splicer.cues.size or not @shows_release(splicer, @releases))
+}
+
+// Whether just the warnings that the output so far calls for have been given, even to cues that are
+// still waiting. That takes the cues to be in order of time, as a sheet's have to be.
+pub spec fn has_warned_so_far(splicer: Splicer, rate: Rate) -> Bool {
+  job.to_samples(100ms, rate) is some(limit)
+    and if is_in_order(splicer) {
+      every index in 0..splicer.cues.size {
+        warnings(index, :duck) == once_if(is_due(splicer, limit, index, :duck))
+          and warnings(index, :queue) == once_if(is_due(splicer, limit, index, :queue))
+          and warnings(index, :release) == once_if(is_due(splicer, limit, index, :release))
+      }
+    }
+}
+
+spec fn is_in_order(splicer: Splicer) -> Bool {
+  every later in 0..splicer.cues.size {
+    every earlier in 0..later { splicer.cues[earlier].target <= splicer.cues[later].target }
+  }
 }
 
 // Whether just the right warnings have been given, since this many had been judged.

@@ -130,6 +130,7 @@ fn relay(edit input: io.Reader, edit mixer: Mixer, rate: Rate) fails Failure {
     }
   }
 
+  claim if succeeds { delays.has_warned_so_far(mixer.filter.splicer, rate) }
   claim if succeeds and mixer.filter.splicer.is_complete() {
     delays.has_warned_of(mixer.filter.splicer, rate)
   }
@@ -197,6 +198,7 @@ fn relay(edit input: io.Reader, edit mixer: Mixer, rate: Rate) fails Failure {
 fn announce(splicer: Splicer, finished: Size, edit watch: Watch, rate: Rate) {
   proved require watch.is_shown_by(splicer)
   claim watch.limit == old watch.limit and watch.is_shown_by(splicer)
+  claim watch.is_up_to_date(splicer)
   claim watch.ducks >= old watch.ducks and watch.releases >= old watch.releases
   claim watch.has_warned_since(old watch.ducks, old watch.releases, splicer)
   claim if splicer.is_complete() { min(watch.ducks, watch.releases) == splicer.cues.size }
