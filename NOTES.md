@@ -2,7 +2,10 @@
 
 ## Open questions
 
-None.
+- What should happen when `--level` asks for more than `--depth` leaves room for, as `--level 0
+  --depth 12` does? The ticket doesn't say, and at that level the mix could pass full scale. Rule 1
+  wins for now: every cue is turned down by the same amount, with the usual warning, so the clips
+  still match but peak below the level. The other choice is to refuse such a run.
 
 ## Rules that must always hold
 
@@ -24,6 +27,9 @@ These hold for every cue. `--alert` and `--at` make one cue of one clip.
 9. In a run that succeeds, every cue plays once, whole and in the sheet's order, and the gain is
    fully back up before the next duck begins.
 10. A sheet of one cue with one clip gives the same audio as `--alert` and `--at`, bit for bit.
+11. With `--level`, all of a run's clips peak at the same level, however loud they were recorded,
+    and each keeps its shape: one factor applies to the whole clip.
+12. `--level` never moves a duck or a release.
 
 ## Other rules
 
@@ -37,10 +43,15 @@ These hold for every cue. `--alert` and `--at` make one cue of one clip.
   in 2 ms, the factors from that end inward are 1/(F+1) to F/(F+1), and where the fades overlap the
   smaller is used alone. Each result is the nearest 16-bit float, or from halfway the even one. The
   faded clip is what plays from then on. At 250 samples a second or fewer, F is 0 and nothing fades.
+- `--level` scales each clip after it has been faded and checked. Its peak is its largest faded
+  sample, of either sign, even if that's a stray one. Each result is the nearest 16-bit float, or
+  from halfway the even one, so a very small sample may become zero. The scaled clip is what has to
+  fit over the ducked program.
 - There's no limit on the wait for a crossing, so the gain stays down after the alert for as long as
   the program doesn't cross zero.
-- The alert gives way when it's too loud for the depth, even over a quiet program. One stray loud
-  sample turns its whole cue down, with the usual warning, and no other cue.
+- The alert gives way when it's too loud for the depth, even over a quiet program. Without
+  `--level`, one stray loud sample turns its whole cue down, with the usual warning, and no other
+  cue. With it, the warning's decibels count from the level, and not from the clip as recorded.
 - The ducked span includes the rising ramp.
 - The duck's delay is its distance from its cue's own time, either way, and the release's is counted
   from the sample that follows the alert's last, which may be a pause's. 100 ms is rounded to
