@@ -7,8 +7,8 @@ crossing. With a cue sheet, it does that for a whole day's alerts in one run.
     stet build -o splice
     python3 demo/make_captures.py
 
-./splice file program.cap -o spliced.cap --alert alert.cap --at 3.5s --depth 12 --ramp 20ms cat
-program.cap | ./splice live --alert alert.cap --at 3.5s --depth 12 --ramp 20ms > streamed.cap
+    ./splice file program.cap -o spliced.cap --alert alert.cap --at 3.5s --depth 12 --ramp 20ms
+    cat program.cap | ./splice live --alert alert.cap --at 3.5s --depth 12 --ramp 20ms > streamed.cap
 
 Both print this on standard error:
 
