@@ -35,6 +35,8 @@ pub fn Sound.of(take samples: List<F16>) -> Sound? {
   Sound { samples, peak }
 }
 
+pub fn Sound.into_samples(take self) -> List<F16> { take @samples }
+
 // A track's samples from `start` up to `end`. A piece with no sound is a pause.
 pub data Piece { start: Size, end: Size, sound: Frozen<Sound>? }
   where start <= end, if sound is some(clip) { clip.samples.size == end - start }
