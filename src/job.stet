@@ -5,6 +5,7 @@ import io
 import ./capture { Header, Rate, header_size }
 import ./envelope { Ramp, is_ramp_for }
 import ./fade { is_faded }
+import ./level { Level, is_brought_to }
 import ./mixing { Alert }
 import ./splicer { Cue, Splicer, is_splice, max_position }
 import ./track { Piece, Sound, TooLong, Track }
@@ -30,7 +31,7 @@ pub fn time_name(line: Size?) -> Str {
   if line is none { "--at" } else { "the cue's time" }
 }
 
-pub data Request { entries: List<Entry>, decibels: F64, ramp: Duration }
+pub data Request { entries: List<Entry>, decibels: F64, ramp: Duration, level: Level? = none }
 
 // A cue, as it was asked for. `--alert` and `--at` make one that has no line.
 pub data Entry { line: Size?, at: Duration, parts: List<Part> }
@@ -81,19 +82,24 @@ pub fn prepare(request: Request, take clips: List<Clip>, rate: Rate) -> Splicer 
   var sounds = List<Frozen<Sound>>()
   for index, clip in take clips {
     invariant sounds.size == index
-    invariant every k in 0..index { is_alert_from((old clips)[k], sounds[k].samples) }
+    invariant every k in 0..index {
+      is_alert_from((old clips)[k], request.level, sounds[k].samples)
+    }
 
-    sounds.push(Frozen.of(clip.into_sound()))
+    sounds.push(Frozen.of(clip.into_sound(request.level)))
   }
 
   var cues = List<Cue>()
   for index, entry in request.entries {
     invariant cues.size == index
-    invariant every k in 0..index { is_cue_for(request.entries[k], old clips, rate, cues[k]) }
+    invariant every k in 0..index {
+      is_cue_for(request.entries[k], old clips, request.level, rate, cues[k])
+    }
+
     invariant every cue in cues { cue.alert.floor == ramp.floor() }
 
     cue = entry.to_cue(sounds, ramp, rate)
-    prove is_cue_for(entry, old clips, rate, cue)
+    prove is_cue_for(entry, old clips, request.level, rate, cue)
     cues.push(cue)
   }
 
@@ -108,8 +114,8 @@ fn Clip.check_header(self, rate: Rate) fails Failure {
   if @samples.is_empty() { fail bad_clip(@mention, "the alert has no samples") }
 }
 
-fn Clip.into_sound(take self) -> Sound fails Failure {
-  claim if succeeds { is_alert_from(old self, result.samples) }
+fn Clip.into_sound(take self, peak_level: Level?) -> Sound fails Failure {
+  claim if succeeds { is_alert_from(old self, peak_level, result.samples) }
 
   var samples = take @samples
   fade.fade_ends(edit samples, to_samples(2ms, @rate) else panic("2 ms is in range"))
@@ -117,8 +123,9 @@ fn Clip.into_sound(take self) -> Sound fails Failure {
     fail bad_clip(@mention, "the alert is silent")
   }
 
-  Sound.of(samples)
+  sound = Sound.of(samples)
     else fail bad_clip(@mention, "the alert has a sample that's infinite or not a number")
+  if peak_level is some(decibels) { level.bring_to(sound, decibels) } else { sound }
 }
 
 fn Entry.to_cue(self, sounds: [Frozen<Sound>], ramp: Ramp, rate: Rate) -> Cue fails Failure {
@@ -170,38 +177,56 @@ pub spec fn is_set_up(splicer: Splicer, request: Request, clips: [Clip], rate: R
   ramp = splicer.ramp
   splicer.cues.size == request.entries.size
     and (every index, entry in request.entries {
-      is_cue_for(entry, clips, rate, splicer.cues[index])
+      is_cue_for(entry, clips, request.level, rate, splicer.cues[index])
     })
     and is_rounded(request.ramp, rate, ramp.length)
     and is_ramp_for(ramp.length, F64(10).pow(-request.decibels / 20.0), ramp)
 }
 
 // Whether the cue has the entry's line and time, and a piece for each of its parts, in order.
-spec fn is_cue_for(entry: Entry, clips: [Clip], rate: Rate, cue: Cue) -> Bool {
+spec fn is_cue_for(entry: Entry, clips: [Clip], peak_level: Level?, rate: Rate, cue: Cue) -> Bool {
   opaque
   pieces = cue.alert.track.pieces
   cue.line == entry.line
     and to_samples(entry.at, rate) == cue.target
     and pieces.size == entry.parts.size
-    and every index, part in entry.parts { is_piece_for(part, clips, rate, pieces[index]) }
+    and every index, part in entry.parts {
+      is_piece_for(part, clips, peak_level, rate, pieces[index])
+    }
 }
 
-spec fn is_piece_for(part: Part, clips: [Clip], rate: Rate, piece: Piece) -> Bool {
+spec fn is_piece_for(
+  part: Part,
+  clips: [Clip],
+  peak_level: Level?,
+  rate: Rate,
+  piece: Piece,
+) -> Bool {
   match part {
     :clip(index) => index < clips.size
       and clips[index].rate == rate
       and piece.sound is some(sound)
-      and is_alert_from(clips[index], sound.samples)
+      and is_alert_from(clips[index], peak_level, sound.samples)
     :pause(time) => piece.sound is none and is_rounded(time, rate, piece.end - piece.start)
   }
 }
 
-// Whether the alert is this clip with its ends faded over 2 ms, and still has something to play.
-spec fn is_alert_from(clip: Clip, alert: [F16]) -> Bool {
+// Whether the alert is this clip once it's faded, and then brought to the level if there is one.
+spec fn is_alert_from(clip: Clip, peak_level: Level?, alert: [F16]) -> Bool {
+  opaque
+  decibels = peak_level else return is_faded_from(clip, alert)
+  any faded: Sound {
+    is_faded_from(clip, faded.samples) and is_brought_to(faded, decibels, alert)
+  }
+}
+
+// Whether the samples are this clip with its ends faded over 2 ms, and still have something to
+// play.
+spec fn is_faded_from(clip: Clip, faded: [F16]) -> Bool {
   opaque
   to_samples(2ms, clip.rate) is some(length)
-    and is_faded(clip.samples, length, alert)
-    and any sample in alert { sample.to_f32() != 0.0 }
+    and is_faded(clip.samples, length, faded)
+    and any sample in faded { sample.to_f32() != 0.0 }
 }
 
 // Whether `output` is the capture `input` with all of every cue spliced in, as was asked, and is

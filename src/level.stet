@@ -14,12 +14,26 @@ type Amplitude = F64 where 0.00099 <= it <= 1.0
 // Scales the samples where they are, so it takes no more memory.
 pub fn bring_to(take sound: Sound, level: Level) -> Sound {
   require sound.peak > 0.0
+  claim is_brought_to(old sound, level, result.samples)
 
   amplitude = Amplitude.of(F64(10).pow(-level / 20.0)) else panic("a level is from 0 to 60 dB")
   peak = sound.peak
   var samples = sound.into_samples()
   scale(edit samples, peak, amplitude)
   Sound.of(samples) else panic("no scaled sample is beyond full scale")
+}
+
+// Whether `scaled` is all of the sound times the one factor that puts its peak at this level.
+pub spec fn is_brought_to(sound: Sound, level: Level, scaled: [F16]) -> Bool {
+  amplitude = F64(10).pow(-level / 20.0)
+  sound.peak > 0.0
+    and scaled.size == sound.samples.size
+    and every at, sample in sound.samples { is_scaled(sample, amplitude / sound.peak, scaled[at]) }
+}
+
+spec fn is_scaled(sample: F16, factor: F64, scaled: F16) -> Bool {
+  exact = F64(sample.to_f32()) * factor
+  (F64(scaled.to_f32()) - exact).abs() <= exact.abs() / 2000.0 + 1e-7
 }
 
 // It divides first, so that every clip's peak becomes exactly 1, and then the same 16-bit float.

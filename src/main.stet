@@ -5,6 +5,7 @@ import io
 import system
 import ./file_mode
 import ./job { Failure, Mention, Request }
+import ./level { Level }
 import ./live_mode
 import ./sheet { Sheet }
 
@@ -15,6 +16,7 @@ data Options {
   at: Duration?,     // when to start, counted from the program's first sample, such as 1m30.5s
   depth: Decibels,   // how far to lower the program, in decibels
   ramp: Duration,    // how long the gain takes to fall, and to rise again, such as 20ms
+  level: Level?,     // make each clip peak this many decibels below full scale, from 0 to 60
   command: Command,
 }
 
@@ -29,7 +31,7 @@ data Saving {
 type Decibels = F64 where it > 0.0 and it.is_finite(), "has to be more than 0"
 
 Options is cli.Cli {
-  cues as "--cues SHEET", depth as "--depth DB", command as "COMMAND"
+  cues as "--cues SHEET", depth as "--depth DB", level as "--level DB", command as "COMMAND"
 }
 
 Saving is cli.Cli { out as "-o --out" }
@@ -69,7 +71,7 @@ fn bad_usage(message: Str) -> Failure { :bad_input("{message} (see --help)") }
 fn run(options: Options) fails Failure {
   refuse_repeats()
   Sheet { entries, clips, paths } = read_cues(options)
-  request = Request { entries, decibels: options.depth, ramp: options.ramp }
+  request = Request { entries, decibels: options.depth, ramp: options.ramp, level: options.level }
   match options.command {
     :file(program, saving) => {
       output = saving.out.path()

@@ -567,6 +567,7 @@ test "a bad clip anywhere in a sheet is refused before anything is written" with
     ("mute", "the alert is silent (mute)"),
     ("nan", "the alert has a sample that's infinite or not a number (nan)"),
   )
+  arguments = sheet_settings + each("", " --level 6")
   with_tool(() => {
     write_file("day/fast", capture_of(samples_of([0.5]), 2000))
     write_file("day/empty", capture_of([]))
@@ -574,8 +575,8 @@ test "a bad clip anywhere in a sheet is refused before anything is written" with
     write_file("day/nan", capture_of(samples_of([F32.nan()])))
     write_file("day/loud", capture_of(samples_of([3.0])))
     write_file("day/cues", "0s loud\n\n1h ../alert {name}\n2h {name}")
-    expect run_live(sheet_settings, capture_of(program())) == (2, [], "splice: line 3: {message}\n")
-    expect run_command("file in -o out {sheet_settings}") == refusal(2, "line 3: {message}")
+    expect run_live(arguments, capture_of(program())) == (2, [], "splice: line 3: {message}\n")
+    expect run_command("file in -o out {arguments}") == refusal(2, "line 3: {message}")
     expect read_file_bytes("out") is none
   })
 }
@@ -596,6 +597,8 @@ fn write_clips(rate: u32) {
   write_file("day/b", capture_of(samples_of([0.0, 0.25, 0.0]), rate))
   write_file("day/soft", capture_of(samples_of([0.0, 0.5, 0.0]), rate))
   write_file("day/loud", capture_of(samples_of([0.0, 2.0, 0.0]), rate))
+  write_file("day/tone", capture_of(samples_of([0.0, 0.75, 0.0]), rate))
+  write_file("day/voice", capture_of(samples_of([0.0, 0.0625, 0.0]), rate))
   write_file("day/long", capture_of(samples_of([0.5; 5]), rate))
   write_file("day/short", capture_of(samples_of([0.5; 3]), rate))
 }
@@ -605,7 +608,14 @@ fn silencing(rate: u32) -> Text { "--cues day/cues --depth 400 --ramp {2_000_000
 
 // Plays the sheet by both commands, which have to give just this output and these messages. The
 // messages are in the order that `file` gives them.
-fn expect_sheet(sheet: Str, rate: u32, input: [F32], output: [F32], messages: [Str]) {
+fn expect_sheet(
+  sheet: Str,
+  rate: u32,
+  input: [F32],
+  output: [F32],
+  messages: [Str],
+  options: Str = "",
+) {
   (original, expected) = (capture_of(samples_of(input), rate), capture_of(samples_of(output), rate))
   lines = messages.map(message => "splice: {message}\n")
   early = lines.filter(line => line.contains("turned down"))
@@ -613,10 +623,10 @@ fn expect_sheet(sheet: Str, rate: u32, input: [F32], output: [F32], messages: [S
     write_clips(rate)
     write_file("day/cues", sheet)
     write_file("in", original)
-    expect run_command("file in -o out {silencing(rate)}")
+    expect run_command("file in -o out {silencing(rate)} {options}")
       == CommandResult { stderr: lines.join("") }
     expect read_file_bytes("out") == expected
-    expect run_live(silencing(rate), original)
+    expect run_live("{silencing(rate)} {options}", original)
       == (0, expected, (early + lines.filter(line => not early.has(line))).join(""))
   })
 }
@@ -745,6 +755,93 @@ test "a sheet of one clip gives the same audio as --alert" (case: Case, zeros: u
     expect run_command("file in -o out {case.settings()}").exit_code
       == run_command("file in -o other {by_sheet}").exit_code
     expect read_file_bytes("out") == read_file_bytes("other")
+  })
+}
+
+// Plays the clip by both commands, at 800 samples a second, over a silent program.
+fn expect_level(level: Str, alert: [F32], played: [F32]) {
+  expect_splice(
+    "--at 0ms --depth 400 --ramp 2.5ms --level {level}",
+    rate: 800,
+    alert: alert,
+    input: List.filled(alert.size + 5, F32(0.0)),
+    output: [0.0, 0.0] + played + [0.0, 0.0, 0.0],
+  )
+}
+
+test "a clip is turned up or down to the level" with scenarios {
+  (level, alert, played): (Str, List<F32>, List<F32>) = each(
+    ("6", [0.0, 0.125, 0.0625, 0.0], [0.0, 0.501, 0.2505, 0.0]),
+    ("12", [0.0, 1.0, 2.0, 0.0], [0.0, 0.1256, 0.2512, 0.0]),
+    ("60", [0.0, 0.5, 0.0], [0.0, 0.001, 0.0]),
+    ("0", [0.0, 0.125, -0.25, 0.0], [0.0, 0.5, -1.0, 0.0]),
+    ("6 --level 20", [0.0, 0.5, 0.0], [0.0, 0.1, 0.0]),
+  )
+  expect_level(level, alert, played)
+}
+
+test "a clip is faded before it's brought to the level" with scenarios {
+  expect_level("6", [0.75, 0.1875, 0.125, 0.0], [0.501, 0.2505, 0.2505, 0.0])
+}
+
+test "the level is the clip's alone, and the ducked program plays under it" with scenarios {
+  expect_splice(
+    "--at 0ms --depth 6.0206 --ramp 2.5ms --level 12.0412",
+    rate: 800,
+    alert: [0.0, 0.125, 0.0],
+    input: [0.0, 0.5, 0.5, 0.5, 0.5, 0.0, 0.5, 0.5],
+    output: [0.0, 0.25, 0.25, 0.5, 0.25, 0.0, 0.5, 0.5],
+  )
+}
+
+test "each clip of a sheet is brought to the level by itself, with no message" with scenarios {
+  expect_sheet(
+    "0ms {each("tone", "loud")} +1.25ms voice\n15ms voice\n",
+    rate: 800,
+    input: [0.0; 19],
+    output: spikes(19, [(3, 0.1), (7, 0.1), (15, 0.1)]),
+    messages: [
+      "line 1: ducked at 0.0000s (sample 0), released at 0.0112s (sample 9)",
+      "line 2: ducked at 0.0150s (sample 12), released at 0.0213s (sample 17)",
+    ],
+    options: "--level 20",
+  )
+}
+
+test "if the depth leaves no room for the level, every cue is turned down alike" with scenarios {
+  expect_sheet(
+    "0ms loud +1.25ms voice\n15ms voice\n",
+    rate: 800,
+    input: spikes(19, [(3, 1.0)]),
+    output: spikes(19, [(3, 1.0), (7, 0.5), (15, 0.5)]),
+    messages: [
+      "line 1: ducked at 0.0000s (sample 0), released at 0.0112s (sample 9)",
+      "line 1: the alert was turned down by 6.02 dB, so that it can't clip",
+      "line 2: ducked at 0.0150s (sample 12), released at 0.0213s (sample 17)",
+      "line 2: the alert was turned down by 6.02 dB, so that it can't clip",
+    ],
+    options: "--level 0 --depth 6.0206",
+  )
+}
+
+test "a level that isn't a number from 0 to 60 is refused, and nothing is written" with scenarios {
+  (level, message) = each(
+    (each("60.5", "60.000001", "-0.001", "-6"), "--level: has to be from 0 to 60"),
+    (each("6dB", "nan", "inf"), "--level has to be a number, such as 0.5 or 1e-8"),
+    ("", "--level needs a value after it: DB"),
+  )
+  arguments = "--at 3ms {settings} --level {level}"
+  with_tool(() => {
+    expect run_live(arguments, capture_of(program())) == (2, [], "splice: {message} (see --help)\n")
+    expect run_command("file in -o out {arguments}") == refusal(2, "{message} (see --help)")
+    expect read_file_bytes("out") is none
+  })
+}
+
+test "the help describes --level" with scenarios {
+  with_tool(() => {
+    help = run_command("{each("", "file ", "live ")}--help").stdout
+    expect help.lines().any(line => line.contains("--level DB") and line.contains("full scale"))
   })
 }
 
