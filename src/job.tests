@@ -51,9 +51,12 @@ test "a job that can't be done is refused before it starts" {
 }
 
 // The fades at these rates have 0, 0, 1, 2, 2, 3, 16, 88 and 1,536 samples.
-test "a clip is faded or refused as the model says, at any rate" (runs: List<model.Run>) {
+test "a clip is faded and scaled, or refused, as the model says, at any rate" (
+  runs: List<model.Run>,
+) {
   rate: Rate = each(1, 250, 251, 750, 1250, 1600, 8000, 44_100, 768_000)
-  (slow, clip) = (Request { ..request, ramp: 1s }, Clip { rate, samples: model.program_of(runs) })
+  slow = Request { ..request, ramp: 1s, level: each(none, 0.0, 7.5, 60.0) }
+  clip = Clip { rate, samples: model.program_of(runs) }
   expected = model.faded(clip.samples, rate)
   if expected.is_empty() {
     expect prepare(slow, [clip], rate) fails :bad_input("the alert has no samples")
@@ -64,7 +67,8 @@ test "a clip is faded or refused as the model says, at any rate" (runs: List<mod
   } else if expected.all(sample => sample.bits() & 0x7fff == 0) {
     expect prepare(slow, [clip], rate) fails :bad_input("the alert is silent")
   } else {
-    expect written_out(prepare(slow, [clip], rate).cues[0].alert.track) == expected
+    expect written_out(prepare(slow, [clip], rate).cues[0].alert.track)
+      == model.at_level(expected, slow.level)
   }
 }
 
@@ -105,6 +109,20 @@ test "only a cue that's too loud is turned down" {
   splicer = prepare(request_of(cues), [clip_of([0.5]), clip_of([3.0])], 1000)
   expect splicer.cues.filter_map(level_warning)
     == ["line 2: the alert was turned down by 0.92 dB, so that it can't clip"]
+}
+
+test "every cue peaks at the very same level, whether or not that fits" (level: Level, depth: u8) {
+  clips = [clip_of([0.7; 9]), clip_of([0.0, -0.08, 0.03]), clip_of([2e-7]), clip_of([65_504.0])]
+  cues: List<List<Part>> = [[:clip(0), :pause(1ms), :clip(1)], [:clip(1)], [:clip(2)], [:clip(3)]]
+  asked = Request { ..request_of(cues), decibels: F64(depth) / 10.0 + 0.1, level }
+  var peaks = List<F64>()
+  for cue in prepare(asked, clips, 1000).cues {
+    for piece in cue.alert.track.pieces {
+      if piece.sound is some(sound) { peaks.push(sound.peak * cue.alert.scale) }
+    }
+  }
+
+  expect peaks == List.filled(5, peaks[0])
 }
 
 test "a failure names its cue's line" {

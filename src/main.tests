@@ -155,15 +155,35 @@ test "whenever the program is rewritten, the output is the splice of one version
 type Short = Int where 1 <= it <= 12
 type Depth = Int where 1 <= it <= 90
 
-data Case { runs: List<model.Run>, alert_size: Short, at: u8, depth: Depth, ramp: Short }
+// A level, in quarters of a decibel.
+type Quarters = Int where 0 <= it <= 240
+
+fn decibels_of(level: Quarters?) -> F64? { F64(try level) / 4.0 }
+
+fn level_option(level: Quarters?) -> Text {
+  if decibels_of(level) is some(decibels) { "--level {decibels}" } else { "" }
+}
+
+data Case {
+  runs: List<model.Run>,
+  alert_size: Short,
+  at: u8,
+  depth: Depth,
+  ramp: Short,
+  level: Quarters?,
+}
 
 fn Case.alert(self) -> List<F16> {
   longest = samples_of([0.25, -0.7, 0.0, 1.0, -1.0, 0.1, 0.9, -0.3, 0.5, -2.0, 0.6, 0.01])
   copy longest[..@alert_size]
 }
 
+fn Case.played(self) -> List<F16> {
+  model.at_level(model.faded(@alert(), 1000), decibels_of(@level))
+}
+
 fn Case.settings(self) -> Text {
-  "--alert alert --at {@at}ms --depth {@depth} --ramp {@ramp}ms"
+  "--alert alert --at {@at}ms --depth {@depth} --ramp {@ramp}ms {level_option(@level)}"
 }
 
 // A run of zeros at the end lets most splices fit.
@@ -174,8 +194,7 @@ fn Case.program(self, zeros: Size) -> List<F16> {
 test "a file is spliced as the model says" (case: Case, zeros: u8) with scenarios {
   samples = case.program(zeros)
   start = if case.at < samples.size { model.nearest(samples, case.at) } else { none }
-  expected =
-    model.splice(samples, model.faded(case.alert(), 1000), start, F64(case.depth), case.ramp)
+  expected = model.splice(samples, case.played(), start, F64(case.depth), case.ramp)
   with_tool(() => {
     write_file("in", capture_of(samples))
     write_file("alert", capture_of(case.alert()))
@@ -228,8 +247,7 @@ test "a stream is spliced as a file is" with scenarios {
 test "a stream is spliced as the model says" (case: Case, zeros: u8) with scenarios {
   samples = case.program(zeros)
   start = model.live_start(samples, case.at, reach: 13)
-  expected =
-    model.splice(samples, model.faded(case.alert(), 1000), start, F64(case.depth), case.ramp)
+  expected = model.splice(samples, case.played(), start, F64(case.depth), case.ramp)
   with_tool(() => {
     write_file("alert", capture_of(case.alert()))
     (exit_code, output, _) = run_live(case.settings(), capture_of(samples))
@@ -486,7 +504,7 @@ fn each_slow_rate() -> Int { each(1, 5, 25, 40, 125, 250) }
 
 fn Case.settings_at(self, rate: Int) -> Text {
   (at, ramp) = (Int(@at) * 1000 / rate, @ramp * 1000 / rate)
-  "--alert alert --at {at}ms --depth {@depth} --ramp {ramp}ms"
+  "--alert alert --at {at}ms --depth {@depth} --ramp {ramp}ms {level_option(@level)}"
 }
 
 fn Case.timing(self, rate: Int, start: Int?) -> model.Timing {
@@ -743,7 +761,7 @@ test "the samples beyond full scale are counted once for the whole sheet" with s
 
 test "a sheet of one clip gives the same audio as --alert" (case: Case, zeros: u8) with scenarios {
   input = capture_of(case.program(zeros))
-  by_sheet = "--cues cues --depth {case.depth} --ramp {case.ramp}ms"
+  by_sheet = "--cues cues --depth {case.depth} --ramp {case.ramp}ms {level_option(case.level)}"
   with_tool(() => {
     write_file("in", input)
     write_file("alert", capture_of(case.alert()))
@@ -862,6 +880,7 @@ data Day {
   rest: [DrawnCue?; 4],
   depth: Depth,
   ramp: Few,
+  level: Quarters?,
 }
 
 fn drawn_clip(size: Few) -> List<F16> { copy samples_of([0.25, -0.7, 0.0, 2.0])[..size] }
@@ -871,7 +890,7 @@ fn Day.program(self) -> List<F16> {
 }
 
 fn Day.settings(self, rate: Int) -> Text {
-  "--cues cues --depth {@depth} --ramp {@ramp * 1000 / rate}ms"
+  "--cues cues --depth {@depth} --ramp {@ramp * 1000 / rate}ms {level_option(@level)}"
 }
 
 // Writes the sheet and its clips, and returns its cues. Each one follows a comment.
@@ -890,7 +909,7 @@ fn Day.write(self, rate: Int) -> List<model.Cue> {
       match part {
         :clip(size) => {
           sheet.add(" clip{size}")
-          alert.append(model.faded(drawn_clip(size), rate))
+          alert.append(model.at_level(model.faded(drawn_clip(size), rate), decibels_of(@level)))
         }
         :pause(size) => {
           sheet.add(" +{size * 1000 / rate}ms")

@@ -70,10 +70,17 @@ fn fade_in(clip: [F16], length: Int) -> List<Int> {
   })
 }
 
+// A faded clip as it plays with `--level`, or without it if that's none.
+pub fn at_level(clip: [F16], decibels: F64?) -> List<F16> {
+  target = F64(10).pow(-(decibels else return copy clip) / 20.0)
+  peak = clip.map(sample => value(sample).abs()).max() else panic("the clip has samples")
+  clip.map(sample => F16.from_f64(value(sample) / peak * target))
+}
+
 // `levels` has none for each sample that has to be copied, and otherwise its exact level.
 pub data Expected { program: List<F16>, levels: List<F64?>, is_complete: Bool }
 
-// The alert has already been faded.
+// The alert has already been faded, and brought to any level.
 pub fn splice(program: [F16], alert: [F16], start: Int?, decibels: F64, ramp: Int) -> Expected {
   floor = F64(10).pow(-decibels / 20.0)
   var peak = 0.0
@@ -121,7 +128,7 @@ pub fn Timing.shows_overdue(self, sent: [F16]) -> Bool {
   soonest - due > samples_in(100, @rate)
 }
 
-// A cue of a sheet. Its alert is its faded clips and its pauses, written out.
+// A cue of a sheet. Its alert is its clips as they play and its pauses, written out.
 pub data Cue { line: Int, target: Int, alert: List<F16> }
 
 // What became of a cue. `turn` is none if the cue before was never released.
