@@ -42,13 +42,15 @@ write("day/burst", capture(burst))
 write("tone", capture(tone))
 os.symlink("../tone", "day/link")
 tones = ["../tone", "link", os.path.abspath("tone")]
-alert = burst + bytes(2 * 48) + tone
-SPAN = 2 * RAMP + len(alert) // 2
+as_recorded = burst + bytes(2 * 48) + tone
+at_level = struct.pack("<4e", 0, 0.1, -0.1, 0) + bytes(2 * 48) + struct.pack("<3e", 0, 0.1, 0)
+LEVEL = ["--level", "20"]
+SPAN = 2 * RAMP + len(as_recorded) // 2
 
 # Every sample of a silent program is a crossing. The cues come 60 ms apart, and then all at once.
 silence = bytes(2 * 600 * RATE)
 write("in", capture(silence))
-for gap in [60, 0]:
+for gap, options, alert in [(60, [], as_recorded), (0, [], as_recorded), (60, LEVEL, at_level)]:
     lines = [f"{i * gap}ms burst +1ms {tones[i % 3]}\n" for i in range(CUES)]
     write("day/cues", "".join(lines).encode())
     expected, messages = bytearray(capture(silence)), []
@@ -63,19 +65,22 @@ for gap in [60, 0]:
         messages.append((i, "ducked at {}, released at {}".format(*places)))
     said = [f"splice: line {i + 1}: {message}" for i, message in messages]
 
-    saved, live = run(["file", "in", "-o", "out"]), run(["live"])
+    saved, live = run(["file", "in", "-o", "out", *options]), run(["live", *options])
     assert saved.returncode == 0 and read("out") == expected
     assert saved.stderr.decode().splitlines() == said
     assert live.returncode == 0 and live.stdout == expected
     by_line = sorted(live.stderr.decode().splitlines(), key=lambda line: int(line.split()[2][:-1]))
     assert by_line == said
 
-# Written out, these cues would take petabytes. Only the first begins, and it doesn't fit.
+# Written out, these cues would take petabytes, and scaling the clip each time that it's named would
+# take minutes. Only the first begins, and it doesn't fit.
 os.remove("out")
 write("day/long", capture(struct.pack("<e", 0.5) * 120 * RATE))
 write("day/cues", b"0s +1000h long long long +1000h\n" * CUES)
 refusal = b"splice: line 1: the program ends with no zero crossing after the alert\n"
-saved, live = run(["file", "in", "-o", "out"]), run(["live"])
-assert saved.returncode == 1 and saved.stderr == refusal
-assert sorted(os.listdir()) == ["day", "in", "tone"]
-assert live.returncode == 1 and live.stderr.endswith(refusal) and live.stdout == capture(silence)
+for options in [[], LEVEL]:
+    saved, live = run(["file", "in", "-o", "out", *options]), run(["live", *options])
+    assert saved.returncode == 1 and saved.stderr == refusal
+    assert sorted(os.listdir()) == ["day", "in", "tone"]
+    assert live.returncode == 1 and live.stderr.endswith(refusal)
+    assert live.stdout == capture(silence)
