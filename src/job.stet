@@ -3,9 +3,9 @@
 import half { F16 }
 import io
 import ./capture { Header, Rate, header_size }
-import ./envelope { Ramp, is_ramp_for }
+import ./envelope { Ramp, is_ramp_for, unity }
 import ./fade { is_faded }
-import ./level { Level, is_brought_to }
+import ./level { Level, is_brought_to, peaks_at }
 import ./mixing { Alert }
 import ./splicer { Cue, Splicer, is_splice, max_position }
 import ./track { Piece, Sound, TooLong, Track }
@@ -227,6 +227,40 @@ spec fn is_faded_from(clip: Clip, faded: [F16]) -> Bool {
   to_samples(2ms, clip.rate) is some(length)
     and is_faded(clip.samples, length, faded)
     and any sample in faded { sample.to_f32() != 0.0 }
+}
+
+// With a level, no clip of any cue is louder or quieter on air than another, however they were
+// recorded. Each peaks at the level, or if the duck leaves less room than that, fills the room.
+pub proof fn clips_peak_alike(
+  splicer: Splicer,
+  request: Request,
+  clips: [Clip],
+  rate: Rate,
+  cue: Size,
+  piece: Size,
+) {
+  require is_set_up(splicer, request, clips, rate)
+  require cue < splicer.cues.size, piece < splicer.cues[cue].alert.track.pieces.size
+
+  spec alert = splicer.cues[cue].alert
+  spec room = 1.0 - F64(splicer.ramp.floor()) / F64(unity)
+  claim if request.level is some(decibels) and alert.track.pieces[piece].sound is some(sound) {
+    due = min(F64(10).pow(-decibels / 20.0), room)
+    (sound.peak * alert.scale - due).abs() <= due / 500.0 + 1e-8
+  }
+
+  if request.level is some(decibels) and alert.track.pieces[piece].sound is some(sound) {
+    spec amplitude = F64(10).pow(-decibels / 20.0)
+    prove is_cue_for(request.entries[cue], clips, request.level, rate, splicer.cues[cue])
+    prove every each_piece in alert.track.pieces {
+      if each_piece.sound is some(other) { peaks_at(other.samples, amplitude) }
+    }
+
+    prove amplitude * 0.9993 <= sound.peak <= amplitude * 1.0007
+    prove sound.peak <= alert.track.peak <= amplitude * 1.0007
+    prove alert.floor == splicer.ramp.floor()
+    mixing.on_air(alert, sound.peak, amplitude)
+  }
 }
 
 // Whether `output` is the capture `input` with all of every cue spliced in, as was asked, and is

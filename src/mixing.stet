@@ -106,6 +106,21 @@ pub fn Alert.fit(take track: Track, floor: Floor) -> Alert {
   Alert { track, scale, floor }
 }
 
+// A sample that's about as large as the track's peak plays at that amplitude, or fills the
+// headroom.
+pub proof fn on_air(alert: Alert, size: F64, amplitude: F64) {
+  require 0.00099 <= amplitude <= 1.0
+  require amplitude * 0.9993 <= size <= alert.track.peak <= amplitude * 1.0007
+
+  spec headroom = 1.0 - fraction(alert.floor)
+  spec due = min(amplitude, headroom)
+  claim (size * alert.scale - due).abs() <= due / 500.0 + 1e-8
+
+  spec peak = alert.track.peak
+  prove peak * alert.scale <= headroom + 2e-9
+  prove alert.scale == 1.0 or (peak > headroom and peak * alert.scale >= headroom * (1.0 - 2e-9))
+}
+
 // The level that one of the track's samples has to play at. It's silent outside the track.
 pub spec fn Alert.scaled(self, index: Int) -> F64 {
   if 0 <= index < @track.size { F64(@track.samples[index].to_f32()) * @scale } else { 0.0 }

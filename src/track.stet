@@ -60,6 +60,12 @@ pub type Track {
   claim @size == end_of(@pieces, @pieces.size)
   claim every i, piece in @pieces { piece.start == end_of(@pieces, i) and is_in(piece, @samples) }
 
+  // Its peak is the highest of its sounds'.
+  claim every piece in @pieces {
+    if piece.sound is some(sound) { sound.peak <= @peak }
+  }
+  claim @peak == 0.0 or any piece in @pieces { piece.sound is some(sound) and sound.peak == @peak }
+
 // Where the first `count` pieces end.
 spec fn end_of(pieces: [Piece], count: Int) -> Int {
   if 0 < count <= pieces.size { pieces[count - 1].end } else { 0 }
