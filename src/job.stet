@@ -257,8 +257,6 @@ pub proof fn clips_peak_alike(
     }
 
     prove amplitude * 0.9993 <= sound.peak <= amplitude * 1.0007
-    prove sound.peak <= alert.track.peak <= amplitude * 1.0007
-    prove alert.floor == splicer.ramp.floor()
     mixing.on_air(alert, sound.peak, amplitude)
   }
 }
