@@ -61,6 +61,25 @@ checked before anything is written.
 Each file is held in memory once, however often it plays, and a pause takes no room. 10,000 short
 cues add about 0.1 s to an hour of audio.
 
+## One level for every clip
+
+Either command takes `--level DB`, with `--alert` or `--cues`. It says how many decibels below full
+scale each clip peaks on air, from 0 to 60, and may have a fraction. Here the peak is about 0.501:
+
+    ./splice file program.cap -o even.cap --alert alert.cap --at 3s --depth 12 --ramp 20ms --level 6
+
+- **Each clip is turned up or down on its own,** even within a cue, by one factor and with no
+  message. It's faded first, and its peak is then its largest sample, of either sign. Pauses stay
+  silent, and a silent clip is still refused.
+- **The level is that of the clip alone.** The ducked program plays under it, and no duck or release
+  moves.
+- **The level has to fit over a ducked full-scale program.** `--depth 12` leaves room for
+  `--level 2.52`, and `--depth 6` for `--level 6.05`. If you ask for a louder one, every cue is
+  turned down by the same amount, and the tool says by how much.
+
+Each clip is scaled once, however often it plays. That takes no more memory, and about 0.1 s for ten
+minutes of clips.
+
 ## Limits
 
 - **A capture that's still being recorded.** `file` refuses it if it grows during the run.
@@ -106,8 +125,12 @@ cut into blocks, as long as a file doesn't change while it's read. They hold for
   output is the ducked program plus the scaled alert, to within 1 part in 2,000 plus 1e-7.
 - A cue's alert is its clips and its silent pauses, end to end. Each end of a clip is faded if it
   isn't on zero. A fade changes only the 2 ms at its end, makes no sample louder, and scales each to
-  within 1 part in 2,000 plus 1e-7. The clip's other samples keep their bits. At least one sample of
-  each faded clip isn't zero.
+  within 1 part in 2,000 plus 1e-7. The fade leaves the other samples' bits alone. At least one
+  sample of each faded clip isn't zero.
+- With `--level`, each faded clip is then scaled by one factor, to within 1 part in 2,000 plus 1e-7.
+  It keeps its length, so the rules above put each duck and release where they would be without it.
+  Every clip of every cue peaks at the level, or at the room that the duck leaves if that's less, to
+  within 1 part in 500 plus 1e-8, before it's mixed with the program.
 - All of the alert plays, once, while the program is fully ducked. It's only turned down if its own
   peak wouldn't fit over a ducked full-scale program, and then just enough. That doesn't mean that
   it can be heard: a very shallow duck leaves almost no room for it.
@@ -136,8 +159,10 @@ These hold for each block of a live stream, however many cues it has.
 - They don't say that a run succeeds whenever the splice fits. Both commands' exit codes and whole
   output are compared with a plain model's, and scripts check ten minutes of audio and sheets of
   10,000 cues in Python.
-- That a faded sample is the very nearest 16-bit float is only tested.
-- They take `pow` on trust, so turning decibels into an amplitude is only tested.
+- That a faded or scaled sample is the very nearest 16-bit float is only tested. So is that with
+  `--level` the clips' peaks are exactly equal, and not just that close.
+- They take `pow` on trust, so turning decibels into an amplitude is only tested. That a level's
+  amplitude is in range, and that a clip has a peak to scale, are checked for every clip.
 - Of a program sample that's beyond full scale or isn't a number, they only say that it comes out of
   the ducked span within full scale. Its level, and the count of such samples, are only tested.
 - The live loop's reads, writes and messages come between blocks, and aren't covered by the proof
