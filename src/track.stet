@@ -59,12 +59,15 @@ pub type Track {
   // The pieces are end to end, and the samples are theirs.
   claim @size == end_of(@pieces, @pieces.size)
   claim every i, piece in @pieces { piece.start == end_of(@pieces, i) and is_in(piece, @samples) }
+  claim is_highest(@pieces, @peak)
 
-  // Its peak is the highest of its sounds'.
-  claim every piece in @pieces {
-    if piece.sound is some(sound) { sound.peak <= @peak }
-  }
-  claim @peak == 0.0 or any piece in @pieces { piece.sound is some(sound) and sound.peak == @peak }
+// Whether this is the highest of the sounds' peaks. The splicer's proofs are quicker without it.
+spec fn is_highest(pieces: [Piece], peak: F64) -> Bool {
+  opaque
+  (every piece in pieces {
+    if piece.sound is some(sound) { sound.peak <= peak }
+  }) and (peak == 0.0 or any piece in pieces { piece.sound is some(sound) and sound.peak == peak })
+}
 
 // Where the first `count` pieces end.
 spec fn end_of(pieces: [Piece], count: Int) -> Int {
