@@ -106,43 +106,48 @@ There's one channel, and every number is little-endian. A clip needs the program
 
 ## What's proved
 
-These hold for the whole output of any run of `file` or `live` that succeeds, however the input is
-cut into blocks, as long as a file doesn't change while it's read. They hold for every cue, and
-`--alert` with `--at` is one cue of one clip.
+These hold for every cue of any run of `file` or `live` that succeeds, however the input is cut into
+blocks, as long as the program's file doesn't change while it's read. "Apart from rounding" means to
+within 1 part in 2,000, plus 1e-7.
+
+The program:
 
 - The output has the program's header, and exactly as many samples. Those outside the ducked spans
-  keep their bits. `live` gives as many as it read even if the splice doesn't fit, or its input
-  breaks off.
-- Every cue plays once, whole and in order. The gain is fully back up before the next duck begins.
-- Of the crossings after the cue before is over, `file` starts ducking at the one that's nearest to
-  the cue's time, and so does `live` if there's one within 12.5 ms. Otherwise `live` starts at the
-  next one.
-- The gain starts to rise at the first crossing after the alert, and is back up by the last sample.
-  Both ramps begin on a crossing, but neither has to finish on one.
-- The gain moves by exactly one step on each sample of a ramp, and doesn't move anywhere else.
-- No sample in the ducked span is beyond full scale once it's rounded. That's checked on every
-  sample, by a limiter. Wherever the program is itself within full scale, nothing is clipped: the
-  output is the ducked program plus the scaled alert, to within 1 part in 2,000 plus 1e-7.
-- A cue's alert is its clips and its silent pauses, end to end. Each end of a clip is faded if it
-  isn't on zero. A fade changes only the 2 ms at its end, makes no sample louder, and scales each to
-  within 1 part in 2,000 plus 1e-7. The fade leaves the other samples' bits alone. At least one
-  sample of each faded clip isn't zero.
-- With `--level`, each faded clip is then scaled by one factor, to within 1 part in 2,000 plus 1e-7.
-  It keeps its length, so the rules above put each duck and release where they would be without it.
-  Every clip of every cue peaks at the level, or at the room that the duck leaves if that's less, to
-  within 1 part in 500 plus 1e-8, before it's mixed with the program.
-- All of the alert plays, once, while the program is fully ducked. It's only turned down if its own
-  peak wouldn't fit over a ducked full-scale program, and then just enough. That doesn't mean that
-  it can be heard: a very shallow duck leaves almost no room for it.
-- Each warning of a delay is given once if that delay is more than 100 ms, and otherwise not at all.
-  A late duck is put down to the cue before just if that wasn't over by its time. A run of `file`
+  keep their bits. Even if the splice doesn't fit or the input breaks off, `live` passes on as many
+  samples as it read.
+- `file` starts ducking at the crossing that's nearest to the cue's time. So does `live` if there's
+  one within 12.5 ms, and otherwise it takes the next. Only crossings after the previous cue count.
+- The gain starts to rise at the first crossing after the alert. It's fully back up before the next
+  duck begins or the program ends. Both ramps begin on a crossing, but needn't finish on one.
+- The gain moves by exactly one step on each sample of a ramp, and doesn't move anywhere else. It
+  falls to the amplitude that's worked out from `--depth`, to within 2^-42 for each step.
+- No sample in a ducked span is beyond full scale once it's rounded. That's checked on every sample,
+  by a limiter. Wherever the program is itself within full scale, nothing is clipped: the output is
+  the ducked program plus the alert, apart from rounding.
+
+The alerts:
+
+- Every cue plays once, whole and in order, while the program is fully ducked. Its alert is its
+  clips and its silent pauses, end to end.
+- Each end of a clip is faded, unless it's on zero. A fade is a straight line apart from rounding,
+  changes only the 2 ms at its end, and makes no sample louder. No faded clip is all zeros.
+- With `--level`, each faded clip is scaled by one factor, apart from rounding. It keeps its length,
+  so no duck or release moves.
+- After that, an alert is only turned down if its peak wouldn't fit over a ducked full-scale
+  program, and then just enough.
+- With `--level`, every clip peaks at the level, or at the room that the duck leaves if that's less.
+  That's the clip alone, to within 1 part in 500, plus 1e-8.
+
+Times and warnings:
+
+- Times, pauses and `--ramp` are rounded to the nearest sample.
+- A duck or a release gets one warning if it's more than 100 ms off time, and otherwise none. The
+  warning blames the previous cue exactly when that wasn't over by this one's time. A run of `file`
   that fails gives none of these warnings.
-- Times, pauses and `--ramp` are rounded to the nearest sample. The gain falls to the amplitude
-  that's worked out from `--depth`, to within 2^-42 for each sample of the ramp.
 
 These hold for each block of a live stream, however many cues it has.
 
-- It's answered with every sample that has waited for the delay, which is twice the 12.5 ms.
+- It's answered with every sample that has waited for the delay of 25 ms.
 - From its bytes to the output's, nothing allocates, frees, waits or loops forever. Nor does it
   panic, in a stream of under 2,900 years. That limit is checked on every block.
 
@@ -151,6 +156,11 @@ These hold for each block of a live stream, however many cues it has.
 - The proofs begin with the options, the list of cues and the clips' samples. Reading the command
   line, the sheet and the clips' files is only tested. So is that a sheet of one clip gives the same
   bits as `--alert`.
+- So it isn't proved that a cue plays the files that its line names. If clips are replaced while a
+  sheet is being loaded, it may play another of them, with no warning. REVIEWS.md has that bug.
+- They don't say that an alert can be heard. A very shallow duck leaves almost no room for it, and
+  one stray loud sample can make the rest of a clip very quiet. With `--level`, that sample draws no
+  warning.
 - They end at the bytes that `live` writes to standard output, and that `file` hands to the save.
   A proof can't see into the save, so it goes by a record that `write` in src/file_mode.stet keeps.
   That the saved file is just those bytes, and that a failed run leaves it whole, is only tested.
