@@ -1,12 +1,13 @@
 // These tests run the real main on a simulated machine. Unless they give a rate, their captures
 // have 1,000 samples a second, so a millisecond is a sample.
 import half { F16 }
+import io
 import math { tau }
 import sim
 import tasks
 import server/scenarios {
   CommandResult, check_all_or_nothing, read_file_bytes, run_command, start_command, becomes_true,
-  write_file,
+  main_host, write_file,
 }
 import ./helpers { capture_of, samples_of }
 import ./model
@@ -773,6 +774,55 @@ test "a sheet of one clip gives the same audio as --alert" (case: Case, zeros: u
     expect run_command("file in -o out {case.settings()}").exit_code
       == run_command("file in -o other {by_sheet}").exit_code
     expect read_file_bytes("out") == read_file_bytes("other")
+  })
+}
+
+// A clip that's told from the others by its one sample that isn't zero, which is this many 64ths.
+fn marked_clip(mark: Int) -> List<u8> { capture_of(samples_of([0.0, F32(mark) / 64.0, 0.0]), 800) }
+
+// Plays the sheet over silence, and makes a change to the disk just before the run's file operation
+// of this number. Returns the mark of each clip that aired, or none if the run was refused.
+fn marks_aired(is_live: Bool, operation: Int, change: concurrent fn()) -> List<Int>? {
+  input = capture_of(samples_of([0.0; 60]), 800)
+  write_file("in", input)
+  ((exit_code, output), changed) = sim.pause_at_file_operation(
+    operation,
+    1m,
+    () => if is_live {
+      (code, streamed, _) = run_live(silencing(800), input)
+      (code, streamed)
+    } else {
+      code: Int? = run_command("file in -o out {silencing(800)}").exit_code
+      (code, read_file_bytes("out") else [])
+    },
+    _ => main_host().run_function(change),
+  )
+
+  if operation == last_operation { expect changed is none }  // So no operation was left out.
+  if exit_code != 0 {
+    expect changed is not none and exit_code == 2 and output.is_empty()
+    return none
+  }
+
+  levels = output[16..].chunks(2).map(bytes => F16.from_bits(bytes.load_le16(0)).to_f32())
+  levels.filter(level => level != 0.0).map(level => (level * 64.0).to_int() else panic("finite"))
+}
+
+const last_operation = 80
+
+// Puts a copy of the file in its place. The old one's inode is then free for the next new file.
+fn refresh(name: Str) { io.save("day/{name}", io.read("day/{name}")) }
+
+test "clips that are refreshed while a sheet loads still air for their own lines" with scenarios {
+  (is_live, operation) = (each(false, true), each(1..=last_operation))
+  with_tool(() => {
+    for index, name in ["test", "slow", "flood"] {
+      write_file("day/{name}", marked_clip(index + 1))
+    }
+
+    write_file("day/cues", "0ms test\n10ms slow\n20ms flood\n")
+    marks = marks_aired(is_live, operation, () => for name in ["test", "flood"] { refresh(name) })
+    expect marks == [1, 2, 3]
   })
 }
 
