@@ -1,5 +1,6 @@
 // These tests run the real main on a simulated machine. Unless they give a rate, their captures
 // have 1,000 samples a second, so a millisecond is a sample.
+import file_details
 import half { F16 }
 import io
 import math { tau }
@@ -823,6 +824,72 @@ test "clips that are refreshed while a sheet loads still air for their own lines
     write_file("day/cues", "0ms test\n10ms slow\n20ms flood\n")
     marks = marks_aired(is_live, operation, () => for name in ["test", "flood"] { refresh(name) })
     expect marks == [1, 2, 3]
+  })
+}
+
+type ClipName = a | b | c | d
+
+// The ways that another program can change what a name holds.
+type Change =
+  | refresh(ClipName)
+  | replace(ClipName)
+  | overwrite(ClipName)
+  | link(from: ClipName, to: ClipName)
+  | swap(ClipName, ClipName)
+
+// `mark` is for a change that writes a new clip.
+fn Change.make(self, mark: Int) {
+  _ = tasks.sleep(10ms)  // Two writes in one tick of the disk's clock have the same time.
+  match self {
+    :refresh(clip) => refresh(clip.name)
+    :replace(clip) => io.save("day/{clip.name}", marked_clip(mark))
+    :overwrite(clip) => io.open_to_write("day/{clip.name}").write_at(0, marked_clip(mark))
+    :link(from, to) => if from != to {
+      io.remove("day/{to.name}")
+      file_details.make_hard_link("day/{from.name}", "day/{to.name}")
+    }
+    :swap(first, second) => _ = io.swap("day/{first.name}", "day/{second.name}")
+  }
+}
+
+// Adds what each name holds now to all that it has held.
+fn note_contents() {
+  io.make_folders("held")
+  for clip in ClipName.all {
+    contents = io.read("day/{clip.name}")
+    io.update("held/{clip.name}", held => concat([held else [], contents]))
+  }
+}
+
+test "however clips change during a run, a cue plays what its own name held, or nothing is written" (
+  lines: [ClipName; 5],
+  before: [Change; 2],
+  during: [Change; 4],
+  is_live: Bool,
+) with scenarios {
+  operation = each(1..=last_operation)
+  with_tool(() => {
+    for clip in ClipName.all { write_file("day/{clip.name}", marked_clip(1 + Int(clip))) }
+    write_file("day/cues", lines.map(clip => "0s {clip.name}\n").join(""))
+    main_host().run_function(() => {
+      for index, change in before { change.make(10 + index) }
+      note_contents()
+    })
+
+    marks = marks_aired(
+      is_live,
+      operation,
+      () => for index, change in during {
+        change.make(20 + index)
+        note_contents()
+      },
+    ) else return
+
+    expect marks.size == lines.size
+    for index, clip in lines {
+      expect read_file_bytes("held/{clip.name}") is some(held)
+        and held.contains(marked_clip(marks[index]))
+    }
   })
 }
 
