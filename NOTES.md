@@ -30,6 +30,8 @@ These hold for every cue. `--alert` and `--at` make one cue of one clip.
 11. With `--level`, all of a run's clips peak at the same level, however loud they were recorded,
     and each keeps its shape: one factor applies to the whole clip.
 12. `--level` never moves a duck or a release.
+13. A cue only plays what the names on its own line held at some moment of the run, even if the
+    clips are replaced meanwhile.
 
 ## Other rules
 
@@ -81,6 +83,8 @@ These hold for every cue. `--alert` and `--at` make one cue of one clip.
 - After a cue's time, a word that begins with `+` is a pause and any other is a clip's name, even if
   it begins with `#`. A name may be absolute or lead out of the sheet's folder, which is the one in
   the path given to `--cues`, even if the sheet is a link. Two names for one file are one clip.
+- A clip that's replaced during loading plays as it was or as it is. One whose size or modification
+  time changes while it's being read is refused.
 - A bad clip is reported at the first line that names it. A sheet with several faults has one of
   them reported, which needn't be the first.
 - A cue whose time is past the program's last sample doesn't fit, even if a crossing is near.

@@ -156,8 +156,9 @@ These hold for each block of a live stream, however many cues it has.
 - The proofs begin with the options, the list of cues and the clips' samples. Reading the command
   line, the sheet and the clips' files is only tested. So is that a sheet of one clip gives the same
   bits as `--alert`.
-- So it isn't proved that a cue plays the files that its line names. If clips are replaced while a
-  sheet is being loaded, it may play another of them, with no warning. REVIEWS.md has that bug.
+- So it's only tested that a cue plays the files that its line names, with clips that are replaced,
+  rewritten, linked and swapped at each step of a run. A rewrite in place is noticed by the file's
+  size and time, so one that keeps both is missed.
 - They don't say that an alert can be heard. A very shallow duck leaves almost no room for it, and
   one stray loud sample can make the rest of a clip very quiet. With `--level`, that sample draws no
   warning.

@@ -70,14 +70,14 @@ fn bad_usage(message: Str) -> Failure { :bad_input("{message} (see --help)") }
 
 fn run(options: Options) fails Failure {
   refuse_repeats()
-  Sheet { entries, clips, paths } = read_cues(options)
+  Sheet { entries, clips, names } = read_cues(options)
   request = Request { entries, decibels: options.depth, ramp: options.ramp, level: options.level }
   match options.command {
     :file(program, saving) => {
       output = saving.out.path()
       refuse_overwriting(program.path(), output)
       if options.cues is some(cues) { refuse_overwriting(cues.path(), output) }
-      for index, path in paths { refuse_overwriting(path, output, clips[index].mention) }
+      for name in names { refuse_overwriting(name.path, output, name.mention) }
       file_mode.run(request, clips, program.path(), output)
     }
     :live => live_mode.run(request, clips)

@@ -581,6 +581,7 @@ test "a sheet takes the place of --alert and --at" with scenarios {
 test "a bad clip anywhere in a sheet is refused before anything is written" with scenarios {
   (name, message) = each(
     ("x", "\"day/x\": no such file or folder"),
+    ("loud/x", "\"day/loud/x\": no such file or folder"),
     ("cues", "the alert can't be used: it doesn't begin with a capture's header (cues)"),
     ("fast", "the alert has 2000 samples a second, but the program has 1000 (fast)"),
     ("empty", "the alert has no samples (empty)"),
@@ -598,6 +599,16 @@ test "a bad clip anywhere in a sheet is refused before anything is written" with
     expect run_live(arguments, capture_of(program())) == (2, [], "splice: line 3: {message}\n")
     expect run_command("file in -o out {arguments}") == refusal(2, "line 3: {message}")
     expect read_file_bytes("out") is none
+  })
+}
+
+test "a bad clip is reported before a fault on a later line" with scenarios {
+  with_tool(() => {
+    write_file("day/cues", "0s cues\n{each("nonsense", "1s x")}")
+    expect run_command("file in -o out {sheet_settings}") == refusal(
+      2,
+      "line 1: the alert can't be used: it doesn't begin with a capture's header (cues)",
+    )
   })
 }
 
@@ -852,6 +863,21 @@ fn Change.make(self, mark: Int) {
   }
 }
 
+test "a clip's old file doesn't air if it's rewritten under another name" with scenarios {
+  (is_live, operation) = (each(false, true), each(1..=last_operation))
+  with_tool(() => {
+    write_file("day/a", marked_clip(1))
+    write_file("day/b", marked_clip(2))
+    write_file("day/cues", "0s a")
+    marks = marks_aired(is_live, operation, () => {
+      Change.swap(:a, :b).make(0)
+      Change.overwrite(:b).make(3)
+    })
+
+    expect marks is none or marks == [1] or marks == [2]
+  })
+}
+
 // Adds what each name holds now to all that it has held.
 fn note_contents() {
   io.make_folders("held")
@@ -867,6 +893,7 @@ test "however clips change during a run, a cue plays what its own name held, or 
   during: [Change; 4],
   is_live: Bool,
 ) with scenarios {
+  set_time_limit(120s)
   operation = each(1..=last_operation)
   with_tool(() => {
     for clip in ClipName.all { write_file("day/{clip.name}", marked_clip(1 + Int(clip))) }

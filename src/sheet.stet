@@ -7,53 +7,127 @@ import ./capture
 import ./job { Clip, Entry, Failure, Mention, Part, about }
 
 const blanks = ascii_set(" \t")
+const tries_to_open = 10
 
-// `paths` says where each of the clips was read from.
-pub data Sheet { entries: List<Entry>, clips: List<Clip>, paths: List<Path> }
+// `names` has each name that a clip goes by.
+pub data Sheet { entries: List<Entry>, clips: List<Clip>, names: List<Name> }
+
+pub data Name { path: Path, mention: Mention? }
 
 // The sheet that `--alert` and `--at` stand for.
 pub fn Sheet.of_alert(path: Path, at: Duration) -> Sheet fails Failure {
-  Sheet { entries: [Entry.of_alert(at)], clips: [read_clip(path, none)], paths: [path] }
+  name = Name { path, mention: none }
+  Sheet { entries: [Entry.of_alert(at)], clips: [name.read_clip(name.open())], names: [name] }
 }
 
 // Reads each clip once, however many names it goes by.
 pub fn Sheet.read(path: Path, folder: Str) -> Sheet fails Failure {
   bytes = io.read(path) catch e { fail Failure.bad_input("{e}") }
-  var clips = List<Clip>(), paths = List<Path>(), indexes = Map<(Int, Int), Size>()
+  var names = List<Name>(), indexes = Map<Text, Size>()
 
   // A name needn't be UTF-8, and nor need a comment.
-  entries = parse(system.decode_file_name(bytes), mention => {
-    // The engineer writes the sheet, so like `--alert` it may name any file.
+  var entries = parse(system.decode_file_name(bytes), mention => {
     name = mention.name
+    if indexes.get(name) is some(index) { return index }
+    indexes[name] = names.size
+
+    // The engineer writes the sheet, so like `--alert` it may name any file.
     clip_path = system.any_path(if name.starts_with("/") { name } else { "{folder}/{name}" })
-    identity = identify(clip_path) catch e { fail Failure.bad_input(about(mention.line, "{e}")) }
-    if indexes.get(identity) is some(index) { return index }
-    indexes[identity] = clips.size
-    clips.push(read_clip(clip_path, mention))
-    paths.push(clip_path)
-    clips.size - 1
-  })
+    names.push(Name { path: clip_path, mention })
+    names.size - 1
+  }) catch failure {
+    _ = read_clips(names)  // A bad clip that comes earlier is reported first.
+    fail failure
+  }
 
-  Sheet { entries, clips, paths }
-}
-
-fn identify(path: Path) -> (Int, Int) fails io.Error {
-  stat = io.stat(path) else fail io.error(path, :missing)
-  (stat.device, stat.inode)
-}
-
-fn read_clip(path: Path, mention: Mention?) -> Clip fails Failure {
-  clip = Clip.parse(io.read(path)) catch e {
-    fail match e {
-      io.Error(error) => Failure.bad_input(about(mention?.line, "{error}"))
-      capture.Damaged(damage) => job.bad_clip(mention, job.unusable("alert", damage))
+  // So far, a part has the index of its clip's name.
+  (clips, clip_indexes) = read_clips(names)
+  for edit entry in entries {
+    for edit part in entry.parts {
+      if part is :clip(index) { part = :clip(clip_indexes[index]) }
     }
   }
 
-  Clip { ..clip, mention }
+  Sheet { entries, clips, names }
 }
 
-// `find_clip` gives the index of the clip that a word names.
+// Returns the clips, and the index of each name's. Only an open file is sure to keep its identity,
+// and there may be too many to keep open. So a first look finds the names that seem to be for one
+// file, and each of them is looked at again while that file is open.
+fn read_clips(names: [Name]) -> (List<Clip>, List<Size>) fails Failure {
+  seen = names.map(name => name.identity())
+  var alike = Map<Identity?, List<Size>>()
+  for index, identity in seen { alike.get_or_insert(identity, []).push(index) }
+
+  var clips = List<Clip>(), clip_indexes = List<Size?>.filled(names.size, none)
+  for index, name in names {
+    if clip_indexes[index] is not none { continue }
+    if seen[index] is none { name.check_exists() }
+    source = name.open()
+    clip_indexes[index] = clips.size
+    for other in alike.get(seen[index]) else panic("every name is listed") {
+      if clip_indexes[other] is none and names[other].identity() == identity_of(source.stat) {
+        clip_indexes[other] = clips.size
+      }
+    }
+
+    clips.push(name.read_clip(source))
+  }
+
+  (clips, clip_indexes.map(index => index else panic("every name has been read")))
+}
+
+// A file's device and inode.
+type Identity = (Int, Int)
+
+fn identity_of(stat: io.Stat) -> Identity { (stat.device, stat.inode) }
+
+// Returns none if the file can't be reached. That's reported when it's the name's turn to be read.
+fn Name.identity(self) -> Identity? {
+  identity_of(try (io.stat(@path) catch _ { none }))
+}
+
+fn Name.check_exists(self) fails Failure {
+  stat = io.stat(@path) catch e { fail @unreadable(e) }
+  if stat is none { fail @unreadable(io.error(@path, :missing)) }
+}
+
+// An open file, and what it was like while its name still led to it.
+data Source { file: io.File, stat: io.Stat }
+
+// If the file is replaced just as it's opened, the new one is opened instead.
+fn Name.open(self) -> Source fails Failure {
+  for _ in 0..tries_to_open {
+    file = io.open(@path) catch e { fail @unreadable(e) }
+    stat = file.stat() catch e { fail @unreadable(e) }
+    if stat.kind != :file or @identity() == identity_of(stat) { return Source { file, stat } }
+  }
+
+  fail @unreadable(io.error(@path, :changed))
+}
+
+// A file that's rewritten once it's open is refused, since its names may have left it by then.
+fn Name.read_clip(self, source: Source) -> Clip fails Failure {
+  Source { file, stat } = source
+  clip = {
+    bytes = file.read_all()
+    if stat.kind == :file and file.stat() != stat { fail file.error(:changed) }
+    Clip.parse(bytes)
+  } catch e {
+    fail match e {
+      io.Error(error) => @unreadable(error)
+      capture.Damaged(damage) => job.bad_clip(@mention, job.unusable("alert", damage))
+    }
+  }
+
+  Clip { ..clip, mention: @mention }
+}
+
+fn Name.unreadable(self, error: io.Error) -> Failure {
+  :bad_input(about(@mention?.line, "{error}"))
+}
+
+// `find_clip` gives the index that stands for a clip's name.
 fn parse(text: Str, find_clip: fn(Mention) -> Size fails Failure) -> List<Entry> fails Failure {
   // The cues are in order of time, and each has something to play.
   claim if succeeds {

@@ -2,6 +2,7 @@
 """Plays the largest sheets through the built program, and checks every sample and message."""
 import decimal
 import os
+import resource
 import signal
 import struct
 import subprocess
@@ -11,6 +12,7 @@ SETTINGS = ["--cues", "day/cues", "--depth", "400", "--ramp", "1ms"]
 HEADER = 16
 
 signal.alarm(120)
+resource.setrlimit(resource.RLIMIT_NOFILE, (64, 64))  # A sheet has more clips than can be open.
 decimal.getcontext().rounding = decimal.ROUND_HALF_UP  # as the messages round their seconds
 
 
@@ -72,11 +74,25 @@ for gap, options, alert in [(60, [], as_recorded), (0, [], as_recorded), (60, LE
     by_line = sorted(live.stderr.decode().splitlines(), key=lambda line: int(line.split()[2][:-1]))
     assert by_line == said
 
-# Written out, these cues would take petabytes, and scaling the clip each time that it's named would
-# take minutes. Only the first begins, and it doesn't fit.
+# Each cue has a file of its own.
+expected = bytearray(capture(silence))
+for i in range(CUES):
+    clip = struct.pack("<3H", 0, 1 + i, 0)
+    write(f"day/{i}", capture(clip))
+    at = HEADER + 2 * (i * 60 * 48 + RAMP)
+    expected[at : at + len(clip)] = clip
+write("day/cues", "".join(f"{i * 60}ms {i}\n" for i in range(CUES)).encode())
+saved, live = run(["file", "in", "-o", "out"]), run(["live"])
+assert saved.returncode == 0 and read("out") == expected
+assert live.returncode == 0 and live.stdout == expected
+
+# Written out, these cues would take petabytes, and reading or scaling the clip for each of its names
+# would take minutes. Only the first begins, and it doesn't fit.
 os.remove("out")
 write("day/long", capture(struct.pack("<e", 0.5) * 120 * RATE))
-write("day/cues", b"0s +1000h long long long +1000h\n" * CUES)
+for i in range(CUES):
+    os.symlink("long", f"day/long{i}")
+write("day/cues", "".join(f"0s +1000h long long long{i} +1000h\n" for i in range(CUES)).encode())
 refusal = b"splice: line 1: the program ends with no zero crossing after the alert\n"
 for options in [[], LEVEL]:
     saved, live = run(["file", "in", "-o", "out", *options]), run(["live", *options])
