@@ -628,6 +628,8 @@ fn write_clips(rate: u32) {
   write_file("day/b", capture_of(samples_of([0.0, 0.25, 0.0]), rate))
   write_file("day/soft", capture_of(samples_of([0.0, 0.5, 0.0]), rate))
   write_file("day/loud", capture_of(samples_of([0.0, 2.0, 0.0]), rate))
+  write_file("day/hot", capture_of(samples_of([0.0, 1.001, 0.0]), rate))
+  write_file("day/edge", capture_of(samples_of([1.5, 0.0, 0.0]), rate))
   write_file("day/tone", capture_of(samples_of([0.0, 0.75, 0.0]), rate))
   write_file("day/voice", capture_of(samples_of([0.0, 0.0625, 0.0]), rate))
   write_file("day/long", capture_of(samples_of([0.5; 5]), rate))
@@ -649,7 +651,7 @@ fn expect_sheet(
 ) {
   (original, expected) = (capture_of(samples_of(input), rate), capture_of(samples_of(output), rate))
   lines = messages.map(message => "splice: {message}\n")
-  early = lines.filter(line => line.contains("turned down"))
+  early = lines.filter(line => line.contains(too_quiet) or line.contains("turned down"))
   with_tool(() => {
     write_clips(rate)
     write_file("day/cues", sheet)
@@ -983,6 +985,51 @@ test "if the depth leaves no room for the level, every cue is turned down alike"
       "line 2: the alert was turned down by 6.02 dB, so that it can't clip",
     ],
     options: "--level 0 --depth 6.0206",
+  )
+}
+
+const too_quiet = "the alert has a sample beyond full scale, so the rest of it may be too quiet"
+
+test "with a level, an alert that has a sample beyond full scale is warned of" with scenarios {
+  arguments = "--alert alert --at 0ms --depth 400 --ramp 2.5ms --level 6"
+  input = capture_of(samples_of([0.0; 9]), 800)
+  output = capture_of(samples_of(spikes(9, [(3, 3.06e-5), (4, 0.501)])), 800)
+  stderr =
+    "splice: {too_quiet}\nsplice: ducked at 0.0000s (sample 0), released at 0.0075s (sample 6)\n"
+  with_tool(() => {
+    write_file("in", input)
+    write_file("alert", capture_of(samples_of([0.0, 0.0625, 1024.0, 0.0]), 800))
+    expect run_live(arguments, input) == (0, output, stderr)
+    expect run_command("file in -o out {arguments}") == CommandResult { stderr }
+    expect read_file_bytes("out") == output
+  })
+}
+
+test "a clip that's beyond full scale is warned of once, by its first line and name"
+    with scenarios {
+  expect_sheet(
+    "# today\n0ms soft\n10ms hot\n20ms {each("hot", "./hot")}\n",
+    rate: 800,
+    input: [0.0; 24],
+    output: spikes(24, [(3, 0.501), (11, 0.501), (19, 0.501)]),
+    messages: [
+      "line 3: {too_quiet} (hot)",
+      "line 2: ducked at 0.0000s (sample 0), released at 0.0063s (sample 5)",
+      "line 3: ducked at 0.0100s (sample 8), released at 0.0163s (sample 13)",
+      "line 4: ducked at 0.0200s (sample 16), released at 0.0262s (sample 21)",
+    ],
+    options: "--level 6",
+  )
+}
+
+test "a clip that's within full scale once it's faded isn't warned of" with scenarios {
+  expect_sheet(
+    "0ms a edge\n",
+    rate: 800,
+    input: [0.0; 11],
+    output: spikes(11, [(3, 0.501), (5, 0.501)]),
+    messages: ["line 1: ducked at 0.0000s (sample 0), released at 0.0100s (sample 8)"],
+    options: "--level 6",
   )
 }
 
