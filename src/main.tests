@@ -1033,6 +1033,58 @@ test "a clip that's within full scale once it's faded isn't warned of" with scen
   )
 }
 
+table DrawnSample | value: F32 {
+  zero            | 0.0
+  quiet           | 0.08
+  full            | -1.0
+  over            | 1.001
+  loud            | -3.0
+  damaged         | 1000.0
+}
+
+// At this rate a fade leaves a third of an outermost sample.
+test "just the clips that a level can bury are warned of, and a refusal comes alone" (
+  drawn: [[DrawnSample; 3]; 4],
+  cues: [[ClipName; 2]; 3],
+  level: Quarters?,
+) with scenarios {
+  (size, arguments) = (each(5, 40), "{sheet_settings} {level_option(level)}")
+  clips = drawn.map(clip => samples_of(clip.map(sample => sample.value)))
+  var sheet = "", named = Set<ClipName>(), due = List<Text>(), is_refused = false
+  for index, cue in cues {
+    sheet.add("0s {cue[0].name} {cue[1].name}\n")
+    for clip in cue {
+      peak = model.peak_of(model.faded(clips[Int(clip)], 1000))
+      if peak == 0.0 { is_refused = true }
+      if level is not none and peak > 1.0 and not named.has(clip) {
+        due.push("splice: line {index + 1}: {too_quiet} ({clip.name})")
+      }
+
+      named.add(clip)
+    }
+  }
+
+  if is_refused { due.clear() }
+  input = capture_of(List.filled(size, F16.from_bits(0)))
+  with_tool(() => {
+    for clip in ClipName.all { write_file("day/{clip.name}", capture_of(clips[Int(clip)])) }
+    write_file("day/cues", sheet)
+    write_file("in", input)
+    run = run_command("file in -o out {arguments}")
+    expect run.exit_code == if is_refused { 2 } else if size == 5 { 1 } else { 0 }
+    expect run.stderr.lines().filter(line => line.contains(too_quiet)).join("\n")
+      == if run.exit_code == 0 { due.join("\n") } else { "" }
+
+    // A stream has been told even if its first write fails.
+    process = start_command("live {arguments}")
+    process.close_output()
+    process.type_bytes(input)
+    expect process.wait_for_exit(1m) == if is_refused { 2 } else { 3 }
+    expect process.stderr().lines().filter(line => line.contains(too_quiet)).join("\n")
+      == due.join("\n")
+  })
+}
+
 test "a level that isn't a number from 0 to 60 is refused, and nothing is written" with scenarios {
   (level, message) = each(
     (each("60.5", "60.000001", "-0.001", "-6"), "--level: has to be from 0 to 60"),

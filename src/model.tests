@@ -73,8 +73,12 @@ fn fade_in(clip: [F16], length: Int) -> List<Int> {
 // A faded clip as it plays with `--level`, or without it if that's none.
 pub fn at_level(clip: [F16], decibels: F64?) -> List<F16> {
   target = F64(10).pow(-(decibels else return copy clip) / 20.0)
-  peak = clip.map(sample => value(sample).abs()).max() else panic("the clip has samples")
-  clip.map(sample => F16.from_f64(value(sample) / peak * target))
+  highest = peak_of(clip)
+  clip.map(sample => F16.from_f64(value(sample) / highest * target))
+}
+
+pub fn peak_of(clip: [F16]) -> F64 {
+  clip.map(sample => value(sample).abs()).max() else panic("the clip has samples")
 }
 
 // `levels` has none for each sample that has to be copied, and otherwise its exact level.
