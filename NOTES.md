@@ -32,6 +32,8 @@ These hold for every cue. `--alert` and `--at` make one cue of one clip.
 12. `--level` never moves a duck or a release.
 13. A cue only plays what the names on its own line held at some moment of the run, even if the
     clips are replaced meanwhile.
+14. With `--level`, a run that succeeds warns once of each clip whose faded peak is over 1.0, and of
+    no other. That changes neither the audio nor the exit code.
 
 ## Other rules
 
@@ -49,6 +51,9 @@ These hold for every cue. `--alert` and `--at` make one cue of one clip.
   sample, of either sign, even if that's a stray one. Each result is the nearest 16-bit float, or
   from halfway the even one, so a very small sample may become zero. The scaled clip is what has to
   fit over the ducked program.
+- The warnings of clips beyond full scale come before any other message, in the order that the sheet
+  first names them. `file` says them only if it succeeds, and `live` before it writes anything. A
+  refusal of the options, the sheet, a clip or the stream's header comes without them.
 - There's no limit on the wait for a crossing, so the gain stays down after the alert for as long as
   the program doesn't cross zero.
 - The alert gives way when it's too loud for the depth, even over a quiet program. Without

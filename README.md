@@ -68,9 +68,11 @@ scale each clip peaks on air, from 0 to 60, and may have a fraction. Here the pe
 
     ./splice file program.cap -o even.cap --alert alert.cap --at 3s --depth 12 --ramp 20ms --level 6
 
-- **Each clip is turned up or down on its own,** even within a cue, by one factor and with no
-  message. It's faded first, and its peak is then its largest sample, of either sign. Pauses stay
-  silent, and a silent clip is still refused.
+- **Each clip is turned up or down on its own,** even within a cue, by one factor. It's faded
+  first, and its peak is then its largest sample, of either sign. Pauses stay silent, and a silent
+  clip is still refused.
+- **A clip whose peak is over 1.0 is warned of,** once, with the first line that names it. That
+  sample may be damaged, and it still sets the factor, so the rest of the clip may be too quiet.
 - **The level is that of the clip alone.** The ducked program plays under it, and no duck or release
   moves.
 - **The level has to fit over a ducked full-scale program.** `--depth 12` leaves room for
@@ -85,6 +87,8 @@ minutes of clips.
 - **A capture that's still being recorded.** `file` refuses it if it grows during the run.
   `live < FILE` stops at the size that it had at the start, and doesn't say so. To follow it, pipe
   `tail -c +1 -f FILE` into `live`.
+- **`--level` can't tell a click within full scale, or a clip of only hiss, from real sound.** The
+  click counts as the clip's peak, and the hiss is turned up to the level, both with no warning.
 - **A signal,** such as Ctrl-C, ends the tool at once. `live` drops the 25 ms that it holds, and
   with `--alert` never says where it ducked. `file` leaves the output as it was, with a hidden,
   partly written file beside it.
@@ -160,8 +164,8 @@ These hold for each block of a live stream, however many cues it has.
   rewritten, linked and swapped at each step of a run. A rewrite in place is noticed by the file's
   size and time, so one that keeps both is missed.
 - They don't say that an alert can be heard. A very shallow duck leaves almost no room for it, and
-  one stray loud sample can make the rest of a clip very quiet. With `--level`, that sample draws no
-  warning.
+  one stray loud sample can make the rest of a clip very quiet. That `--level` warns of a sample
+  beyond full scale is only tested.
 - They end at the bytes that `live` writes to standard output, and that `file` hands to the save.
   A proof can't see into the save, so it goes by a record that `write` in src/file_mode.stet keeps.
   That the saved file is just those bytes, and that a failed run leaves it whole, is only tested.

@@ -49,7 +49,8 @@ pub fn run(request: Request, take clips: List<Clip>, input: Path, output: Path) 
   }
 
   program = Program.open(input)
-  var splicer = job.prepare(request, clips, program.rate)
+  prepared = job.prepare(request, clips, program.rate)
+  var splicer = take prepared.splicer
   aim = program.aim(splicer)
 
   // This step saves the prover a long search.
@@ -85,6 +86,7 @@ pub fn run(request: Request, take clips: List<Clip>, input: Path, output: Path) 
     }
   }
 
+  for warning in prepared.clip_warnings { job.say(warning) }
   report(splicer, program.rate)
 }
 

@@ -2,6 +2,7 @@
 
 import half { F16 }
 import io
+import system
 import ./capture { Header, Rate, header_size }
 import ./envelope { Ramp, is_ramp_for, unity }
 import ./fade { is_faded }
@@ -46,9 +47,13 @@ pub data Clip { rate: Rate, samples: List<F16>, mention: Mention? = none }
 // Where a sheet first names a clip.
 pub data Mention { line: Size, name: Text }
 
+fn about_clip(mention: Mention?, message: Str) -> Text {
+  first = mention else return copy message
+  about(first.line, "{message} ({first.name})")
+}
+
 pub fn bad_clip(mention: Mention?, message: Str) -> Failure {
-  first = mention else return :bad_input(copy message)
-  :bad_input(about(first.line, "{message} ({first.name})"))
+  :bad_input(about_clip(mention, message))
 }
 
 pub fn Clip.parse(bytes: [u8]) -> Clip fails capture.Damaged {
@@ -63,13 +68,16 @@ pub fn Clip.parse(bytes: [u8]) -> Clip fails capture.Damaged {
   Clip { rate: header.rate, samples }
 }
 
+// Each command chooses when to say the warnings.
+pub data Prepared { splicer: Splicer, clip_warnings: List<Text> }
+
 // Does all the checking and allocating that a splice needs, for a program at this rate.
-pub fn prepare(request: Request, take clips: List<Clip>, rate: Rate) -> Splicer fails Failure {
+pub fn prepare(request: Request, take clips: List<Clip>, rate: Rate) -> Prepared fails Failure {
   claim if succeeds {
-    result.position == 0
-      and result.finished == 0
-      and result.is_at_turn()
-      and is_set_up(result, request, old clips, rate)
+    result.splicer.position == 0
+      and result.splicer.finished == 0
+      and result.splicer.is_at_turn()
+      and is_set_up(result.splicer, request, old clips, rate)
   }
 
   for clip in clips { clip.check_header(rate) }
@@ -79,14 +87,14 @@ pub fn prepare(request: Request, take clips: List<Clip>, rate: Rate) -> Splicer 
   ramp = Ramp.of(length, request.decibels)
     else fail :bad_input("--depth is too small to divide into {length} steps")
 
-  var sounds = List<Frozen<Sound>>()
+  var sounds = List<Frozen<Sound>>(), clip_warnings = List<Text>()
   for index, clip in take clips {
     invariant sounds.size == index
     invariant every k in 0..index {
       is_alert_from((old clips)[k], request.level, sounds[k].samples)
     }
 
-    sounds.push(Frozen.of(clip.into_sound(request.level)))
+    sounds.push(Frozen.of(clip.into_sound(request.level, edit clip_warnings)))
   }
 
   var cues = List<Cue>()
@@ -103,7 +111,7 @@ pub fn prepare(request: Request, take clips: List<Clip>, rate: Rate) -> Splicer 
     cues.push(cue)
   }
 
-  Splicer(cues, ramp)
+  Prepared { splicer: Splicer(cues, ramp), clip_warnings }
 }
 
 fn Clip.check_header(self, rate: Rate) fails Failure {
@@ -114,7 +122,8 @@ fn Clip.check_header(self, rate: Rate) fails Failure {
   if @samples.is_empty() { fail bad_clip(@mention, "the alert has no samples") }
 }
 
-fn Clip.into_sound(take self, peak_level: Level?) -> Sound fails Failure {
+fn Clip.into_sound(take self, peak_level: Level?, edit warnings: List<Text>) -> Sound
+    fails Failure {
   claim if succeeds { is_alert_from(old self, peak_level, result.samples) }
 
   var samples = take @samples
@@ -125,7 +134,13 @@ fn Clip.into_sound(take self, peak_level: Level?) -> Sound fails Failure {
 
   sound = Sound.of(samples)
     else fail bad_clip(@mention, "the alert has a sample that's infinite or not a number")
-  if peak_level is some(decibels) { level.bring_to(sound, decibels) } else { sound }
+  decibels = peak_level else return sound
+  if sound.peak > 1.0 {
+    message = "the alert has a sample beyond full scale, so the rest of it may be too quiet"
+    warnings.push(about_clip(@mention, message))
+  }
+
+  level.bring_to(sound, decibels)
 }
 
 fn Entry.to_cue(self, sounds: [Frozen<Sound>], ramp: Ramp, rate: Rate) -> Cue fails Failure {
@@ -340,9 +355,9 @@ pub fn overs_warning(splicer: Splicer) -> Text? {
   "the program wasn't within full scale at {count}, where the mix may be distorted"
 }
 
-// Shows a line to the engineer, if there is one.
+// Shows a line to the engineer, if there is one. A clip's name in it is escaped as in a failure.
 pub fn say(line: Text?) {
-  if line is some(text) { io.print_error("splice: {text}") }
+  if line is some(text) { io.print_error("splice: {system.unquoted_line(text)}") }
 }
 
 fn place(position: Size, rate: Rate) -> Text {

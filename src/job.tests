@@ -6,7 +6,7 @@ const request = Request { entries: [Entry.of_alert(1ms)], decibels: 20.0, ramp: 
 fn clip_of(values: [F32]) -> Clip { Clip { rate: 1000, samples: samples_of(values) } }
 
 fn outcome_of(program: [F32], alert: [F32] = [0.5]) -> List<Text> {
-  var splicer = prepare(request, [clip_of(alert)], 1000), samples = samples_of(program)
+  var splicer = prepare(request, [clip_of(alert)], 1000).splicer, samples = samples_of(program)
   splice_block(edit splicer, edit samples)
   check_fit(splicer)
   warnings = [level_warning(splicer.cues[0]), overs_warning(splicer)].filter_map(line => line)
@@ -67,7 +67,7 @@ test "a clip is faded and scaled, or refused, as the model says, at any rate" (
   } else if expected.all(sample => sample.bits() & 0x7fff == 0) {
     expect prepare(slow, [clip], rate) fails :bad_input("the alert is silent")
   } else {
-    expect written_out(prepare(slow, [clip], rate).cues[0].alert.track)
+    expect written_out(prepare(slow, [clip], rate).splicer.cues[0].alert.track)
       == model.at_level(expected, slow.level)
   }
 }
@@ -99,14 +99,14 @@ fn request_of(cues: [List<Part>]) -> Request {
 
 test "each clip of a cue is faded by itself, and each pause is rounded by itself" {
   parts: List<Part> = [:pause(1400us), :clip(1), :clip(0), :pause(1400us), :pause(1400us), :clip(1)]
-  splicer = prepare(request_of([parts]), [clip_of([0.75; 3]), clip_of([-0.375])], 1000)
+  splicer = prepare(request_of([parts]), [clip_of([0.75; 3]), clip_of([-0.375])], 1000).splicer
   expect written_out(splicer.cues[0].alert.track)
     == samples_of([0.0, -0.125, 0.25, 0.5, 0.25, 0.0, 0.0, -0.125])
 }
 
 test "only a cue that's too loud is turned down" {
   cues: List<List<Part>> = [[:clip(0)], [:clip(0), :clip(1)], [:clip(0)]]
-  splicer = prepare(request_of(cues), [clip_of([0.5]), clip_of([3.0])], 1000)
+  splicer = prepare(request_of(cues), [clip_of([0.5]), clip_of([3.0])], 1000).splicer
   expect splicer.cues.filter_map(level_warning)
     == ["line 2: the alert was turned down by 0.92 dB, so that it can't clip"]
 }
@@ -116,7 +116,7 @@ test "every cue peaks at the very same level, whether or not that fits" (level: 
   cues: List<List<Part>> = [[:clip(0), :pause(1ms), :clip(1)], [:clip(1)], [:clip(2)], [:clip(3)]]
   asked = Request { ..request_of(cues), decibels: F64(depth) / 10.0 + 0.1, level }
   var peaks = List<F64>()
-  for cue in prepare(asked, clips, 1000).cues {
+  for cue in prepare(asked, clips, 1000).splicer.cues {
     for piece in cue.alert.track.pieces {
       if piece.sound is some(sound) { peaks.push(sound.peak * cue.alert.scale) }
     }
@@ -127,7 +127,8 @@ test "every cue peaks at the very same level, whether or not that fits" (level: 
 
 test "a failure names its cue's line" {
   cues: List<List<Part>> = [[:clip(0)], [:clip(0)], [:clip(0)]]
-  var splicer = prepare(request_of(cues), [clip_of([0.5])], 1000), samples = samples_of([0.0; 9])
+  var splicer = prepare(request_of(cues), [clip_of([0.5])], 1000).splicer
+  var samples = samples_of([0.0; 9])
   splice_block(edit splicer, edit samples)
   expect check_fit(splicer) fails :does_not_fit(
     "line 2: the program ends before its gain is back up"

@@ -8,7 +8,7 @@ import ./capture { Header, Rate, header_size, sample_size, samples_in, samples_o
 import ./crossing { silence }
 import ./delays { Watch }
 import ./filter { Filter, has_starts, max_block }
-import ./job { Clip, Failure, Request }
+import ./job { Clip, Failure, Prepared, Request }
 import ./splicer { Splicer, max_position }
 
 // What has gone out can't be taken back, so the warnings don't wait for the run to succeed.
@@ -47,7 +47,8 @@ pub fn run(request: Request, take clips: List<Clip>) fails Failure {
   var input = io.stdin()
   fill(edit input, header_size)
   header = Header.parse(input.buffered()) catch damage { fail job.damaged_program(damage) }
-  splicer = job.prepare(request, clips, header.rate)
+  Prepared { splicer, clip_warnings } = job.prepare(request, clips, header.rate)
+  for warning in clip_warnings { job.say(warning) }
   for cue in splicer.cues { job.say(job.level_warning(cue)) }
   var mixer = Mixer(Filter(splicer, header.rate))
   spec header_bytes = input.buffered()[..header_size]

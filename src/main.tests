@@ -958,13 +958,20 @@ test "the level is the clip's alone, and the ducked program plays under it" with
   )
 }
 
-test "each clip of a sheet is brought to the level by itself, with no message" with scenarios {
+const too_quiet = "the alert has a sample beyond full scale, so the rest of it may be too quiet"
+const loud_warning = "line 1: {too_quiet} (loud)"
+
+// Of these clips, only the loud one is beyond full scale.
+fn each_clip_and_warnings() -> (Str, List<Str>) { each(("tone", []), ("loud", [loud_warning])) }
+
+test "each clip of a sheet is brought to the level by itself" with scenarios {
+  (clip, warnings) = each_clip_and_warnings()
   expect_sheet(
-    "0ms {each("tone", "loud")} +1.25ms voice\n15ms voice\n",
+    "0ms {clip} +1.25ms voice\n15ms voice\n",
     rate: 800,
     input: [0.0; 19],
     output: spikes(19, [(3, 0.1), (7, 0.1), (15, 0.1)]),
-    messages: [
+    messages: warnings + [
       "line 1: ducked at 0.0000s (sample 0), released at 0.0112s (sample 9)",
       "line 2: ducked at 0.0150s (sample 12), released at 0.0213s (sample 17)",
     ],
@@ -973,12 +980,13 @@ test "each clip of a sheet is brought to the level by itself, with no message" w
 }
 
 test "if the depth leaves no room for the level, every cue is turned down alike" with scenarios {
+  (clip, warnings) = each_clip_and_warnings()
   expect_sheet(
-    "0ms loud +1.25ms voice\n15ms voice\n",
+    "0ms {clip} +1.25ms voice\n15ms voice\n",
     rate: 800,
     input: spikes(19, [(3, 1.0)]),
     output: spikes(19, [(3, 1.0), (7, 0.5), (15, 0.5)]),
-    messages: [
+    messages: warnings + [
       "line 1: ducked at 0.0000s (sample 0), released at 0.0112s (sample 9)",
       "line 1: the alert was turned down by 6.02 dB, so that it can't clip",
       "line 2: ducked at 0.0150s (sample 12), released at 0.0213s (sample 17)",
@@ -987,8 +995,6 @@ test "if the depth leaves no room for the level, every cue is turned down alike"
     options: "--level 0 --depth 6.0206",
   )
 }
-
-const too_quiet = "the alert has a sample beyond full scale, so the rest of it may be too quiet"
 
 test "with a level, an alert that has a sample beyond full scale is warned of" with scenarios {
   arguments = "--alert alert --at 0ms --depth 400 --ramp 2.5ms --level 6"
@@ -1031,6 +1037,15 @@ test "a clip that's within full scale once it's faded isn't warned of" with scen
     messages: ["line 1: ducked at 0.0000s (sample 0), released at 0.0100s (sample 8)"],
     options: "--level 6",
   )
+}
+
+test "a clip's name in a warning can't act on the terminal" with scenarios {
+  with_tool(() => {
+    write_file("day/\u{1b}[8m", capture_of(samples_of([4.0])))
+    write_file("day/cues", "0s \u{1b}[8m")
+    expect run_command("file in -o out {sheet_settings} --level 12").stderr.lines()[0]
+      == "splice: line 1: {too_quiet} (\\x1b[8m)"
+  })
 }
 
 table DrawnSample | value: F32 {
