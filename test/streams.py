@@ -2,12 +2,13 @@
 """Runs `live` with the kinds of standard input and output that a simulated machine doesn't have."""
 import os
 import random
+import select
 import signal
 import socket
 import struct
 import subprocess
 
-RATE, HEADER = 48_000, 16
+RATE, HEADER, DELAY = 48_000, 16, 2 * 1200  # The last two are in bytes.
 LIVE = [os.environ["PROGRAM"], "live", "--depth", "12", "--ramp", "20ms"]
 ALERT = ["--alert", "alert", "--at", "3.5s"]
 
@@ -45,3 +46,54 @@ for size in [9600, 4098]:
             ours.send(program[at : at + size])
     assert live.wait() == 0
     assert read("out") == piped.stdout, f"{len(read('out'))} of {len(program)} bytes came out"
+
+
+# Each of these returns the end to write to, the end to read from, and the largest piece to send.
+def pipe(flags=0):
+    theirs, ours = os.pipe2(flags | os.O_CLOEXEC)
+    return ours, theirs, 1 << 15
+
+
+def unix(kind):
+    ours, theirs = socket.socketpair(socket.AF_UNIX, kind)
+    return ours.detach(), theirs.detach(), 150_000
+
+
+def udp():
+    ours, theirs = socket.socket(type=socket.SOCK_DGRAM), socket.socket(type=socket.SOCK_DGRAM)
+    theirs.bind(("127.0.0.1", 0))
+    ours.connect(theirs.getsockname())
+    return ours.detach(), theirs.detach(), 65_507
+
+
+# However the input is carried and cut up, each piece is answered before the next is sent, and the
+# output is the same as from a pipe.
+INPUTS = {
+    "pipe": pipe,
+    "packet pipe": lambda: pipe(os.O_DIRECT),
+    "stream socket": lambda: unix(socket.SOCK_STREAM),
+    "packet socket": lambda: unix(socket.SOCK_SEQPACKET),
+    "datagram socket": lambda: unix(socket.SOCK_DGRAM),
+    "UDP socket": udp,
+}
+for name, connect in INPUTS.items():
+    for _ in range(20):
+        ours, theirs, largest = connect()
+        live = subprocess.Popen(
+            [*LIVE, *ALERT], stdin=theirs, stdout=subprocess.PIPE, stderr=subprocess.PIPE
+        )
+        os.close(theirs)
+        sent, output = 0, b""
+        while sent < len(program):
+            size = random.choice([largest, random.randint(1, 20), random.randint(1, largest)])
+            sent += os.write(ours, program[sent : sent + size])
+            due = 0 if sent < HEADER else max(sent - sent % 2 - DELAY, HEADER)
+            while len(output) < due:
+                assert select.select([live.stdout], [], [], 20)[0], f"{name}: no answer at {sent}"
+                answer = os.read(live.stdout.fileno(), 1 << 20)
+                assert answer, f"{name}: ended at {sent}"
+                output += answer
+        os.write(ours, b"")  # Datagrams have no other way to end.
+        os.close(ours)
+        rest, messages = live.communicate()
+        assert (live.returncode, output + rest, messages) == (0, piped.stdout, piped.stderr), name
