@@ -6,6 +6,9 @@
   --depth 12` does? The ticket doesn't say, and at that level the mix could pass full scale. Rule 1
   wins for now: every cue is turned down by the same amount, with the usual warning, so the clips
   still match but peak below the level. The other choice is to refuse such a run.
+- Should an empty packet end `live`'s input? It does, as it always has, and with no warning if the
+  header has no count. A read can't tell it from the end, and a datagram socket has no other way to
+  end. Telling the kinds of socket apart would take `may listen on anything` in package.stet.
 
 ## Rules that must always hold
 
@@ -17,7 +20,7 @@ These hold for every cue. `--alert` and `--at` make one cue of one clip.
    begins, and its last sample needn't be a crossing. It starts at the crossing nearest the
    requested time, except that `live` takes the next one if there's none within 12.5 ms. Only the
    crossings after the last step of the previous cue's rising ramp count.
-4. The output has exactly as many samples as the program.
+4. The output has exactly as many samples as the program, even if that comes in packets.
 5. Samples outside the ducked spans are copied bit for bit.
 6. Mixing a live block never pauses, however many cues it has: it doesn't touch the heap, wait or
    loop forever. `live` never drops a message, so between blocks it may wait for standard error.

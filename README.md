@@ -92,6 +92,9 @@ minutes of clips.
 - **A signal,** such as Ctrl-C, ends the tool at once. `live` drops the 25 ms that it holds, and
   with `--alert` never says where it ducked. `file` leaves the output as it was, with a hidden,
   partly written file beside it.
+- **A packet socket,** such as UDP or SEQPACKET, works as `live`'s input, with packets of up to
+  8 MiB, which is more than Linux can send. An empty packet ends the input. A packet that UDP loses
+  on the way is only noticed if the header has a count.
 - **Standard error has to be read.** If it's a full pipe or a stopped terminal when `live` has a
   message to give, the stream waits for it.
 - **A sheet can name any file that you can read,** by an absolute name, `..` or a link. It can't
@@ -182,6 +185,7 @@ These hold for each block of a live stream, however many cues it has.
   the ducked span within full scale. Its level, and the count of such samples, are only tested.
 - The live loop's reads, writes and messages come between blocks, and aren't covered by the proof
   about the heap and waiting. That it answers one block before it waits for the next is only tested.
+- The proofs begin with what the reads return, so it's only tested that no part of a packet is lost.
 - The proofs count the calls of `warn` in src/delays.stet. What it prints, and how soon `live` calls
   it, are only tested.
 - So are which headers are refused, what a damaged stream's samples become, the messages and the

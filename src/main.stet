@@ -7,6 +7,7 @@ import ./file_mode
 import ./job { Failure, Mention, Request }
 import ./level { Level }
 import ./live_mode
+import ./packets { WholePackets }
 import ./sheet { Sheet }
 
 // Ducks a program at a zero crossing, mixes in an alert, and brings the program back up.
@@ -39,6 +40,10 @@ Saving is cli.Cli { out as "-o --out" }
 fn refuse_overwriting(input: Path, output: Path, mention: Mention? = none) fails Failure {
   is_same = io.is_same_file(input, output) catch e { fail Failure.bad_input("{e}") }
   if is_same { fail job.bad_clip(mention, "--out is one of the inputs") }
+}
+
+fn stat_of(stream: Path) -> io.Stat? fails Failure {
+  io.stat(stream) catch e { fail Failure.bad_input("{e}") }
 }
 
 // A repeat of these would drop an alert. std/cli can only refuse a repeat of every option, and of
@@ -79,6 +84,9 @@ fn run(options: Options) fails Failure {
       if options.cues is some(cues) { refuse_overwriting(cues.path(), output) }
       for name in names { refuse_overwriting(name.path, output, name.mention) }
       file_mode.run(request, clips, program.path(), output)
+    }
+    :live if stat_of("/dev/stdin")?.kind == :socket => with Stdin = WholePackets() {
+      live_mode.run(request, clips)
     }
     :live => live_mode.run(request, clips)
   }
