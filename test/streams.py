@@ -7,6 +7,7 @@ import signal
 import socket
 import struct
 import subprocess
+from subprocess import PIPE
 
 RATE, HEADER, DELAY = 48_000, 16, 2 * 1200  # The last two are in bytes.
 LIVE = [os.environ["PROGRAM"], "live", "--depth", "12", "--ramp", "20ms"]
@@ -79,9 +80,7 @@ INPUTS = {
 for name, connect in INPUTS.items():
     for _ in range(20):
         ours, theirs, largest = connect()
-        live = subprocess.Popen(
-            [*LIVE, *ALERT], stdin=theirs, stdout=subprocess.PIPE, stderr=subprocess.PIPE
-        )
+        live = subprocess.Popen([*LIVE, *ALERT], stdin=theirs, stdout=PIPE, stderr=PIPE)
         os.close(theirs)
         sent, output = 0, b""
         while sent < len(program):
@@ -97,3 +96,27 @@ for name, connect in INPUTS.items():
         os.close(ours)
         rest, messages = live.communicate()
         assert (live.returncode, output + rest, messages) == (0, piped.stdout, piped.stderr), name
+
+
+def shell(command):
+    return subprocess.run(f'"$PROGRAM" {command} --depth 12 --ramp 20ms', shell=True, stderr=PIPE)
+
+
+def write_inputs():
+    for name, data in FILES.items():
+        write(name, data)
+
+
+FILES = {"in": program, "alert": alert, "tone": alert, "sheet": b"1s alert\n5s tone\n"}
+REFUSAL = b"the output is one of the inputs"
+
+for redirection, message in [
+    (">> in", REFUSAL),
+    ("1<> in", REFUSAL),
+    (">> tone", b"line 2: " + REFUSAL + b" (tone)"),
+    (">> sheet", REFUSAL),
+]:
+    write_inputs()
+    run = shell(f"live --cues sheet < in {redirection}")
+    assert all(read(name) == data for name, data in FILES.items()), f"{redirection} spoiled a file"
+    assert (run.returncode, run.stderr) == (2, b"splice: " + message + b"\n"), redirection
