@@ -1,5 +1,6 @@
 #!/usr/bin/env python3
 """Runs `live` with the kinds of standard input and output that a simulated machine doesn't have."""
+import itertools
 import os
 import random
 import select
@@ -7,6 +8,7 @@ import signal
 import socket
 import struct
 import subprocess
+import tty
 from subprocess import PIPE
 
 RATE, HEADER, DELAY = 48_000, 16, 2 * 1200  # The last two are in bytes.
@@ -120,3 +122,54 @@ for redirection, message in [
     run = shell(f"live --cues sheet < in {redirection}")
     assert all(read(name) == data for name, data in FILES.items()), f"{redirection} spoiled a file"
     assert (run.returncode, run.stderr) == (2, b"splice: " + message + b"\n"), redirection
+
+# Whichever input the output is, and however it's reached, it stays as the shell left it.
+write_inputs()
+for name in FILES:
+    os.link(name, f"hard-{name}")
+    os.symlink(name, f"soft-{name}")
+for cues, inputs in [("--cues sheet", FILES), ("--alert alert --at 1s", ["in", "alert"])]:
+    for name, link, (command, is_emptied, is_told) in itertools.product(
+        inputs,
+        ["", "hard-", "soft-"],
+        [
+            ("live < in >> {}", False, True),
+            ("live <> in 1<> {}", False, True),
+            ("live < in > {}", True, True),
+            ("live < in >> {} 2>&1", False, False),
+            ("file in -o {}", False, True),
+            ("file /dev/stdin -o /dev/stdout < in >> {}", False, True),
+        ],
+    ):
+        write_inputs()
+        run = shell(f"{command.format(link + name)} {cues}")
+        for other, data in FILES.items():
+            assert read(other) == (b"" if is_emptied and other == name else data), run.args
+        assert run.returncode == 2, run.args
+        assert (b"is one of the inputs" in run.stderr) == is_told, run.args
+
+# Any other file will do, even one with an input's bytes.
+write_inputs()
+assert shell("live --alert alert --at 3.5s < in >> tone").returncode == 0
+assert read("tone") == alert + piped.stdout
+
+# So will one socket or terminal for both input and output.
+short = capture(RATE // 2)
+write("alert", capture(100))
+SOON = [*LIVE, "--alert", "alert", "--at", "0s"]
+expected = subprocess.run(SOON, input=short, capture_output=True, check=True).stdout
+terminal = os.openpty()
+tty.setraw(terminal[1])
+for ours, theirs in [unix(socket.SOCK_STREAM)[:2], terminal]:
+    live = subprocess.Popen(SOON, stdin=theirs, stdout=theirs, stderr=subprocess.DEVNULL)
+    os.close(theirs)
+    output = b""
+    for at in range(0, len(short), 1000):
+        os.write(ours, short[at : at + 1000])
+        while len(output) < min(at + 1000, len(short)) - DELAY:
+            answer = os.read(ours, 1 << 16)
+            assert answer
+            output += answer
+    live.terminate()
+    live.wait()
+    assert output == expected[:-DELAY]
