@@ -37,6 +37,7 @@ These hold for every cue. `--alert` and `--at` make one cue of one clip.
     clips are replaced meanwhile.
 14. With `--level`, a run that succeeds warns once of each clip whose faded peak is over 1.0, and of
     no other. That changes neither the audio nor the exit code.
+15. Neither command writes its output into one of its input files, by any name.
 
 ## Other rules
 
@@ -75,8 +76,10 @@ These hold for every cue. `--alert` and `--at` make one cue of one clip.
   if it has to be, and one that's infinite or a NaN counts as silence. The tool says how many there
   were. Outside the span they're copied like any other.
 - These are refused: a clip that's empty, is all zeros once it's faded or has a sample that isn't
-  finite, a depth of 0 or less, a ramp that rounds to no samples, a depth too small to give a step
-  of 2^-42, and an output that's one of the inputs.
+  finite, a depth of 0 or less, a ramp that rounds to no samples, and a depth too small to give a
+  step of 2^-42.
+- `live` only counts standard output as one of its inputs if it's a regular file. If standard error
+  is that file too, as after `2>&1`, this refusal has no message.
 - `file` needs regular files for the program and the output. Pipes are for `live`.
 - `file` saves nothing if the program's size or modification time changes while it's being read.
 - `live` checks the options, the sheet, the clips and the stream's header before it writes anything.

@@ -95,6 +95,10 @@ minutes of clips.
 - **A packet socket,** such as UDP or SEQPACKET, works as `live`'s input, with packets of up to
   8 MiB, which is more than Linux can send. An empty packet ends the input. A packet that UDP loses
   on the way is only noticed if the header has a count.
+- **An output that's one of the inputs** is refused by both commands, with exit code 2. But after a
+  plain `>`, the shell has already emptied that file.
+- **`live` needs /dev/stdin and /dev/stdout** to notice that, or that its input is a socket. Where
+  they're missing, as in a chroot with no /proc, it notices neither.
 - **Standard error has to be read.** If it's a full pipe or a stopped terminal when `live` has a
   message to give, the stream waits for it.
 - **A sheet can name any file that you can read,** by an absolute name, `..` or a link. It can't
@@ -172,6 +176,7 @@ These hold for each block of a live stream, however many cues it has.
 - They end at the bytes that `live` writes to standard output, and that `file` hands to the save.
   A proof can't see into the save, so it goes by a record that `write` in src/file_mode.stet keeps.
   That the saved file is just those bytes, and that a failed run leaves it whole, is only tested.
+- That an output which is one of the inputs is refused is only tested.
 - That `file` refuses a program that changes is only tested. It goes by the file's size and time, so
   it misses a change that keeps both.
 - They don't say that a run succeeds whenever the splice fits. Both commands' exit codes and whole

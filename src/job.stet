@@ -12,7 +12,7 @@ import ./splicer { Cue, Splicer, is_splice, max_position }
 import ./track { Piece, Sound, TooLong, Track }
 
 // The ways that a run can fail. Each one holds the message for the user.
-pub type Failure = does_not_fit(Text) | bad_input(Text) | write_failed(Text)
+pub type Failure = does_not_fit(Text) | bad_input(Text) | output_is_input(Text) | write_failed(Text)
 
 pub fn unusable(what: Str, damage: capture.Damaged) -> Text {
   "the {what} can't be used: {damage.message}"
@@ -54,6 +54,13 @@ fn about_clip(mention: Mention?, message: Str) -> Text {
 
 pub fn bad_clip(mention: Mention?, message: Str) -> Failure {
   :bad_input(about_clip(mention, message))
+}
+
+// `stdout` is none unless the output goes there, and it's a regular file.
+pub fn refuse_as_output(input: io.Stat, stdout: io.Stat?, mention: Mention?) fails Failure {
+  if stdout is some(output) and output.is_same_file(input) {
+    fail :output_is_input(about_clip(mention, "the output is one of the inputs"))
+  }
 }
 
 pub fn Clip.parse(bytes: [u8]) -> Clip fails capture.Damaged {

@@ -46,6 +46,12 @@ fn stat_of(stream: Path) -> io.Stat? fails Failure {
   io.stat(stream) catch e { fail Failure.bad_input("{e}") }
 }
 
+// Only a regular file can be spoiled. One socket or terminal may be both the input and the output.
+fn stdout_file() -> io.Stat? fails Failure {
+  stat = try stat_of("/dev/stdout")
+  if stat.kind == :file { stat } else { none }
+}
+
 // A repeat of these would drop an alert. std/cli can only refuse a repeat of every option, and of
 // the others the last one counts. It has already refused any value that looks like an option.
 fn refuse_repeats() fails Failure {
@@ -58,24 +64,25 @@ fn refuse_repeats() fails Failure {
   }
 }
 
-fn read_cues(options: Options) -> Sheet fails Failure {
+fn read_cues(options: Options, stdout: io.Stat?) -> Sheet fails Failure {
   if options.cues is some(cues) {
     if options.alert is not none or options.at is not none {
       fail bad_usage("--cues can't be used with --alert or --at")
     }
 
-    return Sheet.read(cues.path(), cues.setting().parent_folder())
+    return Sheet.read(cues.path(), cues.setting().parent_folder(), stdout)
   }
 
   alert = options.alert else fail bad_usage("--alert is needed")
-  Sheet.of_alert(alert.path(), options.at else fail bad_usage("--at is needed"))
+  Sheet.of_alert(alert.path(), options.at else fail bad_usage("--at is needed"), stdout)
 }
 
 fn bad_usage(message: Str) -> Failure { :bad_input("{message} (see --help)") }
 
 fn run(options: Options) fails Failure {
   refuse_repeats()
-  Sheet { entries, clips, names } = read_cues(options)
+  stdout = if options.command is :live { stdout_file() } else { none }
+  Sheet { entries, clips, names } = read_cues(options, stdout)
   request = Request { entries, decibels: options.depth, ramp: options.ramp, level: options.level }
   match options.command {
     :file(program, saving) => {
@@ -85,10 +92,15 @@ fn run(options: Options) fails Failure {
       for name in names { refuse_overwriting(name.path, output, name.mention) }
       file_mode.run(request, clips, program.path(), output)
     }
-    :live if stat_of("/dev/stdin")?.kind == :socket => with Stdin = WholePackets() {
-      live_mode.run(request, clips)
+    :live => {
+      stdin = stat_of("/dev/stdin")
+      if stdin is some(input) { job.refuse_as_output(input, stdout, none) }
+      if stdin?.kind == :socket {
+        with Stdin = WholePackets() { live_mode.run(request, clips) }
+      } else {
+        live_mode.run(request, clips)
+      }
     }
-    :live => live_mode.run(request, clips)
   }
 }
 
@@ -102,6 +114,11 @@ fn main() -> u8 {
     return match failure {
       :does_not_fit(message) => report(1, message)
       :bad_input(message) => report(2, message)
+      :output_is_input(message) => {
+        // After `2>&1`, the message itself would spoil that input.
+        is_merged = io.is_same_file("/dev/stdout", "/dev/stderr") catch _ { false }
+        if is_merged { 2 } else { report(2, message) }
+      }
       :write_failed(message) => report(3, message)
     }
   }

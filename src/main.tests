@@ -822,7 +822,7 @@ fn marks_aired(is_live: Bool, operation: Int, change: concurrent fn()) -> List<I
   levels.filter(level => level != 0.0).map(level => (level * 64.0).to_int() else panic("finite"))
 }
 
-const last_operation = 80
+const last_operation = 100
 
 // Puts a copy of the file in its place. The old one's inode is then free for the next new file.
 fn refresh(name: Str) { io.save("day/{name}", io.read("day/{name}")) }

@@ -15,14 +15,15 @@ pub data Sheet { entries: List<Entry>, clips: List<Clip>, names: List<Name> }
 pub data Name { path: Path, mention: Mention? }
 
 // The sheet that `--alert` and `--at` stand for.
-pub fn Sheet.of_alert(path: Path, at: Duration) -> Sheet fails Failure {
+pub fn Sheet.of_alert(path: Path, at: Duration, stdout: io.Stat?) -> Sheet fails Failure {
   name = Name { path, mention: none }
-  Sheet { entries: [Entry.of_alert(at)], clips: [name.read_clip(name.open())], names: [name] }
+  Sheet { entries: [Entry.of_alert(at)], clips: [name.read_clip(name.open(stdout))], names: [name] }
 }
 
-// Reads each clip once, however many names it goes by.
-pub fn Sheet.read(path: Path, folder: Str) -> Sheet fails Failure {
-  bytes = io.read(path) catch e { fail Failure.bad_input("{e}") }
+// Reads each clip once, however many names it goes by. Neither they nor the sheet may be `stdout`.
+pub fn Sheet.read(path: Path, folder: Str, stdout: io.Stat?) -> Sheet fails Failure {
+  source = Name { path, mention: none }.open(stdout)
+  bytes = source.file.read_all() catch e { fail Failure.bad_input("{e}") }
   var names = List<Name>(), indexes = Map<Text, Size>()
 
   // A name needn't be UTF-8, and nor need a comment.
@@ -36,12 +37,12 @@ pub fn Sheet.read(path: Path, folder: Str) -> Sheet fails Failure {
     names.push(Name { path: clip_path, mention })
     names.size - 1
   }) catch failure {
-    _ = read_clips(names)  // A bad clip that comes earlier is reported first.
+    _ = read_clips(names, stdout)  // A bad clip that comes earlier is reported first.
     fail failure
   }
 
   // So far, a part has the index of its clip's name.
-  (clips, clip_indexes) = read_clips(names)
+  (clips, clip_indexes) = read_clips(names, stdout)
   for edit entry in entries {
     for edit part in entry.parts {
       if part is :clip(index) { part = :clip(clip_indexes[index]) }
@@ -54,7 +55,7 @@ pub fn Sheet.read(path: Path, folder: Str) -> Sheet fails Failure {
 // Returns the clips, and the index of each name's. Only an open file is sure to keep its identity,
 // and there may be too many to keep open. So a first look finds the names that seem to be for one
 // file, and each of them is looked at again while that file is open.
-fn read_clips(names: [Name]) -> (List<Clip>, List<Size>) fails Failure {
+fn read_clips(names: [Name], stdout: io.Stat?) -> (List<Clip>, List<Size>) fails Failure {
   seen = names.map(name => name.identity())
   var alike = Map<Identity?, List<Size>>()
   for index, identity in seen { alike.get_or_insert(identity, []).push(index) }
@@ -63,7 +64,7 @@ fn read_clips(names: [Name]) -> (List<Clip>, List<Size>) fails Failure {
   for index, name in names {
     if clip_indexes[index] is not none { continue }
     if seen[index] is none { name.check_exists() }
-    source = name.open()
+    source = name.open(stdout)
     clip_indexes[index] = clips.size
     for other in alike.get(seen[index]) else panic("every name is listed") {
       if clip_indexes[other] is none and names[other].identity() == identity_of(source.stat) {
@@ -96,10 +97,11 @@ fn Name.check_exists(self) fails Failure {
 data Source { file: io.File, stat: io.Stat }
 
 // If the file is replaced just as it's opened, the new one is opened instead.
-fn Name.open(self) -> Source fails Failure {
+fn Name.open(self, stdout: io.Stat?) -> Source fails Failure {
   for _ in 0..tries_to_open {
     file = io.open(@path) catch e { fail @unreadable(e) }
     stat = file.stat() catch e { fail @unreadable(e) }
+    job.refuse_as_output(stat, stdout, @mention)
     if stat.kind != :file or @identity() == identity_of(stat) { return Source { file, stat } }
   }
 
