@@ -602,6 +602,19 @@ test "a bad clip anywhere in a sheet is refused before anything is written" with
   })
 }
 
+test "a cue's time can't begin with +, though --at can" with scenarios {
+  (sheet, line) = each(("0ms ../alert\n+10ms ../alert\n", 2), ("\t+0ms ../alert\n", 1))
+  message = "line {line}: a cue has to begin with a time, such as 30s or 1h30m"
+  with_tool(() => {
+    write_file("day/cues", sheet)
+    expect run_live(sheet_settings, capture_of(program())) == (2, [], "splice: {message}\n")
+    expect run_command("file in -o out {sheet_settings}") == refusal(2, message)
+    expect read_file_bytes("out") is none
+    expect run_live("--at +3ms {settings}", capture_of(program()))
+      == (0, capture_of(spliced()), placed)
+  })
+}
+
 test "a bad clip is reported before a fault on a later line" with scenarios {
   with_tool(() => {
     write_file("day/cues", "0s cues\n{each("nonsense", "1s x")}")
