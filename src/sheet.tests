@@ -36,6 +36,32 @@ test "a bad line is refused by its number" {
     and said == "line 3: {message}"
 }
 
+table Fragment | written: Str {
+  nothing      | ""
+  plus         | "+"
+  minus        | "-"
+  zero         | "0"
+  seconds      | "5s"
+  minutes      | "1.5m"
+}
+
+test "a word begins a cue just if --at takes it and it couldn't be a pause" {
+  word = [each(Fragment.all), each(Fragment.all), each(Fragment.all)]
+    .map(fragment => fragment.written)
+    .join("")
+  if word.is_empty() { return }
+  is_pause = (entries_in("0s a {word}")[0].parts[1] is :pause(_)) catch _ { false }
+  time: Duration? = cli.parse<Time>("splice", ["--at={word}"]).at catch _ { none }
+  line = "{each("", " ", "\t", "\u{feff}")}{word} a"
+  if time is some(at) and not is_pause {
+    expect entries_in(line) == [Entry { line: 1, at, parts: [:clip(1)] }]
+  } else {
+    expect entries_in(line) fails :bad_input(
+      "line 1: a cue has to begin with a time, such as 30s or 1h30m"
+    )
+  }
+}
+
 test "a sheet needs a cue" {
   expect entries_in(each("", "\n", "# 1s a\r\n")) fails :bad_input("the sheet has no cues")
 }
