@@ -43,10 +43,10 @@ to every cue.
     25m30s  chime.cap
 
 Each line is a cue: a time, written as for `--at`, and then clips and pauses in playing order, with
-spaces or tabs between them. A pause is `+` and a time, and a cue needs at least one clip. Relative
-names start from the sheet's folder. Blank lines are skipped, and so are those whose first word
-begins with `#`. Times may repeat, but can't go backward. The whole sheet and all of its clips are
-checked before anything is written.
+spaces or tabs between them. A pause is `+` and a time, so a cue's own time can't begin with `+`. A
+cue needs at least one clip. Relative names start from the sheet's folder. Blank lines are skipped,
+and so are those whose first word begins with `#`. Times may repeat, but can't go backward. The
+whole sheet and all of its clips are checked before anything is written.
 
 - **A cue is one alert under one duck.** Each clip is faded by itself. If the cue is too loud, all
   of it is turned down by its highest peak, and no other cue is.

@@ -143,7 +143,9 @@ fn parse(text: Str, find_clip: fn(Mention) -> Size fails Failure) -> List<Entry>
     line = index + 1
     words = written.split_in(blanks).filter(word => not word.is_empty())
     if words.is_empty() or words[0].starts_with("#") { continue }
-    at = parse_time(words[0])
+
+    // `--at` allows a plus sign, but in a sheet that marks a pause.
+    at = (if words[0].starts_with("+") { none } else { parse_time(words[0]) })
       else fail bad_line(line, "a cue has to begin with a time, such as 30s or 1h30m")
     if entries.last() is some(before) and at < before.at {
       fail bad_line(line, "the cue's time is earlier than the one before")
