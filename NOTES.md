@@ -2,10 +2,6 @@
 
 ## Open questions
 
-- What should happen when `--level` asks for more than `--depth` leaves room for, as `--level 0
-  --depth 12` does? The ticket doesn't say, and at that level the mix could pass full scale. Rule 1
-  wins for now: every cue is turned down by the same amount, with the usual warning, so the clips
-  still match but peak below the level. The other choice is to refuse such a run.
 - Should an empty packet end `live`'s input? It does, as it always has, and with no warning if the
   header has no count. A read can't tell it from the end, and a datagram socket has no other way to
   end. Telling the kinds of socket apart would take `may listen on anything` in package.stet.
