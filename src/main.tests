@@ -853,6 +853,17 @@ test "clips that are refreshed while a sheet loads still air for their own lines
   })
 }
 
+test "a clip airs for each of its names" with scenarios {
+  with_tool(() => {
+    write_file("day/cues", "0ms test\n10ms flood\n20ms ./test\n")
+    write_file("day/test", marked_clip(16))
+    write_file("day/flood", marked_clip(32))
+    (exit_code, output, stderr) = run_live(silencing(800), capture_of(samples_of([0.0; 24]), 800))
+    expect exit_code == 0 and stderr.contains("splice: line 3: ducked at 0.0200s (sample 16)")
+    expect output == capture_of(samples_of(spikes(24, [(3, 0.25), (11, 0.5), (19, 0.25)])), 800)
+  })
+}
+
 type ClipName = a | b | c | d
 
 // The ways that another program can change what a name holds.
