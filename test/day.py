@@ -86,8 +86,8 @@ saved, live = run(["file", "in", "-o", "out"]), run(["live"])
 assert saved.returncode == 0 and read("out") == expected
 assert live.returncode == 0 and live.stdout == expected
 
-# Written out, these cues would take petabytes, and reading or scaling the clip for each of its names
-# would take minutes. Only the first begins, and it doesn't fit.
+# Written out, these cues would take petabytes, and reading or scaling the clip for each of its
+# names would take minutes. Only the first begins, and it doesn't fit.
 os.remove("out")
 write("day/long", capture(struct.pack("<e", 0.5) * 120 * RATE))
 for i in range(CUES):
