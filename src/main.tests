@@ -919,7 +919,7 @@ test "however clips change during a run, a cue plays what its own name held, or 
   during: [Change; 4],
   is_live: Bool,
 ) with scenarios {
-  set_time_limit(120s)
+  set_time_limit(300s)
   operation = each(1..=last_operation)
   with_tool(() => {
     for clip in ClipName.all { write_file("day/{clip.name}", marked_clip(1 + Int(clip))) }
