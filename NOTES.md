@@ -1,11 +1,5 @@
 # Notes
 
-## Open questions
-
-- Should an empty packet end `live`'s input? It does, as it always has, and with no warning if the
-  header has no count. A read can't tell it from the end, and a datagram socket has no other way to
-  end. Telling the kinds of socket apart would take `may listen on anything` in package.stet.
-
 ## Rules that must always hold
 
 These hold for every cue. `--alert` and `--at` make one cue of one clip.
@@ -19,7 +13,8 @@ These hold for every cue. `--alert` and `--at` make one cue of one clip.
 4. The output has exactly as many samples as the program, even if that comes in packets.
 5. Samples outside the ducked spans are copied bit for bit.
 6. Mixing a live block never pauses, however many cues it has: it doesn't touch the heap, wait or
-   loop forever. `live` never drops a message, so between blocks it may wait for standard error.
+   loop forever. Between blocks, `live` waits for standard error to take each message, and only
+   drops one that can't be written, as when the disk is full or the reader has gone.
 7. A fade changes only the 2 ms at its end of the clip, and makes no sample louder. A clip that
    begins and ends on zero isn't changed by it at all.
 8. A run that succeeds warns of a delayed duck or release exactly when that delay is over 100 ms.
@@ -76,7 +71,8 @@ These hold for every cue. `--alert` and `--at` make one cue of one clip.
   step of 2^-42.
 - `live` only counts standard output as one of its inputs if it's a regular file. If standard error
   is that file too, as after `2>&1`, this refusal has no message.
-- `file` needs regular files for the program and the output. Pipes are for `live`.
+- `file` needs a regular file for the program. Its output is a regular file, or /dev/null, which
+  discards it. A pipe or any other device as the output exits with 3. Pipes are for `live`.
 - `file` saves nothing if the program's size or modification time changes while it's being read.
 - `live` checks the options, the sheet, the clips and the stream's header before it writes anything.
   If the stream then ends too soon, can't be read any further or disagrees with its header, every
