@@ -5,7 +5,8 @@ import io
 import ./capture { Header, Rate, header_size, sample_size, samples_of_capture }
 import ./crossing { is_crossing, is_nearest, silence }
 import ./delays { Watch }
-import ./job { Clip, Failure, Request }
+import ./job { Failure }
+import ./request { Clip, Request }
 import ./splicer { Splicer, turn_of }
 
 const block_size = 1 << 15

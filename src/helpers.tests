@@ -1,10 +1,13 @@
 import half { F16 }
 import ./envelope { Ramp }
 import ./mixing { Alert }
+import ./request { Clip }
 import ./splicer { Cue, Splicer }
 import ./track { Sound, Track }
 
 pub fn samples_of(values: [F32]) -> List<F16> { values.map(value => F16.from_f32(value)) }
+
+pub fn clip_of(values: [F32]) -> Clip { Clip { rate: 1000, samples: samples_of(values) } }
 
 pub fn sound_of(values: [F32]) -> Frozen<Sound> {
   Frozen.of(Sound.of(samples_of(values)) else panic("the clip is finite"))

@@ -3,11 +3,12 @@
 import half { F16 }
 import io
 import system
-import ./capture { Header, Rate, header_size }
+import ./capture { Rate, header_size }
 import ./envelope { Ramp, is_ramp_for, unity }
 import ./fade { is_faded }
 import ./level { Level, is_brought_to, peaks_at }
 import ./mixing { Alert }
+import ./request { Clip, Entry, Mention, Part, Request }
 import ./splicer { Cue, Splicer, is_splice, max_position }
 import ./track { Piece, Sound, TooLong, Track }
 
@@ -32,21 +33,6 @@ pub fn time_name(line: Size?) -> Str {
   if line is none { "--at" } else { "the cue's time" }
 }
 
-pub data Request { entries: List<Entry>, decibels: F64, ramp: Duration, level: Level? = none }
-
-// A cue, as it was asked for. `--alert` and `--at` make one that has no line.
-pub data Entry { line: Size?, at: Duration, parts: List<Part> }
-
-// A clip is given by its index among the run's clips, so that each is only held once.
-pub type Part = clip(Size) | pause(Duration)
-
-pub fn Entry.of_alert(at: Duration) -> Entry { Entry { line: none, at, parts: [:clip(0)] } }
-
-pub data Clip { rate: Rate, samples: List<F16>, mention: Mention? = none }
-
-// Where a sheet first names a clip.
-pub data Mention { line: Size, name: Text }
-
 fn about_clip(mention: Mention?, message: Str) -> Text {
   first = mention else return copy message
   about(first.line, "{message} ({first.name})")
@@ -63,18 +49,6 @@ pub fn refuse_as_output(input: io.Stat, stdout: io.Stat?, mention: Mention?) fai
   }
 }
 
-pub fn Clip.parse(bytes: [u8]) -> Clip fails capture.Damaged {
-  claim if succeeds {
-    result.rate == capture.rate_in(bytes) and result.samples == capture.samples_of_capture(bytes)
-  }
-
-  header = Header.parse(bytes)
-  body = bytes[header_size..]
-  var samples = List.filled(header.count_samples(body.size), F16.from_bits(0))
-  capture.decode(body, edit samples)
-  Clip { rate: header.rate, samples }
-}
-
 // Each command chooses when to say the warnings.
 pub data Prepared { splicer: Splicer, clip_warnings: List<Text> }
 
@@ -87,7 +61,7 @@ pub fn prepare(request: Request, take clips: List<Clip>, rate: Rate) -> Prepared
       and is_set_up(result.splicer, request, old clips, rate)
   }
 
-  for clip in clips { clip.check_header(rate) }
+  for clip in clips { check_header(clip, rate) }
   prove every clip in clips { clip.rate == rate }
   length = to_samples(request.ramp, rate) else fail :bad_input("--ramp is out of range")
   if length == 0 { fail :bad_input("--ramp is shorter than one sample") }
@@ -101,7 +75,7 @@ pub fn prepare(request: Request, take clips: List<Clip>, rate: Rate) -> Prepared
       is_alert_from((old clips)[k], request.level, sounds[k].samples)
     }
 
-    sounds.push(Frozen.of(clip.into_sound(request.level, edit clip_warnings)))
+    sounds.push(Frozen.of(make_sound(clip, request.level, edit clip_warnings)))
   }
 
   var cues = List<Cue>()
@@ -113,7 +87,7 @@ pub fn prepare(request: Request, take clips: List<Clip>, rate: Rate) -> Prepared
 
     invariant every cue in cues { cue.alert.floor == ramp.floor() }
 
-    cue = entry.to_cue(sounds, ramp, rate)
+    cue = make_cue(entry, sounds, ramp, rate)
     prove is_cue_for(entry, old clips, request.level, rate, cue)
     cues.push(cue)
   }
@@ -121,50 +95,51 @@ pub fn prepare(request: Request, take clips: List<Clip>, rate: Rate) -> Prepared
   Prepared { splicer: Splicer(cues, ramp), clip_warnings }
 }
 
-fn Clip.check_header(self, rate: Rate) fails Failure {
-  if @rate != rate {
-    fail bad_clip(@mention, "the alert has {@rate} samples a second, but the program has {rate}")
+fn check_header(clip: Clip, rate: Rate) fails Failure {
+  if clip.rate != rate {
+    message = "the alert has {clip.rate} samples a second, but the program has {rate}"
+    fail bad_clip(clip.mention, message)
   }
 
-  if @samples.is_empty() { fail bad_clip(@mention, "the alert has no samples") }
+  if clip.samples.is_empty() { fail bad_clip(clip.mention, "the alert has no samples") }
 }
 
-fn Clip.into_sound(take self, peak_level: Level?, edit warnings: List<Text>) -> Sound
+fn make_sound(take clip: Clip, peak_level: Level?, edit warnings: List<Text>) -> Sound
     fails Failure {
-  claim if succeeds { is_alert_from(old self, peak_level, result.samples) }
+  claim if succeeds { is_alert_from(old clip, peak_level, result.samples) }
 
-  var samples = take @samples
-  fade.fade_ends(edit samples, to_samples(2ms, @rate) else panic("2 ms is in range"))
+  var samples = take clip.samples
+  fade.fade_ends(edit samples, to_samples(2ms, clip.rate) else panic("2 ms is in range"))
   if samples.all(sample => sample.to_f32() == 0.0) {
-    fail bad_clip(@mention, "the alert is silent")
+    fail bad_clip(clip.mention, "the alert is silent")
   }
 
   sound = Sound.of(samples)
-    else fail bad_clip(@mention, "the alert has a sample that's infinite or not a number")
+    else fail bad_clip(clip.mention, "the alert has a sample that's infinite or not a number")
   decibels = peak_level else return sound
   if sound.peak > 1.0 {
     message = "the alert has a sample beyond full scale, so the rest of it may be too quiet"
-    warnings.push(about_clip(@mention, message))
+    warnings.push(about_clip(clip.mention, message))
   }
 
   level.bring_to(sound, decibels)
 }
 
-fn Entry.to_cue(self, sounds: [Frozen<Sound>], ramp: Ramp, rate: Rate) -> Cue fails Failure {
+fn make_cue(entry: Entry, sounds: [Frozen<Sound>], ramp: Ramp, rate: Rate) -> Cue fails Failure {
   claim if succeeds {
-    result.line == @line
-      and to_samples(@at, rate) == result.target
+    result.line == entry.line
+      and to_samples(entry.at, rate) == result.target
       and result.alert.floor == ramp.floor()
-      and is_joined(@parts, sounds, rate, result.alert.track.pieces)
+      and is_joined(entry.parts, sounds, rate, result.alert.track.pieces)
   }
 
-  target =
-    to_samples(@at, rate) else fail :bad_input(about(@line, "{time_name(@line)} is out of range"))
-  track = join(@parts, sounds, rate) catch _ {
-    fail :bad_input(about(@line, "the cue is too long"))
+  target = to_samples(entry.at, rate)
+    else fail :bad_input(about(entry.line, "{time_name(entry.line)} is out of range"))
+  track = join(entry.parts, sounds, rate) catch _ {
+    fail :bad_input(about(entry.line, "the cue is too long"))
   }
 
-  Cue { line: @line, target, alert: Alert.fit(track, ramp.floor()) }
+  Cue { line: entry.line, target, alert: Alert.fit(track, ramp.floor()) }
 }
 
 fn join(parts: [Part], sounds: [Frozen<Sound>], rate: Rate) -> Track fails TooLong {

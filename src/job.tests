@@ -1,22 +1,14 @@
-import ./helpers { capture_of, samples_of, splice_block, written_out }
+import ./helpers { clip_of, samples_of, splice_block, written_out }
 import ./model
 
-const request = Request { entries: [Entry.of_alert(1ms)], decibels: 20.0, ramp: 2ms }
-
-fn clip_of(values: [F32]) -> Clip { Clip { rate: 1000, samples: samples_of(values) } }
+const usual = Request { entries: [Entry.of_alert(1ms)], decibels: 20.0, ramp: 2ms }
 
 fn outcome_of(program: [F32], alert: [F32] = [0.5]) -> List<Text> {
-  var splicer = prepare(request, [clip_of(alert)], 1000).splicer, samples = samples_of(program)
+  var splicer = prepare(usual, [clip_of(alert)], 1000).splicer, samples = samples_of(program)
   splice_block(edit splicer, edit samples)
   check_fit(splicer)
   warnings = [level_warning(splicer.cues[0]), overs_warning(splicer)].filter_map(line => line)
   [placement(splicer, 0, 1000)] + warnings
-}
-
-test "a clip is a whole capture" {
-  bytes = capture_of(samples_of([0.5, -0.25]), is_open_ended: each(false, true))
-  expect Clip.parse(bytes) == clip_of([0.5, -0.25])
-  expect Clip.parse(bytes[..bytes.size - 1]) fails :half_sample
 }
 
 test "times are rounded to the nearest sample" {
@@ -27,25 +19,25 @@ test "times are rounded to the nearest sample" {
 }
 
 test "a job that can't be done is refused before it starts" {
-  expect prepare(request, [clip_of([0.5])], 2000) fails :bad_input(
+  expect prepare(usual, [clip_of([0.5])], 2000) fails :bad_input(
     "the alert has 1000 samples a second, but the program has 2000"
   )
-  expect prepare(request, [clip_of([])], 1000) fails :bad_input("the alert has no samples")
-  expect prepare(request, [clip_of([F32.nan()])], 1000) fails :bad_input(
+  expect prepare(usual, [clip_of([])], 1000) fails :bad_input("the alert has no samples")
+  expect prepare(usual, [clip_of([F32.nan()])], 1000) fails :bad_input(
     "the alert has a sample that's infinite or not a number"
   )
   expect prepare(
-    Request { ..request, entries: [Entry.of_alert(-1s)] },
+    Request { ..usual, entries: [Entry.of_alert(-1s)] },
     [clip_of([0.5])],
     1000,
   ) fails :bad_input("--at is out of range")
-  expect prepare(Request { ..request, ramp: -1s }, [clip_of([0.5])], 1000) fails :bad_input(
+  expect prepare(Request { ..usual, ramp: -1s }, [clip_of([0.5])], 1000) fails :bad_input(
     "--ramp is out of range"
   )
-  expect prepare(Request { ..request, ramp: 400us }, [clip_of([0.5])], 1000) fails :bad_input(
+  expect prepare(Request { ..usual, ramp: 400us }, [clip_of([0.5])], 1000) fails :bad_input(
     "--ramp is shorter than one sample"
   )
-  expect prepare(Request { ..request, decibels: 1e-15 }, [clip_of([0.5])], 1000) fails :bad_input(
+  expect prepare(Request { ..usual, decibels: 1e-15 }, [clip_of([0.5])], 1000) fails :bad_input(
     "--depth is too small to divide into 2 steps"
   )
 }
@@ -55,7 +47,7 @@ test "a clip is faded and scaled, or refused, as the model says, at any rate" (
   runs: List<model.Run>,
 ) {
   rate: Rate = each(1, 250, 251, 750, 1250, 1600, 8000, 44_100, 768_000)
-  slow = Request { ..request, ramp: 1s, level: each(none, 0.0, 7.5, 60.0) }
+  slow = Request { ..usual, ramp: 1s, level: each(none, 0.0, 7.5, 60.0) }
   clip = Clip { rate, samples: model.program_of(runs) }
   expected = model.faded(clip.samples, rate)
   if expected.is_empty() {
@@ -94,7 +86,7 @@ test "the outcome is a failure if the program ends too soon" {
 fn request_of(cues: [List<Part>]) -> Request {
   entries =
     List.filled_by(cues.size, index => Entry { line: index + 1, at: 0s, parts: cues[index] })
-  Request { ..request, entries }
+  Request { ..usual, entries }
 }
 
 test "each clip of a cue is faded by itself, and each pause is rounded by itself" {

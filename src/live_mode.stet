@@ -8,7 +8,8 @@ import ./capture { Header, Rate, header_size, sample_size, samples_in, samples_o
 import ./crossing { silence }
 import ./delays { Watch }
 import ./filter { Filter, has_starts, max_block }
-import ./job { Clip, Failure, Prepared, Request }
+import ./job { Failure, Prepared }
+import ./request { Clip, Request }
 import ./splicer { Splicer, max_position }
 
 // What has gone out can't be taken back, so the warnings don't wait for the run to succeed.

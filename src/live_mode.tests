@@ -1,8 +1,8 @@
 import half { F16 }
 import system { FakeDisk, FakeStdout }
-import ./helpers { capture_of, samples_of }
-import ./job { Entry }
+import ./helpers { capture_of, clip_of }
 import ./model
+import ./request { Entry }
 
 // Standard input, which hands over its bytes a few at a time, and then closes or breaks.
 shared type Feed { bytes: List<u8> = [], read_size: Size = 1 << 16, breaks: Bool = false }
@@ -29,8 +29,6 @@ with Stdin = Feed {}, Stdout = FakeStdout.new(), Fs, Disk, FileInfo, FileControl
 fn request_at(at: Duration) -> Request {
   Request { entries: [Entry.of_alert(at)], decibels: 12.0, ramp: 2ms }
 }
-
-fn clip_of(values: [F32]) -> Clip { Clip { rate: 1000, samples: samples_of(values) } }
 
 test "the samples that are held back still go out when the input breaks" {
   input = capture_of(List.filled(40, F16.from_f32(0.5)), is_open_ended: true)

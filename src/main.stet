@@ -4,10 +4,11 @@ import cli
 import io
 import system
 import ./file_mode
-import ./job { Failure, Mention, Request }
+import ./job { Failure }
 import ./level { Level }
 import ./live_mode
 import ./packets { WholePackets }
+import ./request { Mention, Request }
 import ./sheet { Sheet }
 
 // Ducks a program at a zero crossing, mixes in an alert, and brings the program back up.

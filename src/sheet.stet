@@ -4,7 +4,8 @@ import cli
 import io
 import system
 import ./capture
-import ./job { Clip, Entry, Failure, Mention, Part, about }
+import ./job { Failure, about }
+import ./request { Clip, Entry, Mention, Part }
 
 const blanks = ascii_set(" \t")
 const tries_to_open = 10
