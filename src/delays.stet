@@ -2,6 +2,7 @@
 
 import ./capture { Rate }
 import ./job
+import ./messages { about, say }
 import ./splicer { Splicer, turn_of }
 
 table Delay | warning: Str {
@@ -188,5 +189,5 @@ fn is_behind(splicer: Splicer, index: Size) -> Bool {
 }
 
 fn warn(splicer: Splicer, index: Size, delay: Delay) {
-  job.say(job.about(splicer.cues[index].line, delay.warning))
+  say(about(splicer.cues[index].line, delay.warning))
 }

@@ -5,7 +5,9 @@ import io
 import ./capture { Header, Rate, header_size, sample_size, samples_of_capture }
 import ./crossing { is_crossing, is_nearest, silence }
 import ./delays { Watch }
-import ./job { Failure }
+import ./failures { Failure, damaged_program }
+import ./job
+import ./messages { about, say, time_name }
 import ./request { Clip, Request }
 import ./splicer { Splicer, turn_of }
 
@@ -87,7 +89,7 @@ pub fn run(request: Request, take clips: List<Clip>, input: Path, output: Path) 
     }
   }
 
-  for warning in prepared.clip_warnings { job.say(warning) }
+  for warning in prepared.clip_warnings { say(warning) }
   report(splicer, program.rate)
 }
 
@@ -103,11 +105,11 @@ fn report(splicer: Splicer, rate: Rate) {
     invariant watch.has_warned_since(0, 0, splicer)
 
     watch.check(splicer, index + 1)
-    job.say(job.placement(splicer, index, rate))
-    job.say(job.level_warning(cue))
+    say(job.placement(splicer, index, rate))
+    say(job.level_warning(cue))
   }
 
-  job.say(job.overs_warning(splicer))
+  say(job.overs_warning(splicer))
 }
 
 // Whether each cue that's over started on the nearest of the crossings in its turn.
@@ -284,8 +286,8 @@ fn Program.aim(self, splicer: Splicer) -> Size fails Failure {
 
   cue = splicer.cues.get(splicer.finished) else return 0
   if cue.target >= @count {
-    message = "{job.time_name(cue.line)} is past the program's last sample"
-    fail :does_not_fit(job.about(cue.line, message))
+    message = "{time_name(cue.line)} is past the program's last sample"
+    fail :does_not_fit(about(cue.line, message))
   }
 
   @nearest_crossing(splicer.position, max(cue.target, splicer.position)) else {
@@ -295,7 +297,7 @@ fn Program.aim(self, splicer: Splicer) -> Size fails Failure {
       "ends before ducking can start"
     }
 
-    fail :does_not_fit(job.about(cue.line, "the program {reason}"))
+    fail :does_not_fit(about(cue.line, "the program {reason}"))
   }
 }
 
@@ -327,7 +329,7 @@ fn Program.open(path: Path) -> Program fails Failure {
   } catch e {
     fail match e {
       io.Error(error) => Failure.bad_input("{error}")
-      capture.Damaged(damage) => job.damaged_program(damage)
+      capture.Damaged(damage) => damaged_program(damage)
     }
   }
 }

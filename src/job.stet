@@ -2,45 +2,16 @@
 
 import half { F16 }
 import io
-import system
 import ./capture { Rate, header_size }
 import ./envelope { Ramp, is_ramp_for, unity }
 import ./fade { is_faded }
+import ./failures { Failure, bad_clip, bad_line }
 import ./level { Level, is_brought_to, peaks_at }
+import ./messages { about, about_clip, time_name }
 import ./mixing { Alert }
 import ./request { Clip, Entry, Mention, Part, Request }
 import ./splicer { Cue, Splicer, is_splice, max_position }
 import ./track { Piece, Sound, TooLong, Track }
-
-// The ways that a run can fail. Each one holds the message for the user.
-pub type Failure = does_not_fit(Text) | bad_input(Text) | output_is_input(Text) | write_failed(Text)
-
-pub fn unusable(what: Str, damage: capture.Damaged) -> Text {
-  "the {what} can't be used: {damage.message}"
-}
-
-pub fn damaged_program(damage: capture.Damaged) -> Failure {
-  :bad_input(unusable("program", damage))
-}
-
-// Begins a message about one cue with its line, if it's from a sheet.
-pub fn about(line: Size?, message: Str) -> Text {
-  if line is some(number) { "line {number}: {message}" } else { copy message }
-}
-
-// What a message calls a cue's time.
-pub fn time_name(line: Size?) -> Str {
-  if line is none { "--at" } else { "the cue's time" }
-}
-
-fn about_clip(mention: Mention?, message: Str) -> Text {
-  first = mention else return copy message
-  about(first.line, "{message} ({first.name})")
-}
-
-pub fn bad_clip(mention: Mention?, message: Str) -> Failure {
-  :bad_input(about_clip(mention, message))
-}
 
 // `stdout` is none unless the output goes there, and it's a regular file.
 pub fn refuse_as_output(input: io.Stat, stdout: io.Stat?, mention: Mention?) fails Failure {
@@ -134,9 +105,9 @@ fn make_cue(entry: Entry, sounds: [Frozen<Sound>], ramp: Ramp, rate: Rate) -> Cu
   }
 
   target = to_samples(entry.at, rate)
-    else fail :bad_input(about(entry.line, "{time_name(entry.line)} is out of range"))
+    else fail bad_line(entry.line, "{time_name(entry.line)} is out of range")
   track = join(entry.parts, sounds, rate) catch _ {
-    fail :bad_input(about(entry.line, "the cue is too long"))
+    fail bad_line(entry.line, "the cue is too long")
   }
 
   Cue { line: entry.line, target, alert: Alert.fit(track, ramp.floor()) }
@@ -335,11 +306,6 @@ pub fn overs_warning(splicer: Splicer) -> Text? {
   if splicer.overs == 0 { return none }
   count = splicer.overs.with_noun("ducked sample", "ducked samples")
   "the program wasn't within full scale at {count}, where the mix may be distorted"
-}
-
-// Shows a line to the engineer, if there is one. A clip's name in it is escaped as in a failure.
-pub fn say(line: Text?) {
-  if line is some(text) { io.print_error("splice: {system.unquoted_line(text)}") }
 }
 
 fn place(position: Size, rate: Rate) -> Text {

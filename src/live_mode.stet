@@ -7,8 +7,10 @@ import system
 import ./capture { Header, Rate, header_size, sample_size, samples_in, samples_of_capture }
 import ./crossing { silence }
 import ./delays { Watch }
+import ./failures { Failure, damaged_program }
 import ./filter { Filter, has_starts, max_block }
-import ./job { Failure, Prepared }
+import ./job { Prepared }
+import ./messages { say }
 import ./request { Clip, Request }
 import ./splicer { Splicer, max_position }
 
@@ -47,10 +49,10 @@ pub fn run(request: Request, take clips: List<Clip>) fails Failure {
 
   var input = io.stdin()
   fill(edit input, header_size)
-  header = Header.parse(input.buffered()) catch damage { fail job.damaged_program(damage) }
+  header = Header.parse(input.buffered()) catch damage { fail damaged_program(damage) }
   Prepared { splicer, clip_warnings } = job.prepare(request, clips, header.rate)
-  for warning in clip_warnings { job.say(warning) }
-  for cue in splicer.cues { job.say(job.level_warning(cue)) }
+  for warning in clip_warnings { say(warning) }
+  for cue in splicer.cues { say(job.level_warning(cue)) }
   var mixer = Mixer(Filter(splicer, header.rate))
   spec header_bytes = input.buffered()[..header_size]
 
@@ -64,11 +66,11 @@ pub fn run(request: Request, take clips: List<Clip>) fails Failure {
   }
 
   relay(edit input, edit mixer, header.rate) catch failure {
-    job.say(job.overs_warning(mixer.filter.splicer))
+    say(job.overs_warning(mixer.filter.splicer))
     fail failure
   }
 
-  job.say(job.overs_warning(mixer.filter.splicer))
+  say(job.overs_warning(mixer.filter.splicer))
 
   prove every contents: List<u8> {
     if stdin_holds(contents) {
@@ -82,7 +84,7 @@ pub fn run(request: Request, take clips: List<Clip>) fails Failure {
 
   // Damage is only reported now, so that every whole sample has gone out first.
   body_size = sample_size * mixer.filter.splicer.position + input.buffered().size
-  _ = header.count_samples(body_size) catch damage { fail job.damaged_program(damage) }
+  _ = header.count_samples(body_size) catch damage { fail damaged_program(damage) }
   prove io.printed() is some(out) and out.size == header_size + body_size
   prove job.is_set_up(mixer.filter.splicer, request, old clips, header.rate)
   prove every contents: List<u8> {
@@ -96,9 +98,7 @@ pub fn run(request: Request, take clips: List<Clip>) fails Failure {
 
   // A sheet's cues have each been announced already.
   for index, cue in mixer.filter.splicer.cues {
-    if cue.line is none {
-      job.say(job.placement(mixer.filter.splicer, index, header.rate))
-    }
+    if cue.line is none { say(job.placement(mixer.filter.splicer, index, header.rate)) }
   }
 }
 
@@ -209,7 +209,7 @@ fn announce(splicer: Splicer, finished: Size, edit watch: Watch, rate: Rate) {
     invariant watch.ducks >= old watch.ducks and watch.releases >= old watch.releases
 
     watch.check(splicer, index + 1)
-    if splicer.cues[index].line is not none { job.say(job.placement(splicer, index, rate)) }
+    if splicer.cues[index].line is not none { say(job.placement(splicer, index, rate)) }
   }
 
   watch.check(splicer, splicer.cues.size)

@@ -3,8 +3,9 @@
 import cli
 import io
 import system
+import ./failures { Failure, bad_clip }
 import ./file_mode
-import ./job { Failure }
+import ./job
 import ./level { Level }
 import ./live_mode
 import ./packets { WholePackets }
@@ -40,7 +41,7 @@ Saving is cli.Cli { out as "-o --out" }
 
 fn refuse_overwriting(input: Path, output: Path, mention: Mention? = none) fails Failure {
   is_same = io.is_same_file(input, output) catch e { fail Failure.bad_input("{e}") }
-  if is_same { fail job.bad_clip(mention, "--out is one of the inputs") }
+  if is_same { fail bad_clip(mention, "--out is one of the inputs") }
 }
 
 fn stat_of(stream: Path) -> io.Stat? fails Failure {

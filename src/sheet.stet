@@ -4,7 +4,8 @@ import cli
 import io
 import system
 import ./capture
-import ./job { Failure, about }
+import ./failures { Failure, bad_line, damaged_clip }
+import ./job
 import ./request { Clip, Entry, Mention, Part }
 
 const blanks = ascii_set(" \t")
@@ -119,16 +120,14 @@ fn Name.read_clip(self, source: Source) -> Clip fails Failure {
   } catch e {
     fail match e {
       io.Error(error) => @unreadable(error)
-      capture.Damaged(damage) => job.bad_clip(@mention, job.unusable("alert", damage))
+      capture.Damaged(damage) => damaged_clip(@mention, damage)
     }
   }
 
   Clip { ..clip, mention: @mention }
 }
 
-fn Name.unreadable(self, error: io.Error) -> Failure {
-  :bad_input(about(@mention?.line, "{error}"))
-}
+fn Name.unreadable(self, error: io.Error) -> Failure { bad_line(@mention?.line, "{error}") }
 
 // `find_clip` gives the index that stands for a clip's name.
 fn parse(text: Str, find_clip: fn(Mention) -> Size fails Failure) -> List<Entry> fails Failure {
@@ -170,8 +169,6 @@ fn parse(text: Str, find_clip: fn(Mention) -> Size fails Failure) -> List<Entry>
   if entries.is_empty() { fail :bad_input("the sheet has no cues") }
   entries
 }
-
-fn bad_line(line: Size, message: Str) -> Failure { :bad_input(about(line, message)) }
 
 data Time is cli.Cli { at: Duration }
 
