@@ -1,9 +1,9 @@
 // Warns the engineer when a wait puts a ramp far from its time.
 
 import ./capture { Rate }
-import ./job
 import ./messages { about, say }
 import ./splicer { Splicer, turn_of }
+import ./times { to_samples }
 
 table Delay | warning: Str {
   duck      | "the duck is more than 100 ms off time, for want of a zero crossing"
@@ -22,7 +22,7 @@ pub type Watch {
 // Whether each cue has had each warning once if its ramp is more than 100 ms off, and otherwise
 // never.
 pub spec fn has_warned_of(splicer: Splicer, rate: Rate) -> Bool {
-  job.to_samples(100ms, rate) is some(limit) and every index in 0..splicer.cues.size {
+  to_samples(100ms, rate) is some(limit) and every index in 0..splicer.cues.size {
     (envelope, target) = (splicer.envelopes[index], splicer.cues[index].target)
     is_behind = turn_of(splicer.envelopes, index) > target
     envelope.start is some(start) and envelope.release is some(release) and {
@@ -45,9 +45,9 @@ spec fn once_if(condition: Bool) -> Int {
 }
 
 pub fn Watch.new(rate: Rate) -> Watch {
-  claim job.to_samples(100ms, rate) == result.limit and result.ducks == 0 and result.releases == 0
+  claim to_samples(100ms, rate) == result.limit and result.ducks == 0 and result.releases == 0
 
-  Watch { limit: job.to_samples(100ms, rate) else panic("100 ms is in range") }
+  Watch { limit: to_samples(100ms, rate) else panic("100 ms is in range") }
 }
 
 // Gives each warning about the first `count` cues that the splicer's output so far calls for,
@@ -96,7 +96,7 @@ pub spec fn Watch.is_up_to_date(self, splicer: Splicer) -> Bool {
 // Whether just the warnings that the output so far calls for have been given, even to cues that are
 // still waiting. That takes the cues to be in order of time, as a sheet's have to be.
 pub spec fn has_warned_so_far(splicer: Splicer, rate: Rate) -> Bool {
-  job.to_samples(100ms, rate) is some(limit)
+  to_samples(100ms, rate) is some(limit)
     and if is_in_order(splicer) {
       every index in 0..splicer.cues.size {
         warnings(index, :duck) == once_if(is_due(splicer, limit, index, :duck))

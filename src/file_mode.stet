@@ -8,8 +8,10 @@ import ./delays { Watch }
 import ./failures { Failure, damaged_program }
 import ./job
 import ./messages { about, say, time_name }
+import ./outcome
 import ./request { Clip, Request }
 import ./splicer { Splicer, turn_of }
+import ./times { to_samples }
 
 const block_size = 1 << 15
 
@@ -46,7 +48,7 @@ pub fn run(request: Request, take clips: List<Clip>, input: Path, output: Path) 
   claim if fails {
     delays.has_never_warned()
   } else {
-    any job.check_fit(splicer) returned _ {
+    any outcome.check_fit(splicer) returned _ {
       any Program.open(_) returned program { delays.has_warned_of(splicer, program.rate) }
     }
   }
@@ -68,7 +70,7 @@ pub fn run(request: Request, take clips: List<Clip>, input: Path, output: Path) 
 
   io.save_with(output, add => {
     _ = program.write_spliced(edit splicer, aim, add)
-    job.check_fit(splicer)
+    outcome.check_fit(splicer)
   }) catch io.Error(e) {
     fail Failure.write_failed("{e}")
   }
@@ -100,16 +102,16 @@ fn report(splicer: Splicer, rate: Rate) {
 
   var watch = Watch(rate)
   for index, cue in splicer.cues {
-    invariant job.to_samples(100ms, rate) == watch.limit and watch.is_shown_by(splicer)
+    invariant to_samples(100ms, rate) == watch.limit and watch.is_shown_by(splicer)
     invariant watch.ducks >= index and watch.releases >= index
     invariant watch.has_warned_since(0, 0, splicer)
 
     watch.check(splicer, index + 1)
-    say(job.placement(splicer, index, rate))
-    say(job.level_warning(cue))
+    say(outcome.placement(splicer, index, rate))
+    say(outcome.turned_down_warning(cue))
   }
 
-  say(job.overs_warning(splicer))
+  say(outcome.overs_warning(splicer))
 }
 
 // Whether each cue that's over started on the nearest of the crossings in its turn.

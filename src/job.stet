@@ -1,4 +1,4 @@
-// Turns what the engineer asked for into samples, and words the outcome.
+// Turns what the engineer asked for into samples.
 
 import half { F16 }
 import io
@@ -7,10 +7,11 @@ import ./envelope { Ramp, is_ramp_for, unity }
 import ./fade { is_faded }
 import ./failures { Failure, bad_clip, bad_line }
 import ./level { Level, is_brought_to, peaks_at }
-import ./messages { about, about_clip, time_name }
+import ./messages { about_clip, time_name }
 import ./mixing { Alert }
 import ./request { Clip, Entry, Mention, Part, Request }
-import ./splicer { Cue, Splicer, is_splice, max_position }
+import ./splicer { Cue, Splicer, is_splice }
+import ./times { is_rounded, to_samples }
 import ./track { Piece, Sound, TooLong, Track }
 
 // `stdout` is none unless the output goes there, and it's a regular file.
@@ -250,64 +251,4 @@ pub spec fn is_done(
       capture.samples_of_capture(output),
     )
     and splicer.is_complete()
-}
-
-// Whether this many samples are within half a sample of the time.
-pub spec fn is_rounded(time: Duration, rate: Int, count: Int) -> Bool {
-  (count * 1_000_000 - time.micros() * rate).abs() <= 500_000
-}
-
-// Rounds to the nearest sample. Returns none if that's negative, or thousands of years long.
-pub fn to_samples(time: Duration, rate: Rate) -> Size? {
-  claim if result is some(count) { is_rounded(time, rate, count) }
-  claim if 0 <= time.micros() * rate <= 1_000_000 * max_position { result is not none }
-
-  Size.of(try time.micros().mul_div(rate, 1_000_000, :half_even))
-}
-
-// Names the first cue that isn't over, once the whole program has been through the splicer.
-pub fn check_fit(splicer: Splicer) fails Failure {
-  claim succeeds == splicer.is_complete()
-
-  if splicer.is_complete() { return }
-  envelope = splicer.envelopes[splicer.finished]
-  reason = if envelope.start is none {
-    "before ducking can start"
-  } else if envelope.release is none {
-    "with no zero crossing after the alert"
-  } else {
-    "before its gain is back up"
-  }
-
-  fail :does_not_fit(about(splicer.cues[splicer.finished].line, "the program ends {reason}"))
-}
-
-// Says where a cue went, once it's over.
-pub fn placement(splicer: Splicer, index: Size, rate: Rate) -> Text {
-  require index < splicer.finished
-
-  envelope = splicer.envelopes[index]
-  (some(start), some(release)) =
-    (envelope.start, envelope.release) else panic("a cue that's over has both ramps")
-  about(
-    splicer.cues[index].line,
-    "ducked at {place(start, rate)}, released at {place(release, rate)}",
-  )
-}
-
-// This is known before the first sample is mixed.
-pub fn level_warning(cue: Cue) -> Text? {
-  if cue.alert.scale == 1.0 { return none }
-  decibels = -20.0 * cue.alert.scale.log10()
-  about(cue.line, "the alert was turned down by {decibels.to_fixed(2)} dB, so that it can't clip")
-}
-
-pub fn overs_warning(splicer: Splicer) -> Text? {
-  if splicer.overs == 0 { return none }
-  count = splicer.overs.with_noun("ducked sample", "ducked samples")
-  "the program wasn't within full scale at {count}, where the mix may be distorted"
-}
-
-fn place(position: Size, rate: Rate) -> Text {
-  "{(F64(position) / F64(rate)).to_fixed(4)}s (sample {position})"
 }

@@ -1,22 +1,8 @@
 import ./helpers { clip_of, samples_of, splice_block, written_out }
 import ./model
+import ./outcome { check_fit, turned_down_warning }
 
 const usual = Request { entries: [Entry.of_alert(1ms)], decibels: 20.0, ramp: 2ms }
-
-fn outcome_of(program: [F32], alert: [F32] = [0.5]) -> List<Text> {
-  var splicer = prepare(usual, [clip_of(alert)], 1000).splicer, samples = samples_of(program)
-  splice_block(edit splicer, edit samples)
-  check_fit(splicer)
-  warnings = [level_warning(splicer.cues[0]), overs_warning(splicer)].filter_map(line => line)
-  [placement(splicer, 0, 1000)] + warnings
-}
-
-test "times are rounded to the nearest sample" {
-  expect to_samples(20ms, 44_100) == 882
-  expect to_samples(10us, 48_000) == 0 and to_samples(11us, 48_000) == 1
-  expect to_samples(24h, 768_000) == 66_355_200_000
-  expect to_samples(each(-1s, 24h * 365 * 30_000), 768_000) is none
-}
 
 test "a job that can't be done is refused before it starts" {
   expect prepare(usual, [clip_of([0.5])], 2000) fails :bad_input(
@@ -64,24 +50,6 @@ test "a clip is faded and scaled, or refused, as the model says, at any rate" (
   }
 }
 
-test "the outcome says where the splice went, and what had to give" {
-  placed = "ducked at 0.0010s (sample 1), released at 0.0040s (sample 4)"
-  expect outcome_of([0.0; 6]) == [placed]
-  expect outcome_of([0.0, 0.0, 2.0, 0.0, 0.0, 0.0], alert: [3.0]) == [
-    placed,
-    "the alert was turned down by 0.92 dB, so that it can't clip",
-    "the program wasn't within full scale at 1 ducked sample, where the mix may be distorted",
-  ]
-}
-
-test "the outcome is a failure if the program ends too soon" {
-  expect outcome_of([0.5; 9]) fails :does_not_fit("the program ends before ducking can start")
-  expect outcome_of([0.0; 4]) fails :does_not_fit(
-    "the program ends with no zero crossing after the alert"
-  )
-  expect outcome_of([0.0; 5]) fails :does_not_fit("the program ends before its gain is back up")
-}
-
 // Its cues are on lines 1, 2 and so on, and are all due at once.
 fn request_of(cues: [List<Part>]) -> Request {
   entries =
@@ -99,7 +67,7 @@ test "each clip of a cue is faded by itself, and each pause is rounded by itself
 test "only a cue that's too loud is turned down" {
   cues: List<List<Part>> = [[:clip(0)], [:clip(0), :clip(1)], [:clip(0)]]
   splicer = prepare(request_of(cues), [clip_of([0.5]), clip_of([3.0])], 1000).splicer
-  expect splicer.cues.filter_map(level_warning)
+  expect splicer.cues.filter_map(turned_down_warning)
     == ["line 2: the alert was turned down by 0.92 dB, so that it can't clip"]
 }
 

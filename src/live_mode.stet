@@ -11,8 +11,10 @@ import ./failures { Failure, damaged_program }
 import ./filter { Filter, has_starts, max_block }
 import ./job { Prepared }
 import ./messages { say }
+import ./outcome
 import ./request { Clip, Request }
 import ./splicer { Splicer, max_position }
+import ./times { to_samples }
 
 // What has gone out can't be taken back, so the warnings don't wait for the run to succeed.
 pub fn run(request: Request, take clips: List<Clip>) fails Failure {
@@ -21,7 +23,7 @@ pub fn run(request: Request, take clips: List<Clip>) fails Failure {
   // What goes out is what came in, with each cue spliced in from the right crossing.
   claim every contents: List<u8> {
     if succeeds and stdin_holds(contents) {
-      io.printed() is some(out) and any job.check_fit(splicer) returned _ {
+      io.printed() is some(out) and any outcome.check_fit(splicer) returned _ {
         job.is_done(request, old clips, contents, out, splicer)
           and has_starts(
             splicer,
@@ -42,7 +44,7 @@ pub fn run(request: Request, take clips: List<Clip>) fails Failure {
 
   // A delay is warned of just if it's too long.
   claim if succeeds {
-    any job.check_fit(splicer) returned _ {
+    any outcome.check_fit(splicer) returned _ {
       any Header.parse(_) returned header { delays.has_warned_of(splicer, header.rate) }
     }
   }
@@ -52,7 +54,7 @@ pub fn run(request: Request, take clips: List<Clip>) fails Failure {
   header = Header.parse(input.buffered()) catch damage { fail damaged_program(damage) }
   Prepared { splicer, clip_warnings } = job.prepare(request, clips, header.rate)
   for warning in clip_warnings { say(warning) }
-  for cue in splicer.cues { say(job.level_warning(cue)) }
+  for cue in splicer.cues { say(outcome.turned_down_warning(cue)) }
   var mixer = Mixer(Filter(splicer, header.rate))
   spec header_bytes = input.buffered()[..header_size]
 
@@ -66,11 +68,11 @@ pub fn run(request: Request, take clips: List<Clip>) fails Failure {
   }
 
   relay(edit input, edit mixer, header.rate) catch failure {
-    say(job.overs_warning(mixer.filter.splicer))
+    say(outcome.overs_warning(mixer.filter.splicer))
     fail failure
   }
 
-  say(job.overs_warning(mixer.filter.splicer))
+  say(outcome.overs_warning(mixer.filter.splicer))
 
   prove every contents: List<u8> {
     if stdin_holds(contents) {
@@ -94,11 +96,13 @@ pub fn run(request: Request, take clips: List<Clip>) fails Failure {
     }
   }
 
-  job.check_fit(mixer.filter.splicer)
+  outcome.check_fit(mixer.filter.splicer)
 
   // A sheet's cues have each been announced already.
   for index, cue in mixer.filter.splicer.cues {
-    if cue.line is none { say(job.placement(mixer.filter.splicer, index, header.rate)) }
+    if cue.line is none {
+      say(outcome.placement(mixer.filter.splicer, index, header.rate))
+    }
   }
 }
 
@@ -148,7 +152,7 @@ fn relay(edit input: io.Reader, edit mixer: Mixer, rate: Rate) fails Failure {
     invariant not mixer.filter.has_ended and mixer.filter.is_set_like(old mixer.filter)
     invariant input.position() == header_size + sample_size * mixer.filter.received().size
     invariant has_printed(header, mixer.filter.splicer.output)
-    invariant job.to_samples(100ms, rate) == watch.limit and watch.is_shown_by(mixer.filter.splicer)
+    invariant to_samples(100ms, rate) == watch.limit and watch.is_shown_by(mixer.filter.splicer)
     invariant watch.has_warned_since(0, 0, mixer.filter.splicer)
     invariant every contents: List<u8> {
       if read_failure is none and io.holds(input.name, contents) and contents.size >= header_size {
@@ -209,7 +213,7 @@ fn announce(splicer: Splicer, finished: Size, edit watch: Watch, rate: Rate) {
     invariant watch.ducks >= old watch.ducks and watch.releases >= old watch.releases
 
     watch.check(splicer, index + 1)
-    if splicer.cues[index].line is not none { say(job.placement(splicer, index, rate)) }
+    if splicer.cues[index].line is not none { say(outcome.placement(splicer, index, rate)) }
   }
 
   watch.check(splicer, splicer.cues.size)
