@@ -10,6 +10,7 @@ import ./job
 import ./messages { about, say, time_name }
 import ./outcome
 import ./request { Clip, Request }
+import ./run_spec { is_done, is_set_up }
 import ./splicer { Splicer, turn_of }
 import ./times { to_samples }
 
@@ -38,7 +39,7 @@ pub fn run(request: Request, take clips: List<Clip>, input: Path, output: Path) 
   claim every contents: List<u8> {
     if succeeds and io.holds(input.display(), contents) {
       any Program.write_spliced(_, splicer, _, _) returned written {
-        job.is_done(request, old clips, contents, written, splicer)
+        is_done(request, old clips, contents, written, splicer)
           and has_nearest_starts(splicer, samples_of_capture(contents))
       }
     }
@@ -75,7 +76,7 @@ pub fn run(request: Request, take clips: List<Clip>, input: Path, output: Path) 
     fail Failure.write_failed("{e}")
   }
 
-  prove job.is_set_up(splicer, request, old clips, program.rate)
+  prove is_set_up(splicer, request, old clips, program.rate)
   prove every contents: List<u8> {
     if io.holds(input.display(), contents) {
       splicer.program == samples_of_capture(contents)
@@ -86,7 +87,7 @@ pub fn run(request: Request, take clips: List<Clip>, input: Path, output: Path) 
   prove every contents: List<u8> {
     if io.holds(input.display(), contents) {
       every Program.write_spliced(_, used, _, _) returned written {
-        identical(used, splicer) and job.is_done(request, old clips, contents, written, splicer)
+        identical(used, splicer) and is_done(request, old clips, contents, written, splicer)
       }
     }
   }

@@ -13,6 +13,7 @@ import ./job { Prepared }
 import ./messages { say }
 import ./outcome
 import ./request { Clip, Request }
+import ./run_spec { is_done, is_set_up }
 import ./splicer { Splicer, max_position }
 import ./times { to_samples }
 
@@ -24,7 +25,7 @@ pub fn run(request: Request, take clips: List<Clip>) fails Failure {
   claim every contents: List<u8> {
     if succeeds and stdin_holds(contents) {
       io.printed() is some(out) and any outcome.check_fit(splicer) returned _ {
-        job.is_done(request, old clips, contents, out, splicer)
+        is_done(request, old clips, contents, out, splicer)
           and has_starts(
             splicer,
             samples_of_capture(contents),
@@ -88,11 +89,10 @@ pub fn run(request: Request, take clips: List<Clip>) fails Failure {
   body_size = sample_size * mixer.filter.splicer.position + input.buffered().size
   _ = header.count_samples(body_size) catch damage { fail damaged_program(damage) }
   prove io.printed() is some(out) and out.size == header_size + body_size
-  prove job.is_set_up(mixer.filter.splicer, request, old clips, header.rate)
+  prove is_set_up(mixer.filter.splicer, request, old clips, header.rate)
   prove every contents: List<u8> {
     if stdin_holds(contents) and mixer.filter.splicer.is_complete() {
-      io.printed() is some(out)
-        and job.is_done(request, old clips, contents, out, mixer.filter.splicer)
+      io.printed() is some(out) and is_done(request, old clips, contents, out, mixer.filter.splicer)
     }
   }
 
