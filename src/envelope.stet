@@ -19,12 +19,13 @@ pub type Floor = Int where 0 <= it < unity
 // A ramp moves the gain by `step` on each of `length` samples.
 pub data Ramp { length: Gain, step: Gain } where length > 0, step > 0, length * step <= unity
 
-// Returns none if the ramp has no samples, or the depth is too small to divide among them.
-pub fn Ramp.of(length: Size, decibels: F64) -> Ramp? {
+// Returns none if the ramp has no samples, or the depth, in decibels, is too small to divide among
+// them.
+pub fn Ramp.of(length: Size, depth: F64) -> Ramp? {
   claim if result is some(ramp) { ramp.length == length }
-  claim is_ramp_for(length, F64(10).pow(-decibels / 20.0), result)
+  claim is_ramp_for(length, F64(10).pow(-depth / 20.0), result)
 
-  ramp_down_to(length, F64(10).pow(-decibels / 20.0))
+  ramp_down_to(length, F64(10).pow(-depth / 20.0))
 }
 
 // Whether `found` has this length and ends at this amplitude, or is none because no ramp could. A

@@ -5,7 +5,7 @@ import ./capture { Rate }
 import ./envelope { Ramp }
 import ./fade
 import ./failures { Failure, bad_clip, bad_line }
-import ./level { Level }
+import ./level { Level, bring_to }
 import ./messages { about_clip, time_name }
 import ./mixing { Alert }
 import ./request { Clip, Entry, Mention, Part, Request }
@@ -37,7 +37,7 @@ pub fn prepare(request: Request, take clips: List<Clip>, rate: Rate) -> Prepared
   prove every clip in clips { clip.rate == rate }
   length = to_samples(request.ramp, rate) else fail :bad_input("--ramp is out of range")
   if length == 0 { fail :bad_input("--ramp is shorter than one sample") }
-  ramp = Ramp.of(length, request.decibels)
+  ramp = Ramp.of(length, request.depth)
     else fail :bad_input("--depth is too small to divide into {length} steps")
 
   var sounds = List<Frozen<Sound>>(), clip_warnings = List<Text>()
@@ -76,9 +76,8 @@ fn check_header(clip: Clip, rate: Rate) fails Failure {
   if clip.samples.is_empty() { fail bad_clip(clip.mention, "the alert has no samples") }
 }
 
-fn make_sound(take clip: Clip, peak_level: Level?, edit warnings: List<Text>) -> Sound
-    fails Failure {
-  claim if succeeds { is_alert_from(old clip, peak_level, result.samples) }
+fn make_sound(take clip: Clip, level: Level?, edit warnings: List<Text>) -> Sound fails Failure {
+  claim if succeeds { is_alert_from(old clip, level, result.samples) }
 
   var samples = take clip.samples
   fade.fade_ends(edit samples, to_samples(2ms, clip.rate) else panic("2 ms is in range"))
@@ -88,13 +87,13 @@ fn make_sound(take clip: Clip, peak_level: Level?, edit warnings: List<Text>) ->
 
   sound = Sound.of(samples)
     else fail bad_clip(clip.mention, "the alert has a sample that's infinite or not a number")
-  decibels = peak_level else return sound
+  wanted_level = level else return sound
   if sound.peak > 1.0 {
     message = "the alert has a sample beyond full scale, so the rest of it may be too quiet"
     warnings.push(about_clip(clip.mention, message))
   }
 
-  level.bring_to(sound, decibels)
+  bring_to(sound, wanted_level)
 }
 
 fn make_cue(entry: Entry, sounds: [Frozen<Sound>], ramp: Ramp, rate: Rate) -> Cue fails Failure {

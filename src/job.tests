@@ -2,7 +2,7 @@ import ./helpers { clip_of, samples_of, splice_block, written_out }
 import ./model
 import ./outcome { check_fit, turned_down_warning }
 
-const usual = Request { entries: [Entry.of_alert(1ms)], decibels: 20.0, ramp: 2ms }
+const usual = Request { entries: [Entry.of_alert(1ms)], depth: 20.0, ramp: 2ms }
 
 test "a job that can't be done is refused before it starts" {
   expect prepare(usual, [clip_of([0.5])], 2000) fails :bad_input(
@@ -23,7 +23,7 @@ test "a job that can't be done is refused before it starts" {
   expect prepare(Request { ..usual, ramp: 400us }, [clip_of([0.5])], 1000) fails :bad_input(
     "--ramp is shorter than one sample"
   )
-  expect prepare(Request { ..usual, decibels: 1e-15 }, [clip_of([0.5])], 1000) fails :bad_input(
+  expect prepare(Request { ..usual, depth: 1e-15 }, [clip_of([0.5])], 1000) fails :bad_input(
     "--depth is too small to divide into 2 steps"
   )
 }
@@ -74,7 +74,7 @@ test "only a cue that's too loud is turned down" {
 test "every cue peaks at the very same level, whether or not that fits" (level: Level, depth: u8) {
   clips = [clip_of([0.7; 9]), clip_of([0.0, -0.08, 0.03]), clip_of([2e-7]), clip_of([65_504.0])]
   cues: List<List<Part>> = [[:clip(0), :pause(1ms), :clip(1)], [:clip(1)], [:clip(2)], [:clip(3)]]
-  asked = Request { ..request_of(cues), decibels: F64(depth) / 10.0 + 0.1, level }
+  asked = Request { ..request_of(cues), depth: F64(depth) / 10.0 + 0.1, level }
   var peaks = List<F64>()
   for cue in prepare(asked, clips, 1000).splicer.cues {
     for piece in cue.alert.track.pieces {

@@ -27,7 +27,7 @@ Feed is Stdin {
 with Stdin = Feed {}, Stdout = FakeStdout.new(), Fs, Disk, FileInfo, FileControl = FakeDisk.new()
 
 fn request_at(at: Duration) -> Request {
-  Request { entries: [Entry.of_alert(at)], decibels: 12.0, ramp: 2ms }
+  Request { entries: [Entry.of_alert(at)], depth: 12.0, ramp: 2ms }
 }
 
 test "the samples that are held back still go out when the input breaks" {

@@ -85,7 +85,7 @@ fn run(options: Options) fails Failure {
   refuse_repeats()
   stdout = if options.command is :live { stdout_file() } else { none }
   Sheet { entries, clips, names } = read_cues(options, stdout)
-  request = Request { entries, decibels: options.depth, ramp: options.ramp, level: options.level }
+  request = Request { entries, depth: options.depth, ramp: options.ramp, level: options.level }
   match options.command {
     :file(program, saving) => {
       output = saving.out.path()

@@ -2,7 +2,7 @@ import ./helpers { clip_of, samples_of, splice_block }
 import ./job { prepare }
 import ./request { Entry, Request }
 
-const usual = Request { entries: [Entry.of_alert(1ms)], decibels: 20.0, ramp: 2ms }
+const usual = Request { entries: [Entry.of_alert(1ms)], depth: 20.0, ramp: 2ms }
 
 fn outcome_of(program: [F32], alert: [F32] = [0.5]) -> List<Text> {
   var splicer = prepare(usual, [clip_of(alert)], 1000).splicer, samples = samples_of(program)

@@ -5,7 +5,9 @@ import half { F16 }
 import ./capture { Header, Rate, header_size }
 import ./level { Level }
 
-pub data Request { entries: List<Entry>, decibels: F64, ramp: Duration, level: Level? = none }
+// `depth` is how far the program is ducked, and `level` is how far below full scale each clip
+// peaks. Both are in decibels.
+pub data Request { entries: List<Entry>, depth: F64, ramp: Duration, level: Level? = none }
 
 // A cue, as it was asked for. `--alert` and `--at` make one that has no line.
 pub data Entry { line: Size?, at: Duration, parts: List<Part> }

@@ -45,49 +45,35 @@ pub spec fn is_set_up(splicer: Splicer, request: Request, clips: [Clip], rate: R
       is_cue_for(entry, clips, request.level, rate, splicer.cues[index])
     })
     and is_rounded(request.ramp, rate, ramp.length)
-    and is_ramp_for(ramp.length, F64(10).pow(-request.decibels / 20.0), ramp)
+    and is_ramp_for(ramp.length, F64(10).pow(-request.depth / 20.0), ramp)
 }
 
 // Whether the cue has the entry's line and time, and a piece for each of its parts, in order.
-pub spec fn is_cue_for(
-  entry: Entry,
-  clips: [Clip],
-  peak_level: Level?,
-  rate: Rate,
-  cue: Cue,
-) -> Bool {
+pub spec fn is_cue_for(entry: Entry, clips: [Clip], level: Level?, rate: Rate, cue: Cue) -> Bool {
   opaque
   pieces = cue.alert.track.pieces
   cue.line == entry.line
     and to_samples(entry.at, rate) == cue.target
     and pieces.size == entry.parts.size
-    and every index, part in entry.parts {
-      is_piece_for(part, clips, peak_level, rate, pieces[index])
-    }
+    and every index, part in entry.parts { is_piece_for(part, clips, level, rate, pieces[index]) }
 }
 
-spec fn is_piece_for(
-  part: Part,
-  clips: [Clip],
-  peak_level: Level?,
-  rate: Rate,
-  piece: Piece,
-) -> Bool {
+spec fn is_piece_for(part: Part, clips: [Clip], level: Level?, rate: Rate, piece: Piece) -> Bool {
   match part {
     :clip(index) => index < clips.size
       and clips[index].rate == rate
       and piece.sound is some(sound)
-      and is_alert_from(clips[index], peak_level, sound.samples)
+      and is_alert_from(clips[index], level, sound.samples)
     :pause(time) => piece.sound is none and is_rounded(time, rate, piece.end - piece.start)
   }
 }
 
 // Whether the alert is this clip once it's faded, and then brought to the level if there is one.
-pub spec fn is_alert_from(clip: Clip, peak_level: Level?, alert: [F16]) -> Bool {
+pub spec fn is_alert_from(clip: Clip, level: Level?, alert: [F16]) -> Bool {
   opaque
-  decibels = peak_level else return is_faded_from(clip, alert)
+  wanted_level = level else return is_faded_from(clip, alert)
   any faded: Sound {
-    is_faded_from(clip, faded.samples) and is_brought_to(faded, decibels, alert)
+    is_faded_from(clip, faded.samples) and is_brought_to(faded, wanted_level, alert)
   }
 }
 
@@ -115,13 +101,13 @@ pub proof fn clips_peak_alike(
 
   spec alert = splicer.cues[cue].alert
   spec room = 1.0 - F64(splicer.ramp.floor()) / F64(unity)
-  claim if request.level is some(decibels) and alert.track.pieces[piece].sound is some(sound) {
-    due = min(F64(10).pow(-decibels / 20.0), room)
+  claim if request.level is some(level) and alert.track.pieces[piece].sound is some(sound) {
+    due = min(F64(10).pow(-level / 20.0), room)
     (sound.peak * alert.scale - due).abs() <= due / 500.0 + 1e-8
   }
 
-  if request.level is some(decibels) and alert.track.pieces[piece].sound is some(sound) {
-    spec amplitude = F64(10).pow(-decibels / 20.0)
+  if request.level is some(level) and alert.track.pieces[piece].sound is some(sound) {
+    spec amplitude = F64(10).pow(-level / 20.0)
     prove is_cue_for(request.entries[cue], clips, request.level, rate, splicer.cues[cue])
     prove every each_piece in alert.track.pieces {
       if each_piece.sound is some(other) { peaks_at(other.samples, amplitude) }
