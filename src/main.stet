@@ -5,6 +5,7 @@ import io
 import system
 import ./failures { Failure, bad_clip }
 import ./file_mode
+import ./input_file { Input }
 import ./job
 import ./level { Level }
 import ./live_mode
@@ -44,13 +45,9 @@ fn refuse_overwriting(input: Path, output: Path, mention: Mention? = none) fails
   if is_same { fail bad_clip(mention, "--out is one of the inputs") }
 }
 
-fn stat_of(stream: Path) -> io.Stat? fails Failure {
-  io.stat(stream) catch e { fail Failure.bad_input("{e}") }
-}
-
 // Only a regular file can be spoiled. One socket or terminal may be both the input and the output.
 fn stdout_file() -> io.Stat? fails Failure {
-  stat = try stat_of("/dev/stdout")
+  stat = try Input { path: "/dev/stdout" }.stat()
   if stat.kind == :file { stat } else { none }
 }
 
@@ -95,7 +92,7 @@ fn run(options: Options) fails Failure {
       file_mode.run(request, clips, program.path(), output)
     }
     :live => {
-      stdin = stat_of("/dev/stdin")
+      stdin = Input { path: "/dev/stdin" }.stat()
       if stdin is some(input) { job.refuse_as_output(input, stdout, none) }
       if stdin?.kind == :socket {
         with Stdin = WholePackets() { live_mode.run(request, clips) }

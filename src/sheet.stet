@@ -3,30 +3,34 @@
 import cli
 import io
 import system
-import ./capture
-import ./failures { Failure, bad_line, damaged_clip }
+import ./failures { Failure, bad_line }
+import ./input_file { Identity, Input, OpenFile, identity_of }
 import ./job
 import ./request { Clip, Entry, Mention, Part }
 
 const blanks = ascii_set(" \t")
-const tries_to_open = 10
 
 // `names` has each name that a clip goes by.
-pub data Sheet { entries: List<Entry>, clips: List<Clip>, names: List<Name> }
-
-pub data Name { path: Path, mention: Mention? }
+pub data Sheet { entries: List<Entry>, clips: List<Clip>, names: List<Input> }
 
 // The sheet that `--alert` and `--at` stand for.
 pub fn Sheet.of_alert(path: Path, at: Duration, stdout: io.Stat?) -> Sheet fails Failure {
-  name = Name { path, mention: none }
-  Sheet { entries: [Entry.of_alert(at)], clips: [name.read_clip(name.open(stdout))], names: [name] }
+  name = Input { path }
+  Sheet {
+    entries: [Entry.of_alert(at)],
+    clips: [name.read_clip(open(name, stdout))],
+    names: [name],
+  }
 }
 
 // Reads each clip once, however many names it goes by. Neither they nor the sheet may be `stdout`.
 pub fn Sheet.read(path: Path, folder: Str, stdout: io.Stat?) -> Sheet fails Failure {
-  source = Name { path, mention: none }.open(stdout)
-  bytes = source.file.read_all() catch e { fail Failure.bad_input("{e}") }
-  var names = List<Name>(), indexes = Map<Text, Size>()
+  sheet_file = Input { path }
+  bytes = open(sheet_file, stdout).file.read_all() catch io.Error(e) {
+    fail sheet_file.unreadable(e)
+  }
+
+  var names = List<Input>(), indexes = Map<Text, Size>()
 
   // A name needn't be UTF-8, and nor need a comment.
   var entries = parse(system.decode_file_name(bytes), mention => {
@@ -36,7 +40,7 @@ pub fn Sheet.read(path: Path, folder: Str, stdout: io.Stat?) -> Sheet fails Fail
 
     // The engineer writes the sheet, so like `--alert` it may name any file.
     clip_path = system.any_path(if name.starts_with("/") { name } else { "{folder}/{name}" })
-    names.push(Name { path: clip_path, mention })
+    names.push(Input { path: clip_path, mention })
     names.size - 1
   }) catch failure {
     _ = read_clips(names, stdout)  // A bad clip that comes earlier is reported first.
@@ -57,7 +61,7 @@ pub fn Sheet.read(path: Path, folder: Str, stdout: io.Stat?) -> Sheet fails Fail
 // Returns the clips, and the index of each name's. Only an open file is sure to keep its identity,
 // and there may be too many to keep open. So a first look finds the names that seem to be for one
 // file, and each of them is looked at again while that file is open.
-fn read_clips(names: [Name], stdout: io.Stat?) -> (List<Clip>, List<Size>) fails Failure {
+fn read_clips(names: [Input], stdout: io.Stat?) -> (List<Clip>, List<Size>) fails Failure {
   seen = names.map(name => name.identity())
   var alike = Map<Identity?, List<Size>>()
   for index, identity in seen { alike.get_or_insert(identity, []).push(index) }
@@ -65,69 +69,27 @@ fn read_clips(names: [Name], stdout: io.Stat?) -> (List<Clip>, List<Size>) fails
   var clips = List<Clip>(), clip_indexes = List<Size?>.filled(names.size, none)
   for index, name in names {
     if clip_indexes[index] is not none { continue }
+
+    // This is only for the message. If a folder on the way is really a file, a sheet's clip is said
+    // to be missing, where `open` would say that it isn't a folder.
     if seen[index] is none { name.check_exists() }
-    source = name.open(stdout)
+    opened = open(name, stdout)
     clip_indexes[index] = clips.size
     for other in alike.get(seen[index]) else panic("every name is listed") {
-      if clip_indexes[other] is none and names[other].identity() == identity_of(source.stat) {
+      if clip_indexes[other] is none and names[other].identity() == identity_of(opened.stat) {
         clip_indexes[other] = clips.size
       }
     }
 
-    clips.push(name.read_clip(source))
+    clips.push(name.read_clip(opened))
   }
 
   (clips, clip_indexes.map(index => index else panic("every name has been read")))
 }
 
-// A file's device and inode.
-type Identity = (Int, Int)
-
-fn identity_of(stat: io.Stat) -> Identity { (stat.device, stat.inode) }
-
-// Returns none if the file can't be reached. That's reported when it's the name's turn to be read.
-fn Name.identity(self) -> Identity? {
-  identity_of(try (io.stat(@path) catch _ { none }))
+fn open(input: Input, stdout: io.Stat?) -> OpenFile fails Failure {
+  input.open(stat => job.refuse_as_output(stat, stdout, input.mention))
 }
-
-fn Name.check_exists(self) fails Failure {
-  stat = io.stat(@path) catch e { fail @unreadable(e) }
-  if stat is none { fail @unreadable(io.error(@path, :missing)) }
-}
-
-// An open file, and what it was like while its name still led to it.
-data Source { file: io.File, stat: io.Stat }
-
-// If the file is replaced just as it's opened, the new one is opened instead.
-fn Name.open(self, stdout: io.Stat?) -> Source fails Failure {
-  for _ in 0..tries_to_open {
-    file = io.open(@path) catch e { fail @unreadable(e) }
-    stat = file.stat() catch e { fail @unreadable(e) }
-    job.refuse_as_output(stat, stdout, @mention)
-    if stat.kind != :file or @identity() == identity_of(stat) { return Source { file, stat } }
-  }
-
-  fail @unreadable(io.error(@path, :changed))
-}
-
-// A file that's rewritten once it's open is refused, since its names may have left it by then.
-fn Name.read_clip(self, source: Source) -> Clip fails Failure {
-  Source { file, stat } = source
-  clip = {
-    bytes = file.read_all()
-    if stat.kind == :file and file.stat() != stat { fail file.error(:changed) }
-    Clip.parse(bytes)
-  } catch e {
-    fail match e {
-      io.Error(error) => @unreadable(error)
-      capture.Damaged(damage) => damaged_clip(@mention, damage)
-    }
-  }
-
-  Clip { ..clip, mention: @mention }
-}
-
-fn Name.unreadable(self, error: io.Error) -> Failure { bad_line(@mention?.line, "{error}") }
 
 // `find_clip` gives the index that stands for a clip's name.
 fn parse(text: Str, find_clip: fn(Mention) -> Size fails Failure) -> List<Entry> fails Failure {
