@@ -5,7 +5,11 @@ import ./messages { about, about_clip }
 import ./request { Mention }
 
 // Each one holds the message for the user.
-pub type Failure = does_not_fit(Text) | bad_input(Text) | output_is_input(Text) | write_failed(Text)
+pub type Failure =
+  | does_not_fit(Text)
+  | bad_input(Text)
+  | output_is_input(Text?)  // It has none if the message would spoil that input too.
+  | write_failed(Text)
 
 pub fn bad_line(line: Size?, message: Str) -> Failure { :bad_input(about(line, message)) }
 

@@ -1,6 +1,5 @@
 // Turns what the engineer asked for into samples.
 
-import io
 import ./capture { Rate }
 import ./envelope { Ramp }
 import ./fade
@@ -8,18 +7,11 @@ import ./failures { Failure, bad_clip, bad_line }
 import ./level { Level, bring_to }
 import ./messages { about_clip, time_name }
 import ./mixing { Alert }
-import ./request { Clip, Entry, Mention, Part, Request }
+import ./request { Clip, Entry, Part, Request }
 import ./run_spec { is_alert_from, is_cue_for, is_set_up }
 import ./splicer { Cue, Splicer }
 import ./times { is_rounded, to_samples }
 import ./track { Piece, Sound, TooLong, Track }
-
-// `stdout` is none unless the output goes there, and it's a regular file.
-pub fn refuse_as_output(input: io.Stat, stdout: io.Stat?, mention: Mention?) fails Failure {
-  if stdout is some(output) and output.is_same_file(input) {
-    fail :output_is_input(about_clip(mention, "the output is one of the inputs"))
-  }
-}
 
 // Each command chooses when to say the warnings.
 pub data Prepared { splicer: Splicer, clip_warnings: List<Text> }

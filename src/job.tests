@@ -1,6 +1,7 @@
 import ./helpers { clip_of, samples_of, splice_block, written_out }
 import ./model
 import ./outcome { check_fit, turned_down_warning }
+import ./request { Mention }
 
 const usual = Request { entries: [Entry.of_alert(1ms)], depth: 20.0, ramp: 2ms }
 

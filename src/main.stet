@@ -3,14 +3,14 @@
 import cli
 import io
 import system
-import ./failures { Failure, bad_clip }
+import ./failures { Failure }
 import ./file_mode
 import ./input_file { Input }
-import ./job
 import ./level { Level }
 import ./live_mode
+import ./overwriting { StdoutGuard }
 import ./packets { WholePackets }
-import ./request { Mention, Request }
+import ./request { Request }
 import ./sheet { Sheet }
 
 // Ducks a program at a zero crossing, mixes in an alert, and brings the program back up.
@@ -40,17 +40,6 @@ Options is cli.Cli {
 
 Saving is cli.Cli { out as "-o --out" }
 
-fn refuse_overwriting(input: Path, output: Path, mention: Mention? = none) fails Failure {
-  is_same = io.is_same_file(input, output) catch e { fail Failure.bad_input("{e}") }
-  if is_same { fail bad_clip(mention, "--out is one of the inputs") }
-}
-
-// Only a regular file can be spoiled. One socket or terminal may be both the input and the output.
-fn stdout_file() -> io.Stat? fails Failure {
-  stat = try Input { path: "/dev/stdout" }.stat()
-  if stat.kind == :file { stat } else { none }
-}
-
 // A repeat of these would drop an alert. std/cli can only refuse a repeat of every option, and of
 // the others the last one counts. It has already refused any value that looks like an option.
 fn refuse_repeats() fails Failure {
@@ -63,37 +52,35 @@ fn refuse_repeats() fails Failure {
   }
 }
 
-fn read_cues(options: Options, stdout: io.Stat?) -> Sheet fails Failure {
+fn read_cues(options: Options, guard: StdoutGuard) -> Sheet fails Failure {
   if options.cues is some(cues) {
     if options.alert is not none or options.at is not none {
       fail bad_usage("--cues can't be used with --alert or --at")
     }
 
-    return Sheet.read(cues.path(), cues.setting().parent_folder(), stdout)
+    return Sheet.read(cues.path(), cues.setting().parent_folder(), guard)
   }
 
   alert = options.alert else fail bad_usage("--alert is needed")
-  Sheet.of_alert(alert.path(), options.at else fail bad_usage("--at is needed"), stdout)
+  Sheet.of_alert(alert.path(), options.at else fail bad_usage("--at is needed"), guard)
 }
 
 fn bad_usage(message: Str) -> Failure { :bad_input("{message} (see --help)") }
 
 fn run(options: Options) fails Failure {
   refuse_repeats()
-  stdout = if options.command is :live { stdout_file() } else { none }
-  Sheet { entries, clips, names } = read_cues(options, stdout)
+  guard = if options.command is :live { StdoutGuard.on() } else { StdoutGuard.off() }
+  Sheet { entries, clips, inputs } = read_cues(options, guard)
   request = Request { entries, depth: options.depth, ramp: options.ramp, level: options.level }
   match options.command {
     :file(program, saving) => {
-      output = saving.out.path()
-      refuse_overwriting(program.path(), output)
-      if options.cues is some(cues) { refuse_overwriting(cues.path(), output) }
-      for name in names { refuse_overwriting(name.path, output, name.mention) }
-      file_mode.run(request, clips, program.path(), output)
+      out = saving.out.path()
+      overwriting.check_out(out, [Input { path: program.path() }] + inputs)
+      file_mode.run(request, clips, program.path(), out)
     }
     :live => {
       stdin = Input { path: "/dev/stdin" }.stat()
-      if stdin is some(input) { job.refuse_as_output(input, stdout, none) }
+      if stdin is some(stat) { guard.check(stat) }
       if stdin?.kind == :socket {
         with Stdin = WholePackets() { live_mode.run(request, clips) }
       } else {
@@ -112,12 +99,8 @@ fn main() -> u8 {
   run(options) catch failure {
     return match failure {
       :does_not_fit(message) => report(1, message)
-      :bad_input(message) => report(2, message)
-      :output_is_input(message) => {
-        // After `2>&1`, the message itself would spoil that input.
-        is_merged = io.is_same_file("/dev/stdout", "/dev/stderr") catch _ { false }
-        if is_merged { 2 } else { report(2, message) }
-      }
+      :bad_input(message) | :output_is_input(some(message)) => report(2, message)
+      :output_is_input(none) => 2
       :write_failed(message) => report(3, message)
     }
   }

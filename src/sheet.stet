@@ -5,28 +5,28 @@ import io
 import system
 import ./failures { Failure, bad_line }
 import ./input_file { Identity, Input, OpenFile, identity_of }
-import ./job
+import ./overwriting { StdoutGuard }
 import ./request { Clip, Entry, Mention, Part }
 
 const blanks = ascii_set(" \t")
 
-// `names` has each name that a clip goes by.
-pub data Sheet { entries: List<Entry>, clips: List<Clip>, names: List<Input> }
+// `inputs` has the sheet, if there is one, and then each name that a clip goes by.
+pub data Sheet { entries: List<Entry>, clips: List<Clip>, inputs: List<Input> }
 
 // The sheet that `--alert` and `--at` stand for.
-pub fn Sheet.of_alert(path: Path, at: Duration, stdout: io.Stat?) -> Sheet fails Failure {
+pub fn Sheet.of_alert(path: Path, at: Duration, guard: StdoutGuard) -> Sheet fails Failure {
   name = Input { path }
   Sheet {
     entries: [Entry.of_alert(at)],
-    clips: [name.read_clip(open(name, stdout))],
-    names: [name],
+    clips: [name.read_clip(open(name, guard))],
+    inputs: [name],
   }
 }
 
-// Reads each clip once, however many names it goes by. Neither they nor the sheet may be `stdout`.
-pub fn Sheet.read(path: Path, folder: Str, stdout: io.Stat?) -> Sheet fails Failure {
+// Reads each clip once, however many names it goes by.
+pub fn Sheet.read(path: Path, folder: Str, guard: StdoutGuard) -> Sheet fails Failure {
   sheet_file = Input { path }
-  bytes = open(sheet_file, stdout).file.read_all() catch io.Error(e) {
+  bytes = open(sheet_file, guard).file.read_all() catch io.Error(e) {
     fail sheet_file.unreadable(e)
   }
 
@@ -43,25 +43,25 @@ pub fn Sheet.read(path: Path, folder: Str, stdout: io.Stat?) -> Sheet fails Fail
     names.push(Input { path: clip_path, mention })
     names.size - 1
   }) catch failure {
-    _ = read_clips(names, stdout)  // A bad clip that comes earlier is reported first.
+    _ = read_clips(names, guard)  // A bad clip that comes earlier is reported first.
     fail failure
   }
 
   // So far, a part has the index of its clip's name.
-  (clips, clip_indexes) = read_clips(names, stdout)
+  (clips, clip_indexes) = read_clips(names, guard)
   for edit entry in entries {
     for edit part in entry.parts {
       if part is :clip(index) { part = :clip(clip_indexes[index]) }
     }
   }
 
-  Sheet { entries, clips, names }
+  Sheet { entries, clips, inputs: [sheet_file] + names }
 }
 
 // Returns the clips, and the index of each name's. Only an open file is sure to keep its identity,
 // and there may be too many to keep open. So a first look finds the names that seem to be for one
 // file, and each of them is looked at again while that file is open.
-fn read_clips(names: [Input], stdout: io.Stat?) -> (List<Clip>, List<Size>) fails Failure {
+fn read_clips(names: [Input], guard: StdoutGuard) -> (List<Clip>, List<Size>) fails Failure {
   seen = names.map(name => name.identity())
   var alike = Map<Identity?, List<Size>>()
   for index, identity in seen { alike.get_or_insert(identity, []).push(index) }
@@ -73,7 +73,7 @@ fn read_clips(names: [Input], stdout: io.Stat?) -> (List<Clip>, List<Size>) fail
     // This is only for the message. If a folder on the way is really a file, a sheet's clip is said
     // to be missing, where `open` would say that it isn't a folder.
     if seen[index] is none { name.check_exists() }
-    opened = open(name, stdout)
+    opened = open(name, guard)
     clip_indexes[index] = clips.size
     for other in alike.get(seen[index]) else panic("every name is listed") {
       if clip_indexes[other] is none and names[other].identity() == identity_of(opened.stat) {
@@ -87,8 +87,8 @@ fn read_clips(names: [Input], stdout: io.Stat?) -> (List<Clip>, List<Size>) fail
   (clips, clip_indexes.map(index => index else panic("every name has been read")))
 }
 
-fn open(input: Input, stdout: io.Stat?) -> OpenFile fails Failure {
-  input.open(stat => job.refuse_as_output(stat, stdout, input.mention))
+fn open(input: Input, guard: StdoutGuard) -> OpenFile fails Failure {
+  input.open(stat => guard.check(stat, input.mention))
 }
 
 // `find_clip` gives the index that stands for a clip's name.

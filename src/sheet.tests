@@ -71,7 +71,7 @@ test "names start from the sheet's folder, and two names for a file are one clip
   io.save("day/a", capture_of(samples_of([0.5])))
   io.save("a", capture_of(samples_of([0.25])))
   io.save("day/cues", concat(["\u{feff}# caf", [u8(0xe9)], "\n0s a ./a\n1s ../a ../day/a a"]))
-  sheet = Sheet.read("day/cues", "day", stdout: none)
+  sheet = Sheet.read("day/cues", "day", StdoutGuard.off())
   expect sheet.entries == [
     Entry { line: 2, at: 0s, parts: [:clip(0), :clip(0)] },
     Entry { line: 3, at: 1s, parts: [:clip(1), :clip(0), :clip(0)] },
