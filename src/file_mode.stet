@@ -6,7 +6,7 @@ import ./capture { Header, Rate, header_size, sample_size, samples_of_capture }
 import ./crossing { is_crossing, is_nearest, silence }
 import ./delays { Watch }
 import ./failures { Failure, damaged_program }
-import ./job
+import ./setup
 import ./messages { about, say, time_name }
 import ./outcome
 import ./request { Clip, Request }
@@ -55,7 +55,7 @@ pub fn run(request: Request, take clips: List<Clip>, input: Path, output: Path) 
   }
 
   program = Program.open(input)
-  prepared = job.prepare(request, clips, program.rate)
+  prepared = setup.prepare(request, clips, program.rate)
   var splicer = take prepared.splicer
   aim = program.aim(splicer)
 

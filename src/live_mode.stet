@@ -9,7 +9,7 @@ import ./crossing { silence }
 import ./delays { Watch }
 import ./failures { Failure, damaged_program }
 import ./filter { Filter, has_starts, max_block }
-import ./job { Prepared }
+import ./setup { Prepared }
 import ./messages { say }
 import ./outcome
 import ./request { Clip, Request }
@@ -53,7 +53,7 @@ pub fn run(request: Request, take clips: List<Clip>) fails Failure {
   var input = io.stdin()
   fill(edit input, header_size)
   header = Header.parse(input.buffered()) catch damage { fail damaged_program(damage) }
-  Prepared { splicer, clip_warnings } = job.prepare(request, clips, header.rate)
+  Prepared { splicer, clip_warnings } = setup.prepare(request, clips, header.rate)
   for warning in clip_warnings { say(warning) }
   for cue in splicer.cues { say(outcome.turned_down_warning(cue)) }
   var mixer = Mixer(Filter(splicer, header.rate))

@@ -1,5 +1,5 @@
 import ./helpers { clip_of, samples_of, splice_block }
-import ./job { prepare }
+import ./setup { prepare }
 import ./request { Entry, Request }
 
 const usual = Request { entries: [Entry.of_alert(1ms)], depth: 20.0, ramp: 2ms }

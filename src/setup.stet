@@ -1,4 +1,4 @@
-// Turns what the engineer asked for into samples.
+// Turns a request and its clips into a splicer that's ready for the program's first sample.
 
 import ./capture { Rate }
 import ./envelope { Ramp }
