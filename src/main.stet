@@ -8,10 +8,10 @@ import ./file_mode
 import ./input_file { Input }
 import ./level { Level }
 import ./live_mode
+import ./loader { Loaded, Loader }
 import ./overwriting { StdoutGuard }
 import ./packets { WholePackets }
 import ./request { Request }
-import ./sheet { Sheet }
 
 // Ducks a program at a zero crossing, mixes in an alert, and brings the program back up.
 data Options {
@@ -52,17 +52,17 @@ fn refuse_repeats() fails Failure {
   }
 }
 
-fn read_cues(options: Options, guard: StdoutGuard) -> Sheet fails Failure {
+fn load(options: Options, loader: Loader) -> Loaded fails Failure {
   if options.cues is some(cues) {
     if options.alert is not none or options.at is not none {
       fail bad_usage("--cues can't be used with --alert or --at")
     }
 
-    return Sheet.read(cues.path(), cues.setting().parent_folder(), guard)
+    return loader.load_sheet(cues.path(), cues.setting().parent_folder())
   }
 
   alert = options.alert else fail bad_usage("--alert is needed")
-  Sheet.of_alert(alert.path(), options.at else fail bad_usage("--at is needed"), guard)
+  loader.load_alert(alert.path(), options.at else fail bad_usage("--at is needed"))
 }
 
 fn bad_usage(message: Str) -> Failure { :bad_input("{message} (see --help)") }
@@ -70,7 +70,7 @@ fn bad_usage(message: Str) -> Failure { :bad_input("{message} (see --help)") }
 fn run(options: Options) fails Failure {
   refuse_repeats()
   guard = if options.command is :live { StdoutGuard.on() } else { StdoutGuard.off() }
-  Sheet { entries, clips, inputs } = read_cues(options, guard)
+  Loaded { entries, clips, inputs } = load(options, Loader { guard })
   request = Request { entries, depth: options.depth, ramp: options.ramp, level: options.level }
   match options.command {
     :file(program, saving) => {

@@ -1,10 +1,10 @@
-import system { FakeDisk }
-import ./helpers { capture_of, samples_of }
-
-with Fs, Disk, FileInfo, FileControl = FakeDisk.new()
-
 // A clip's index is the size of its name.
-fn entries_in(text: Str) -> List<Entry> { parse(text, mention => mention.name.size) }
+fn entries_in(text: Str) -> List<Entry> {
+  var names = Names()
+  lines = parse(text, edit names)
+  clip_indexes = names.mentions.map(mention => Size(mention.name.size))
+  lines.map(line => line.to_entry(clip_indexes))
+}
 
 test "a line is a time, and then clips and pauses" {
   ending = each("\n", "\r\n")
@@ -66,18 +66,8 @@ test "a sheet needs a cue" {
   expect entries_in(each("", "\n", "# 1s a\r\n")) fails :bad_input("the sheet has no cues")
 }
 
-test "names start from the sheet's folder, and two names for a file are one clip" {
-  io.make_folders("day")
-  io.save("day/a", capture_of(samples_of([0.5])))
-  io.save("a", capture_of(samples_of([0.25])))
-  io.save("day/cues", concat(["\u{feff}# caf", [u8(0xe9)], "\n0s a ./a\n1s ../a ../day/a a"]))
-  sheet = Sheet.read("day/cues", "day", StdoutGuard.off())
-  expect sheet.entries == [
-    Entry { line: 2, at: 0s, parts: [:clip(0), :clip(0)] },
-    Entry { line: 3, at: 1s, parts: [:clip(1), :clip(0), :clip(0)] },
-  ]
-  expect sheet.clips == [
-    Clip { rate: 1000, samples: samples_of([0.5]), mention: Mention { line: 2, name: "a" } },
-    Clip { rate: 1000, samples: samples_of([0.25]), mention: Mention { line: 3, name: "../a" } },
-  ]
+test "each name is listed once, with its first line, as far as any fault" {
+  var names = Names()
+  expect parse("0s b a b\n1s a c + d", edit names) fails :bad_input(_)
+  expect names.mentions.map(mention => "{mention.line} {mention.name}") == ["1 b", "1 a", "2 c"]
 }
