@@ -237,6 +237,27 @@ fn run_live(arguments: Str, input: [u8]) -> (Int?, List<u8>, Text) {
   (exit_code, process.stdout_bytes(), process.stderr())
 }
 
+fn write_capture(path: Str, samples: [F32], rate: u32 = 1000) {
+  write_file(path, capture_of(samples_of(samples), rate))
+}
+
+// A blip is a clip of this one sample between two zeros, so it isn't faded. It has 800 samples a
+// second.
+fn write_blip(path: Str, peak: F32) { write_capture(path, [0.0, peak, 0.0], 800) }
+
+// Splices this input by both commands, which have to give just this output and these messages. The
+// messages are in the order that `file` gives them. `live` begins with those about loudness.
+fn expect_splice(arguments: Str, rate: u32, input: [F32], output: [F32], messages: [Str]) {
+  (original, expected) = (capture_of(samples_of(input), rate), capture_of(samples_of(output), rate))
+  lines = messages.map(message => "splice: {message}\n")
+  early = lines.filter(line => line.contains(too_quiet) or line.contains("turned down"))
+  write_file("in", original)
+  expect run_command("file in -o out {arguments}") == CommandResult { stderr: lines.join("") }
+  expect read_file_bytes("out") == expected
+  expect run_live(arguments, original)
+    == (0, expected, (early + lines.filter(line => not early.has(line))).join(""))
+}
+
 test "a stream is spliced as a file is" with scenarios {
   is_open_ended = each(false, true)
   with_tool(() => {
@@ -360,49 +381,45 @@ test "a clip that's cut at its crests doesn't click" with scenarios {
   })
 }
 
-// Splices the alert by both commands, which have to give just this output.
-fn expect_splice(arguments: Str, rate: u32, alert: [F32], input: [F32], output: [F32]) {
-  (original, expected) = (capture_of(samples_of(input), rate), capture_of(samples_of(output), rate))
+// At 1,600 samples a second, a fade has 3 samples.
+test "both ends of a clip are faded" with scenarios {
   with_tool(() => {
-    write_file("in", original)
-    write_file("alert", capture_of(samples_of(alert), rate))
-    expect run_live("--alert alert {arguments}", original) is (0, streamed, _)
-      and streamed == expected
-    expect run_command("file in -o out --alert alert {arguments}").exit_code == 0
-    expect read_file_bytes("out") == expected
+    write_capture("alert", [0.5; 8], 1600)
+    expect_splice(
+      "--alert alert --at 0ms --depth 20 --ramp 1.25ms",
+      rate: 1600,
+      input: [0.0; 14],
+      output: [0.0, 0.0, 0.125, 0.25, 0.375, 0.5, 0.5, 0.375, 0.25, 0.125, 0.0, 0.0, 0.0, 0.0],
+      messages: ["ducked at 0.0000s (sample 0), released at 0.0063s (sample 10)"],
+    )
   })
 }
 
-// At 1,600 samples a second, a fade has 3 samples.
-test "both ends of a clip are faded" with scenarios {
-  expect_splice(
-    "--at 0ms --depth 20 --ramp 1.25ms",
-    rate: 1600,
-    alert: [0.5; 8],
-    input: [0.0; 14],
-    output: [0.0, 0.0, 0.125, 0.25, 0.375, 0.5, 0.5, 0.375, 0.25, 0.125, 0.0, 0.0, 0.0, 0.0],
-  )
-}
-
 test "an end that's on zero isn't faded" with scenarios {
-  expect_splice(
-    "--at 0.625ms --depth 400 --ramp 1.25ms",
-    rate: 1600,
-    alert: [each(0.0, -0.0), 0.5, 0.5, 0.5, 0.5, 0.5, 0.5],
-    input: [0.5, 0.0, 0.5, 0.5, 0.5, 0.5, 0.5, 0.5, 0.5, 0.5, 0.0, 0.5, 0.5],
-    output: [0.5, 0.0, 0.0, 0.0, 0.5, 0.5, 0.5, 0.375, 0.25, 0.125, 0.0, 0.5, 0.5],
-  )
+  with_tool(() => {
+    write_capture("alert", [each(0.0, -0.0), 0.5, 0.5, 0.5, 0.5, 0.5, 0.5], 1600)
+    expect_splice(
+      "--alert alert --at 0.625ms --depth 400 --ramp 1.25ms",
+      rate: 1600,
+      input: [0.5, 0.0, 0.5, 0.5, 0.5, 0.5, 0.5, 0.5, 0.5, 0.5, 0.0, 0.5, 0.5],
+      output: [0.5, 0.0, 0.0, 0.0, 0.5, 0.5, 0.5, 0.375, 0.25, 0.125, 0.0, 0.5, 0.5],
+      messages: ["ducked at 0.0006s (sample 1), released at 0.0063s (sample 10)"],
+    )
+  })
 }
 
 test "overlapping fades use the smaller factor, and the faded peak is what has to fit"
     with scenarios {
-  expect_splice(
-    "--at 0ms --depth 400 --ramp 1.25ms",
-    rate: 1600,
-    alert: [2.0; 3],
-    input: [0.0; 8],
-    output: [0.0, 0.0, 0.5, 1.0, 0.5, 0.0, 0.0, 0.0],
-  )
+  with_tool(() => {
+    write_capture("alert", [2.0; 3], 1600)
+    expect_splice(
+      "--alert alert --at 0ms --depth 400 --ramp 1.25ms",
+      rate: 1600,
+      input: [0.0; 8],
+      output: [0.0, 0.0, 0.5, 1.0, 0.5, 0.0, 0.0, 0.0],
+      messages: ["ducked at 0.0000s (sample 0), released at 0.0031s (sample 5)"],
+    )
+  })
 }
 
 // The smallest 16-bit float is 6e-8, and a fade rounds that to zero.
@@ -419,53 +436,49 @@ test "a clip that's silent once it's faded is refused, and nothing is written" w
   })
 }
 
-const off_time = "splice: the duck is more than 100 ms off time, for want of a zero crossing\n"
-const overdue = "splice: the release is more than 100 ms overdue, for want of a zero crossing\n"
+const off_time = "the duck is more than 100 ms off time, for want of a zero crossing"
+const overdue = "the release is more than 100 ms overdue, for want of a zero crossing"
 
 // Joins runs of samples, each given as a level and a size.
-fn runs_of(runs: [(F32, Int)]) -> List<F16> {
-  runs.flat_map(((level, size)) => List.filled(size, F16.from_f32(level)))
+fn runs_of(runs: [(F32, Int)]) -> List<F32> {
+  runs.flat_map(((level, size)) => List.filled(size, level))
 }
 
 // At 800 samples a second, the ramp has 2 samples, and 100 ms has 80.
-const blip = "--alert alert --at 0ms --depth 400 --ramp 2.5ms"
-
-fn with_blip(scene: fn()) {
-  with_tool(() => {
-    write_file("alert", capture_of(samples_of([0.0, 0.5, 0.0]), 800))
-    scene()
-  })
-}
-
-// Splices the blip by both commands, which have to give just this output and these messages.
-fn expect_blip(input: [(F32, Int)], output: [(F32, Int)], stderr: Str) {
-  (original, expected) = (capture_of(runs_of(input), 800), capture_of(runs_of(output), 800))
-  with_blip(() => {
-    write_file("in", original)
-    expect run_live(blip, original) == (0, expected, copy stderr)
-    expect run_command("file in -o out {blip}") == CommandResult { stderr }
-    expect read_file_bytes("out") == expected
-  })
-}
+const at_once = "--alert alert --at 0ms --depth 400 --ramp 2.5ms"
 
 test "a duck that's more than 100 ms late is warned of" with scenarios {
-  (late, stderr) = each(
-    (80, "splice: ducked at 0.1000s (sample 80), released at 0.1062s (sample 85)\n"),
-    (81, "{off_time}splice: ducked at 0.1013s (sample 81), released at 0.1075s (sample 86)\n"),
+  (late, messages): (Int, List<Str>) = each(
+    (80, ["ducked at 0.1000s (sample 80), released at 0.1062s (sample 85)"]),
+    (81, [off_time, "ducked at 0.1013s (sample 81), released at 0.1075s (sample 86)"]),
   )
-  expect_blip([(0.5, late), (0.0, 9)], [(0.5, late), (0.0, 3), (0.5, 1), (0.0, 5)], stderr)
+  with_tool(() => {
+    write_blip("alert", 0.5)
+    expect_splice(
+      at_once,
+      rate: 800,
+      input: runs_of([(0.5, late), (0.0, 9)]),
+      output: runs_of([(0.5, late), (0.0, 3), (0.5, 1), (0.0, 5)]),
+      messages,
+    )
+  })
 }
 
 test "a release that's more than 100 ms late is warned of" with scenarios {
-  (late, stderr) = each(
-    (80, "splice: ducked at 0.0000s (sample 0), released at 0.1062s (sample 85)\n"),
-    (81, "{overdue}splice: ducked at 0.0000s (sample 0), released at 0.1075s (sample 86)\n"),
+  (late, messages): (Int, List<Str>) = each(
+    (80, ["ducked at 0.0000s (sample 0), released at 0.1062s (sample 85)"]),
+    (81, [overdue, "ducked at 0.0000s (sample 0), released at 0.1075s (sample 86)"]),
   )
-  expect_blip(
-    [(0.0, 1), (0.5, 4 + late), (0.0, 1), (0.5, 2)],
-    [(0.0, 3), (0.5, 1), (0.0, 2 + late), (0.5, 2)],
-    stderr,
-  )
+  with_tool(() => {
+    write_blip("alert", 0.5)
+    expect_splice(
+      at_once,
+      rate: 800,
+      input: runs_of([(0.0, 1), (0.5, 4 + late), (0.0, 1), (0.5, 2)]),
+      output: runs_of([(0.0, 3), (0.5, 1), (0.0, 2 + late), (0.5, 2)]),
+      messages,
+    )
+  })
 }
 
 test "if the crossing never comes, a stream is warned while it's open, but a file isn't"
@@ -479,25 +492,27 @@ test "if the crossing never comes, a stream is warned while it's open, but a fil
       "ends with no zero crossing after the alert",
     ),
   )
-  input = capture_of(runs_of([(first, 1), (0.5, 199)]), 800)
-  with_blip(() => {
-    process = start_command("live {blip}")
+  input = capture_of(samples_of(runs_of([(first, 1), (0.5, 199)])), 800)
+  with_tool(() => {
+    write_blip("alert", 0.5)
+    process = start_command("live {at_once}")
     process.type_bytes(input)
-    expect becomes_true(1s, () => process.stderr() == warning)
+    expect becomes_true(1s, () => process.stderr() == "splice: {warning}\n")
     process.close_input()
     expect process.wait_for_exit(1s) == 1
-    expect process.stderr() == "{warning}splice: the program {in_stream}\n"
+    expect process.stderr() == "splice: {warning}\nsplice: the program {in_stream}\n"
 
     write_file("in", input)
-    expect run_command("file in -o out {blip}") == refusal(1, "the program {in_file}")
+    expect run_command("file in -o out {at_once}") == refusal(1, "the program {in_file}")
   })
 }
 
 test "a delay that only the samples held back show is warned of when they go out" with scenarios {
-  input = capture_of(runs_of([(0.5, 100)]), 800)
-  with_blip(() => {
-    expect run_live("{blip} --depth 12", input)
-      == (1, input, "{off_time}splice: the program ends before ducking can start\n")
+  input = capture_of(samples_of([0.5; 100]), 800)
+  with_tool(() => {
+    write_blip("alert", 0.5)
+    expect run_live("{at_once} --depth 12", input)
+      == (1, input, "splice: {off_time}\nsplice: the program ends before ducking can start\n")
   })
 }
 
@@ -516,8 +531,8 @@ fn Case.timing(self, rate: Int, start: Int?) -> model.Timing {
 fn expect_delays(stderr: Str, timing: model.Timing, sent: [F16]) {
   (earlier, _) = stderr.cut_text("splice: ducked at")
   expect stderr.count("for want of") == earlier.count("for want of")
-  expect earlier.count(off_time) == if timing.shows_off_time(sent) { 1 } else { 0 }
-  expect earlier.count(overdue) == if timing.shows_overdue(sent) { 1 } else { 0 }
+  expect earlier.count("splice: {off_time}\n") == if timing.shows_off_time(sent) { 1 } else { 0 }
+  expect earlier.count("splice: {overdue}\n") == if timing.shows_overdue(sent) { 1 } else { 0 }
 }
 
 test "a file's delays are warned of as the model says" (case: Case, zeros: u8) with scenarios {
@@ -636,75 +651,47 @@ test "the output can't be the sheet or one of its clips" with scenarios {
   })
 }
 
-fn write_clips(rate: u32) {
-  write_file("day/a", capture_of(samples_of([0.0, 1.0, 0.0]), rate))
-  write_file("day/b", capture_of(samples_of([0.0, 0.25, 0.0]), rate))
-  write_file("day/soft", capture_of(samples_of([0.0, 0.5, 0.0]), rate))
-  write_file("day/loud", capture_of(samples_of([0.0, 2.0, 0.0]), rate))
-  write_file("day/hot", capture_of(samples_of([0.0, 1.001, 0.0]), rate))
-  write_file("day/edge", capture_of(samples_of([1.5, 0.0, 0.0]), rate))
-  write_file("day/tone", capture_of(samples_of([0.0, 0.75, 0.0]), rate))
-  write_file("day/voice", capture_of(samples_of([0.0, 0.0625, 0.0]), rate))
-  write_file("day/long", capture_of(samples_of([0.5; 5]), rate))
-  write_file("day/short", capture_of(samples_of([0.5; 3]), rate))
-}
-
 // The program is silenced by a ramp of 2 samples.
 fn silencing(rate: u32) -> Text { "--cues day/cues --depth 400 --ramp {2_000_000 / rate}us" }
 
-// Plays the sheet by both commands, which have to give just this output and these messages. The
-// messages are in the order that `file` gives them.
-fn expect_sheet(
-  sheet: Str,
-  rate: u32,
-  input: [F32],
-  output: [F32],
-  messages: [Str],
-  options: Str = "",
-) {
-  (original, expected) = (capture_of(samples_of(input), rate), capture_of(samples_of(output), rate))
-  lines = messages.map(message => "splice: {message}\n")
-  early = lines.filter(line => line.contains(too_quiet) or line.contains("turned down"))
+test "each cue of a sheet has its own duck" with scenarios {
   with_tool(() => {
-    write_clips(rate)
-    write_file("day/cues", sheet)
-    write_file("in", original)
-    expect run_command("file in -o out {silencing(rate)} {options}")
-      == CommandResult { stderr: lines.join("") }
-    expect read_file_bytes("out") == expected
-    expect run_live("{silencing(rate)} {options}", original)
-      == (0, expected, (early + lines.filter(line => not early.has(line))).join(""))
+    write_blip("day/a", 1.0)
+    write_blip("day/b", 0.25)
+    write_file("day/cues", "# today\r\n1.25ms a\r\n\r\n12.5ms\tb\r\n")
+    expect_splice(
+      silencing(800),
+      rate: 800,
+      input: [
+        0.5, 0.0, 0.5, 0.5, 0.5, 0.5, 0.0, 0.5, 0.5, 0.5, 0.0, 0.5, 0.5, 0.5, 0.5, 0.0, 0.5, 0.5,
+      ],
+      output: [
+        0.5, 0.0, 0.0, 0.0, 1.0, 0.0, 0.0, 0.5, 0.5, 0.5, 0.0, 0.0, 0.0, 0.25, 0.0, 0.0, 0.5, 0.5,
+      ],
+      messages: [
+        "line 2: ducked at 0.0013s (sample 1), released at 0.0075s (sample 6)",
+        "line 4: ducked at 0.0125s (sample 10), released at 0.0187s (sample 15)",
+      ],
+    )
   })
 }
 
-test "each cue of a sheet has its own duck" with scenarios {
-  expect_sheet(
-    "# today\r\n1.25ms a\r\n\r\n12.5ms\tb\r\n",
-    rate: 800,
-    input: [
-      0.5, 0.0, 0.5, 0.5, 0.5, 0.5, 0.0, 0.5, 0.5, 0.5, 0.0, 0.5, 0.5, 0.5, 0.5, 0.0, 0.5, 0.5,
-    ],
-    output: [
-      0.5, 0.0, 0.0, 0.0, 1.0, 0.0, 0.0, 0.5, 0.5, 0.5, 0.0, 0.0, 0.0, 0.25, 0.0, 0.0, 0.5, 0.5,
-    ],
-    messages: [
-      "line 2: ducked at 0.0013s (sample 1), released at 0.0075s (sample 6)",
-      "line 4: ducked at 0.0125s (sample 10), released at 0.0187s (sample 15)",
-    ],
-  )
-}
-
 test "a cue's clips are each faded, and play with its pauses under one duck" with scenarios {
-  expect_sheet(
-    "0ms long +1.25ms short short\n",
-    rate: 1600,
-    input: List.filled_by(19, at => F32(if at == 0 or at == 16 { 0.0 } else { 0.5 })),
-    output: [
-      0.0, 0.0, 0.125, 0.25, 0.375, 0.25, 0.125, 0.0, 0.0, 0.125, 0.25, 0.125, 0.125, 0.25, 0.125,
-      0.0, 0.0, 0.5, 0.5,
-    ],
-    messages: ["line 1: ducked at 0.0000s (sample 0), released at 0.0100s (sample 16)"],
-  )
+  with_tool(() => {
+    write_capture("day/long", [0.5; 5], 1600)
+    write_capture("day/short", [0.5; 3], 1600)
+    write_file("day/cues", "0ms long +1.25ms short short\n")
+    expect_splice(
+      silencing(1600),
+      rate: 1600,
+      input: List.filled_by(19, at => F32(if at == 0 or at == 16 { 0.0 } else { 0.5 })),
+      output: [
+        0.0, 0.0, 0.125, 0.25, 0.375, 0.25, 0.125, 0.0, 0.0, 0.125, 0.25, 0.125, 0.125, 0.25, 0.125,
+        0.0, 0.0, 0.5, 0.5,
+      ],
+      messages: ["line 1: ducked at 0.0000s (sample 0), released at 0.0100s (sample 16)"],
+    )
+  })
 }
 
 // Silence, apart from these samples.
@@ -715,45 +702,60 @@ fn spikes(size: Size, levels: [(Int, F32)]) -> List<F32> {
 }
 
 test "a loud clip turns its whole cue down, and no other" with scenarios {
-  expect_sheet(
-    "0ms loud soft\n15ms soft\n",
-    rate: 800,
-    input: [0.0; 20],
-    output: spikes(20, [(3, 1.0), (6, 0.25), (15, 0.5)]),
-    messages: [
-      "line 1: ducked at 0.0000s (sample 0), released at 0.0100s (sample 8)",
-      "line 1: the alert was turned down by 6.02 dB, so that it can't clip",
-      "line 2: ducked at 0.0150s (sample 12), released at 0.0213s (sample 17)",
-    ],
-  )
+  with_tool(() => {
+    write_blip("day/loud", 2.0)
+    write_blip("day/soft", 0.5)
+    write_file("day/cues", "0ms loud soft\n15ms soft\n")
+    expect_splice(
+      silencing(800),
+      rate: 800,
+      input: [0.0; 20],
+      output: spikes(20, [(3, 1.0), (6, 0.25), (15, 0.5)]),
+      messages: [
+        "line 1: ducked at 0.0000s (sample 0), released at 0.0100s (sample 8)",
+        "line 1: the alert was turned down by 6.02 dB, so that it can't clip",
+        "line 2: ducked at 0.0150s (sample 12), released at 0.0213s (sample 17)",
+      ],
+    )
+  })
 }
 
 test "cues that are due together play in the sheet's order" with scenarios {
-  expect_sheet(
-    "0ms a\n0ms b\n0ms a\n",
-    rate: 800,
-    input: [0.0; 21],
-    output: spikes(21, [(3, 1.0), (10, 0.25), (17, 1.0)]),
-    messages: [
-      "line 1: ducked at 0.0000s (sample 0), released at 0.0063s (sample 5)",
-      "line 2: ducked at 0.0088s (sample 7), released at 0.0150s (sample 12)",
-      "line 3: ducked at 0.0175s (sample 14), released at 0.0238s (sample 19)",
-    ],
-  )
+  with_tool(() => {
+    write_blip("day/a", 1.0)
+    write_blip("day/b", 0.25)
+    write_file("day/cues", "0ms a\n0ms b\n0ms a\n")
+    expect_splice(
+      silencing(800),
+      rate: 800,
+      input: [0.0; 21],
+      output: spikes(21, [(3, 1.0), (10, 0.25), (17, 1.0)]),
+      messages: [
+        "line 1: ducked at 0.0000s (sample 0), released at 0.0063s (sample 5)",
+        "line 2: ducked at 0.0088s (sample 7), released at 0.0150s (sample 12)",
+        "line 3: ducked at 0.0175s (sample 14), released at 0.0238s (sample 19)",
+      ],
+    )
+  })
 }
 
 test "a cue that waits for more than 100 ms is warned of" with scenarios {
-  expect_sheet(
-    "0ms a +100ms\n7.5ms b\n",
-    rate: 800,
-    input: [0.0; 100],
-    output: spikes(100, [(3, 1.0), (90, 0.25)]),
-    messages: [
-      "line 1: ducked at 0.0000s (sample 0), released at 0.1062s (sample 85)",
-      "line 2: the duck is more than 100 ms off time, behind the cue before",
-      "line 2: ducked at 0.1087s (sample 87), released at 0.1150s (sample 92)",
-    ],
-  )
+  with_tool(() => {
+    write_blip("day/a", 1.0)
+    write_blip("day/b", 0.25)
+    write_file("day/cues", "0ms a +100ms\n7.5ms b\n")
+    expect_splice(
+      silencing(800),
+      rate: 800,
+      input: [0.0; 100],
+      output: spikes(100, [(3, 1.0), (90, 0.25)]),
+      messages: [
+        "line 1: ducked at 0.0000s (sample 0), released at 0.1062s (sample 85)",
+        "line 2: the duck is more than 100 ms off time, behind the cue before",
+        "line 2: ducked at 0.1087s (sample 87), released at 0.1150s (sample 92)",
+      ],
+    )
+  })
 }
 
 test "the first cue that doesn't fit is named, and a stream has announced those before it"
@@ -762,7 +764,8 @@ test "the first cue that doesn't fit is named, and a stream has announced those 
   output = capture_of(samples_of([0.0, 0.0, 0.0, 1.0, 0.0, 0.0, 0.5, 0.5, 0.5, 0.5]), 800)
   first = "splice: line 1: ducked at 0.0000s (sample 0), released at 0.0063s (sample 5)\n"
   with_tool(() => {
-    write_clips(800)
+    write_blip("day/a", 1.0)
+    write_blip("day/b", 0.25)
     write_file("day/cues", "0ms a\n500ms b\n1s b\n")
     write_file("in", input)
     expect run_live(silencing(800), input)
@@ -774,17 +777,21 @@ test "the first cue that doesn't fit is named, and a stream has announced those 
 }
 
 test "the samples beyond full scale are counted once for the whole sheet" with scenarios {
-  expect_sheet(
-    "0ms b\n0ms b\n",
-    rate: 800,
-    input: spikes(16, [(1, 4.0), (8, 4.0), (15, 4.0)]),
-    output: spikes(16, [(3, 0.25), (10, 0.25), (15, 4.0)]),
-    messages: [
-      "line 1: ducked at 0.0000s (sample 0), released at 0.0063s (sample 5)",
-      "line 2: ducked at 0.0088s (sample 7), released at 0.0150s (sample 12)",
-      "the program wasn't within full scale at 2 ducked samples, where the mix may be distorted",
-    ],
-  )
+  with_tool(() => {
+    write_blip("day/b", 0.25)
+    write_file("day/cues", "0ms b\n0ms b\n")
+    expect_splice(
+      silencing(800),
+      rate: 800,
+      input: spikes(16, [(1, 4.0), (8, 4.0), (15, 4.0)]),
+      output: spikes(16, [(3, 0.25), (10, 0.25), (15, 4.0)]),
+      messages: [
+        "line 1: ducked at 0.0000s (sample 0), released at 0.0063s (sample 5)",
+        "line 2: ducked at 0.0088s (sample 7), released at 0.0150s (sample 12)",
+        "the program wasn't within full scale at 2 ducked samples, where the mix may be distorted",
+      ],
+    )
+  })
 }
 
 test "a sheet of one clip gives the same audio as --alert" (case: Case, zeros: u8) with scenarios {
@@ -946,121 +953,142 @@ test "however clips change during a run, a cue plays what its own name held, or 
   })
 }
 
+const released_at_5 = "ducked at 0.0000s (sample 0), released at 0.0063s (sample 5)"
+const released_at_6 = "ducked at 0.0000s (sample 0), released at 0.0075s (sample 6)"
+
 // Plays the clip by both commands, at 800 samples a second, over a silent program.
-fn expect_level(level: Str, alert: [F32], played: [F32]) {
-  expect_splice(
-    "--at 0ms --depth 400 --ramp 2.5ms --level {level}",
-    rate: 800,
-    alert: alert,
-    input: List.filled(alert.size + 5, F32(0.0)),
-    output: [0.0, 0.0] + played + [0.0, 0.0, 0.0],
-  )
+fn expect_level(level: Str, alert: [F32], played: [F32], messages: [Str]) {
+  with_tool(() => {
+    write_capture("alert", alert, 800)
+    expect_splice(
+      "--alert alert --at 0ms --depth 400 --ramp 2.5ms --level {level}",
+      rate: 800,
+      input: List.filled(alert.size + 5, F32(0.0)),
+      output: [0.0, 0.0] + played + [0.0, 0.0, 0.0],
+      messages: messages,
+    )
+  })
 }
 
 test "a clip is turned up or down to the level" with scenarios {
-  (level, alert, played): (Str, List<F32>, List<F32>) = each(
-    ("6", [0.0, 0.125, 0.0625, 0.0], [0.0, 0.501, 0.2505, 0.0]),
-    ("12", [0.0, 1.0, 2.0, 0.0], [0.0, 0.1256, 0.2512, 0.0]),
-    ("60", [0.0, 0.5, 0.0], [0.0, 0.001, 0.0]),
-    ("0", [0.0, 0.125, -0.25, 0.0], [0.0, 0.5, -1.0, 0.0]),
-    ("6 --level 20", [0.0, 0.5, 0.0], [0.0, 0.1, 0.0]),
+  (level, alert, played, messages): (Str, List<F32>, List<F32>, List<Str>) = each(
+    ("6", [0.0, 0.125, 0.0625, 0.0], [0.0, 0.501, 0.2505, 0.0], [released_at_6]),
+    ("12", [0.0, 1.0, 2.0, 0.0], [0.0, 0.1256, 0.2512, 0.0], [too_quiet, released_at_6]),
+    ("60", [0.0, 0.5, 0.0], [0.0, 0.001, 0.0], [released_at_5]),
+    ("0", [0.0, 0.125, -0.25, 0.0], [0.0, 0.5, -1.0, 0.0], [released_at_6]),
+    ("6 --level 20", [0.0, 0.5, 0.0], [0.0, 0.1, 0.0], [released_at_5]),
   )
-  expect_level(level, alert, played)
+  expect_level(level, alert, played, messages)
 }
 
 test "a clip is faded before it's brought to the level" with scenarios {
-  expect_level("6", [0.75, 0.1875, 0.125, 0.0], [0.501, 0.2505, 0.2505, 0.0])
+  expect_level("6", [0.75, 0.1875, 0.125, 0.0], [0.501, 0.2505, 0.2505, 0.0], [released_at_6])
 }
 
 test "the level is the clip's alone, and the ducked program plays under it" with scenarios {
-  expect_splice(
-    "--at 0ms --depth 6.0206 --ramp 2.5ms --level 12.0412",
-    rate: 800,
-    alert: [0.0, 0.125, 0.0],
-    input: [0.0, 0.5, 0.5, 0.5, 0.5, 0.0, 0.5, 0.5],
-    output: [0.0, 0.25, 0.25, 0.5, 0.25, 0.0, 0.5, 0.5],
-  )
+  with_tool(() => {
+    write_capture("alert", [0.0, 0.125, 0.0], 800)
+    expect_splice(
+      "--alert alert --at 0ms --depth 6.0206 --ramp 2.5ms --level 12.0412",
+      rate: 800,
+      input: [0.0, 0.5, 0.5, 0.5, 0.5, 0.0, 0.5, 0.5],
+      output: [0.0, 0.25, 0.25, 0.5, 0.25, 0.0, 0.5, 0.5],
+      messages: [released_at_5],
+    )
+  })
 }
 
 const too_quiet = "the alert has a sample beyond full scale, so the rest of it may be too quiet"
 const loud_warning = "line 1: {too_quiet} (loud)"
 
-// Of these clips, only the loud one is beyond full scale.
-fn each_clip_and_warnings() -> (Str, List<Str>) { each(("tone", []), ("loud", [loud_warning])) }
+// Gives a clip's name, its peak and its warnings.
+fn each_first_clip() -> (Str, F32, List<Str>) {
+  each(("tone", 0.75, []), ("loud", 2.0, [loud_warning]))
+}
 
 test "each clip of a sheet is brought to the level by itself" with scenarios {
-  (clip, warnings) = each_clip_and_warnings()
-  expect_sheet(
-    "0ms {clip} +1.25ms voice\n15ms voice\n",
-    rate: 800,
-    input: [0.0; 19],
-    output: spikes(19, [(3, 0.1), (7, 0.1), (15, 0.1)]),
-    messages: warnings + [
-      "line 1: ducked at 0.0000s (sample 0), released at 0.0112s (sample 9)",
-      "line 2: ducked at 0.0150s (sample 12), released at 0.0213s (sample 17)",
-    ],
-    options: "--level 20",
-  )
+  (clip, peak, warnings) = each_first_clip()
+  with_tool(() => {
+    write_blip("day/{clip}", peak)
+    write_blip("day/voice", 0.0625)
+    write_file("day/cues", "0ms {clip} +1.25ms voice\n15ms voice\n")
+    expect_splice(
+      "{silencing(800)} --level 20",
+      rate: 800,
+      input: [0.0; 19],
+      output: spikes(19, [(3, 0.1), (7, 0.1), (15, 0.1)]),
+      messages: warnings + [
+        "line 1: ducked at 0.0000s (sample 0), released at 0.0112s (sample 9)",
+        "line 2: ducked at 0.0150s (sample 12), released at 0.0213s (sample 17)",
+      ],
+    )
+  })
 }
 
 test "if the depth leaves no room for the level, every cue is turned down alike" with scenarios {
-  (clip, warnings) = each_clip_and_warnings()
-  expect_sheet(
-    "0ms {clip} +1.25ms voice\n15ms voice\n",
-    rate: 800,
-    input: spikes(19, [(3, 1.0)]),
-    output: spikes(19, [(3, 1.0), (7, 0.5), (15, 0.5)]),
-    messages: warnings + [
-      "line 1: ducked at 0.0000s (sample 0), released at 0.0112s (sample 9)",
-      "line 1: the alert was turned down by 6.02 dB, so that it can't clip",
-      "line 2: ducked at 0.0150s (sample 12), released at 0.0213s (sample 17)",
-      "line 2: the alert was turned down by 6.02 dB, so that it can't clip",
-    ],
-    options: "--level 0 --depth 6.0206",
-  )
+  (clip, peak, warnings) = each_first_clip()
+  with_tool(() => {
+    write_blip("day/{clip}", peak)
+    write_blip("day/voice", 0.0625)
+    write_file("day/cues", "0ms {clip} +1.25ms voice\n15ms voice\n")
+    expect_splice(
+      "{silencing(800)} --level 0 --depth 6.0206",
+      rate: 800,
+      input: spikes(19, [(3, 1.0)]),
+      output: spikes(19, [(3, 1.0), (7, 0.5), (15, 0.5)]),
+      messages: warnings + [
+        "line 1: ducked at 0.0000s (sample 0), released at 0.0112s (sample 9)",
+        "line 1: the alert was turned down by 6.02 dB, so that it can't clip",
+        "line 2: ducked at 0.0150s (sample 12), released at 0.0213s (sample 17)",
+        "line 2: the alert was turned down by 6.02 dB, so that it can't clip",
+      ],
+    )
+  })
 }
 
 test "with a level, an alert that has a sample beyond full scale is warned of" with scenarios {
-  arguments = "--alert alert --at 0ms --depth 400 --ramp 2.5ms --level 6"
-  input = capture_of(samples_of([0.0; 9]), 800)
-  output = capture_of(samples_of(spikes(9, [(3, 3.06e-5), (4, 0.501)])), 800)
-  stderr =
-    "splice: {too_quiet}\nsplice: ducked at 0.0000s (sample 0), released at 0.0075s (sample 6)\n"
-  with_tool(() => {
-    write_file("in", input)
-    write_file("alert", capture_of(samples_of([0.0, 0.0625, 1024.0, 0.0]), 800))
-    expect run_live(arguments, input) == (0, output, stderr)
-    expect run_command("file in -o out {arguments}") == CommandResult { stderr }
-    expect read_file_bytes("out") == output
-  })
+  expect_level(
+    "6",
+    [0.0, 0.0625, 1024.0, 0.0],
+    [0.0, 3.06e-5, 0.501, 0.0],
+    [too_quiet, released_at_6],
+  )
 }
 
 test "a clip that's beyond full scale is warned of once, by its first line and name"
     with scenarios {
-  expect_sheet(
-    "# today\n0ms soft\n10ms hot\n20ms {each("hot", "./hot")}\n",
-    rate: 800,
-    input: [0.0; 24],
-    output: spikes(24, [(3, 0.501), (11, 0.501), (19, 0.501)]),
-    messages: [
-      "line 3: {too_quiet} (hot)",
-      "line 2: ducked at 0.0000s (sample 0), released at 0.0063s (sample 5)",
-      "line 3: ducked at 0.0100s (sample 8), released at 0.0163s (sample 13)",
-      "line 4: ducked at 0.0200s (sample 16), released at 0.0262s (sample 21)",
-    ],
-    options: "--level 6",
-  )
+  with_tool(() => {
+    write_blip("day/soft", 0.5)
+    write_blip("day/hot", 1.001)
+    write_file("day/cues", "# today\n0ms soft\n10ms hot\n20ms {each("hot", "./hot")}\n")
+    expect_splice(
+      "{silencing(800)} --level 6",
+      rate: 800,
+      input: [0.0; 24],
+      output: spikes(24, [(3, 0.501), (11, 0.501), (19, 0.501)]),
+      messages: [
+        "line 3: {too_quiet} (hot)",
+        "line 2: ducked at 0.0000s (sample 0), released at 0.0063s (sample 5)",
+        "line 3: ducked at 0.0100s (sample 8), released at 0.0163s (sample 13)",
+        "line 4: ducked at 0.0200s (sample 16), released at 0.0262s (sample 21)",
+      ],
+    )
+  })
 }
 
 test "a clip that's within full scale once it's faded isn't warned of" with scenarios {
-  expect_sheet(
-    "0ms a edge\n",
-    rate: 800,
-    input: [0.0; 11],
-    output: spikes(11, [(3, 0.501), (5, 0.501)]),
-    messages: ["line 1: ducked at 0.0000s (sample 0), released at 0.0100s (sample 8)"],
-    options: "--level 6",
-  )
+  with_tool(() => {
+    write_blip("day/a", 1.0)
+    write_capture("day/edge", [1.5, 0.0, 0.0], 800)
+    write_file("day/cues", "0ms a edge\n")
+    expect_splice(
+      "{silencing(800)} --level 6",
+      rate: 800,
+      input: [0.0; 11],
+      output: spikes(11, [(3, 0.501), (5, 0.501)]),
+      messages: ["line 1: ducked at 0.0000s (sample 0), released at 0.0100s (sample 8)"],
+    )
+  })
 }
 
 test "a clip's name in a warning can't act on the terminal" with scenarios {
