@@ -7,8 +7,8 @@ import math { tau }
 import sim
 import tasks
 import server/scenarios {
-  CommandResult, check_all_or_nothing, read_file_bytes, run_command, start_command, becomes_true,
-  main_host, write_file,
+  CommandResult, HostProcess, check_all_or_nothing, read_file_bytes, run_command, start_command,
+  becomes_true, main_host, write_file,
 }
 import ./helpers { capture_of, samples_of }
 import ./model
@@ -28,7 +28,7 @@ fn spliced() -> List<F16> {
 fn with_tool(scene: fn()) {
   scenarios.run(main, autostart: false, () => {
     write_file("in", capture_of(program()))
-    write_file("alert", capture_of(samples_of([0.375, -0.375])))  // It's faded to a third.
+    write_capture("alert", [0.375, -0.375])  // It's faded to a third.
     scene()
   })
 }
@@ -48,8 +48,8 @@ test "a file is spliced at the nearest crossing" with scenarios {
 
 test "a file's warnings follow where it was spliced" with scenarios {
   with_tool(() => {
-    write_file("in", capture_of(samples_of([0.0, 4.0, 0.0, 0.0, 0.0])))
-    write_file("alert", capture_of(samples_of([3.0])))
+    write_capture("in", [0.0, 4.0, 0.0, 0.0, 0.0])
+    write_capture("alert", [3.0])
     expect run_command("file in -o out --at 0s {settings}").stderr.lines() == [
       "splice: ducked at 0.0000s (sample 0), released at 0.0030s (sample 3)",
       "splice: the alert was turned down by 6.02 dB, so that it can't clip",
@@ -61,7 +61,7 @@ test "a file's warnings follow where it was spliced" with scenarios {
 test "a splice that doesn't fit leaves the output as it was" with scenarios {
   with_tool(() => {
     write_file("out", "old")
-    write_file("flat", capture_of(samples_of([0.5; 9])))
+    write_capture("flat", [0.5; 9])
     expect run_command("file in -o out --at 11ms {settings}")
       == refusal(1, "--at is past the program's last sample")
     expect run_command("file flat -o out --at 0s {settings}")
@@ -184,8 +184,9 @@ fn Case.played(self) -> List<F16> {
   model.at_level(model.faded(@alert(), 1000), decibels_of(@level))
 }
 
-fn Case.settings(self) -> Text {
-  "--alert alert --at {@at}ms --depth {@depth} --ramp {@ramp}ms {level_option(@level)}"
+fn Case.settings(self, rate: Int = 1000) -> Text {
+  (at, ramp) = (Int(@at) * 1000 / rate, @ramp * 1000 / rate)
+  "--alert alert --at {at}ms --depth {@depth} --ramp {ramp}ms {level_option(@level)}"
 }
 
 // A run of zeros at the end lets most splices fit.
@@ -258,6 +259,41 @@ fn expect_splice(arguments: Str, rate: u32, input: [F32], output: [F32], message
     == (0, expected, (early + lines.filter(line => not early.has(line))).join(""))
 }
 
+// Both commands have to refuse these arguments with just this message, and write nothing. Their
+// program is the file "in".
+fn expect_refused(arguments: Str, message: Str) {
+  input = read_file_bytes("in") else panic("with_tool writes it")
+  expect run_live(arguments, input) == (2, [], "splice: {message}\n")
+  expect run_command("file in -o out {arguments}") == refusal(2, message)
+  expect read_file_bytes("out") is none
+}
+
+// Sends a capture's header to `live`, and then its samples a block at a time. After each block and
+// a wait, the output has to be twice the reach behind, and `check` is told how many samples it has.
+fn feed_in_blocks(
+  process: HostProcess,
+  input: [u8],
+  block_size: Int,
+  reach: Int,
+  wait: Duration,
+  check: fn(Int),
+) {
+  process.type_bytes(input[..16])
+  count = (input.size - 16) / 2
+  for from in 0..count by block_size {
+    to = min(from + block_size, count)
+    process.type_bytes(input[16 + 2 * from..16 + 2 * to])
+    sent = max(to - 2 * reach, 0)
+    _ = tasks.sleep(wait)
+    expect process.stdout_bytes().size == 16 + 2 * sent
+    check(sent)
+  }
+}
+
+fn values_in(capture: [u8]) -> List<F32> {
+  capture[16..].chunks(2).map(bytes => F16.from_bits(bytes.load_le16(0)).to_f32())
+}
+
 test "a stream is spliced as a file is" with scenarios {
   is_open_ended = each(false, true)
   with_tool(() => {
@@ -318,7 +354,7 @@ const turned_down = "splice: the alert was turned down by 6.02 dB, so that it ca
 
 test "a stream needn't end for the engineer to hear that its alert is turned down" with scenarios {
   with_tool(() => {
-    write_file("alert", capture_of(samples_of([3.0])))
+    write_capture("alert", [3.0])
     process = start_command("live --at 1h {settings}")
     process.type_bytes(capture_of(program(), is_open_ended: true))
     expect becomes_true(1s, () => process.stderr() == turned_down)
@@ -332,7 +368,7 @@ test "a stream's warnings are each given once, however it ends" with scenarios {
   (ending, zeros, is_loud) = (each(Ending.all), each(0, 30), each(false, true))
   samples = samples_of([0.0, 4.0] + List.filled(30, F32(0.5)) + List.filled(zeros, F32(0.0)))
   with_tool(() => {
-    if is_loud { write_file("alert", capture_of(samples_of([3.0]))) }
+    if is_loud { write_capture("alert", [3.0]) }
     process = start_command("live --at 0s {settings}")
     process.type_bytes(capture_of(samples, is_open_ended: true))
     expect becomes_true(1s, () => process.stdout_bytes().size == 16 + 2 * (samples.size - 26))
@@ -376,7 +412,7 @@ test "a clip that's cut at its crests doesn't click" with scenarios {
     expect run_command("file in -o out {arguments}").exit_code == 0
     expect read_file_bytes("out") == output
 
-    levels = output[16..].chunks(2).map(bytes => F16.from_bits(bytes.load_le16(0)).to_f32())
+    levels = values_in(output)
     for at in 1..levels.size { expect (levels[at] - levels[at - 1]).abs() <= 0.1 }
   })
 }
@@ -425,14 +461,10 @@ test "overlapping fades use the smaller factor, and the faded peak is what has t
 // The smallest 16-bit float is 6e-8, and a fade rounds that to zero.
 test "a clip that's silent once it's faded is refused, and nothing is written" with scenarios {
   clip: [F32; 4] = each([0.0; 4], [-0.0, 0.0, 0.0, -0.0], [6e-8, 6e-8, 0.0, -6e-8])
-  arguments = "--alert alert --at 0ms --depth 12 --ramp 1.25ms"
-  input = capture_of(samples_of([0.0; 12]), 1600)
   with_tool(() => {
-    write_file("in", input)
-    write_file("alert", capture_of(samples_of(clip), 1600))
-    expect run_live(arguments, input) == (2, [], "splice: the alert is silent\n")
-    expect run_command("file in -o out {arguments}") == refusal(2, "the alert is silent")
-    expect read_file_bytes("out") is none
+    write_capture("in", [0.0; 12], 1600)
+    write_capture("alert", clip, 1600)
+    expect_refused("--alert alert --at 0ms --depth 12 --ramp 1.25ms", "the alert is silent")
   })
 }
 
@@ -519,11 +551,6 @@ test "a delay that only the samples held back show is warned of when they go out
 // At these rates 100 ms has 0, 0, 2, 4, 12 and 25 samples, and each sample is on a millisecond.
 fn each_slow_rate() -> Int { each(1, 5, 25, 40, 125, 250) }
 
-fn Case.settings_at(self, rate: Int) -> Text {
-  (at, ramp) = (Int(@at) * 1000 / rate, @ramp * 1000 / rate)
-  "--alert alert --at {at}ms --depth {@depth} --ramp {ramp}ms {level_option(@level)}"
-}
-
 fn Case.timing(self, rate: Int, start: Int?) -> model.Timing {
   model.Timing { rate, target: @at, start, alert_end: @ramp + @alert_size }
 }
@@ -541,7 +568,7 @@ test "a file's delays are warned of as the model says" (case: Case, zeros: u8) w
   with_tool(() => {
     write_file("in", capture_of(samples, u32(rate)))
     write_file("alert", capture_of(case.alert(), u32(rate)))
-    run = run_command("file in -o out {case.settings_at(rate)}")
+    run = run_command("file in -o out {case.settings(rate)}")
     expect run.exit_code is 0 | 1
     expect_delays(run.stderr, timing, if run.exit_code == 0 { samples[..] } else { samples[..0] })
   })
@@ -558,16 +585,10 @@ test "a stream's delays are warned of as soon as its output shows them" (
   input = capture_of(samples, u32(rate))
   with_tool(() => {
     write_file("alert", capture_of(case.alert(), u32(rate)))
-    process = start_command("live {case.settings_at(rate)}")
-    process.type_bytes(input[..16])
-    for from in 0..samples.size by block_size {
-      to = min(from + block_size, samples.size)
-      process.type_bytes(input[16 + 2 * from..16 + 2 * to])
-      sent = max(to - 2 * reach, 0)
-      _ = tasks.sleep(10ms)
-      expect process.stdout_bytes().size == 16 + 2 * sent
+    process = start_command("live {case.settings(rate)}")
+    feed_in_blocks(process, input, block_size, reach, wait: 10ms, sent => {
       expect_delays(process.stderr(), timing, samples[..sent])
-    }
+    })
 
     process.close_input()
     expect process.wait_for_exit(1s) is some(0 | 1)
@@ -605,15 +626,13 @@ test "a bad clip anywhere in a sheet is refused before anything is written" with
   )
   arguments = sheet_settings + each("", " --level 6")
   with_tool(() => {
-    write_file("day/fast", capture_of(samples_of([0.5]), 2000))
+    write_capture("day/fast", [0.5], 2000)
     write_file("day/empty", capture_of([]))
-    write_file("day/mute", capture_of(samples_of([6e-8])))
-    write_file("day/nan", capture_of(samples_of([F32.nan()])))
-    write_file("day/loud", capture_of(samples_of([3.0])))
+    write_capture("day/mute", [6e-8])
+    write_capture("day/nan", [F32.nan()])
+    write_capture("day/loud", [3.0])
     write_file("day/cues", "0s loud\n\n1h ../alert {name}\n2h {name}")
-    expect run_live(arguments, capture_of(program())) == (2, [], "splice: line 3: {message}\n")
-    expect run_command("file in -o out {arguments}") == refusal(2, "line 3: {message}")
-    expect read_file_bytes("out") is none
+    expect_refused(arguments, "line 3: {message}")
   })
 }
 
@@ -622,9 +641,7 @@ test "a cue's time can't begin with +, though --at can" with scenarios {
   message = "line {line}: a cue has to begin with a time, such as 30s or 1h30m"
   with_tool(() => {
     write_file("day/cues", sheet)
-    expect run_live(sheet_settings, capture_of(program())) == (2, [], "splice: {message}\n")
-    expect run_command("file in -o out {sheet_settings}") == refusal(2, message)
-    expect read_file_bytes("out") is none
+    expect_refused(sheet_settings, message)
     expect run_live("--at +3ms {settings}", capture_of(program()))
       == (0, capture_of(spliced()), placed)
   })
@@ -838,7 +855,7 @@ fn marks_aired(is_live: Bool, operation: Int, change: concurrent fn()) -> List<I
     return none
   }
 
-  levels = output[16..].chunks(2).map(bytes => F16.from_bits(bytes.load_le16(0)).to_f32())
+  levels = values_in(output)
   levels.filter(level => level != 0.0).map(level => (level * 64.0).to_int() else panic("finite"))
 }
 
@@ -1093,7 +1110,7 @@ test "a clip that's within full scale once it's faded isn't warned of" with scen
 
 test "a clip's name in a warning can't act on the terminal" with scenarios {
   with_tool(() => {
-    write_file("day/\u{1b}[8m", capture_of(samples_of([4.0])))
+    write_capture("day/\u{1b}[8m", [4.0])
     write_file("day/cues", "0s \u{1b}[8m")
     expect run_command("file in -o out {sheet_settings} --level 12").stderr.lines()[0]
       == "splice: line 1: {too_quiet} (\\x1b[8m)"
@@ -1158,12 +1175,7 @@ test "a level that isn't a number from 0 to 60 is refused, and nothing is writte
     (each("6dB", "nan", "inf"), "--level has to be a number, such as 0.5 or 1e-8"),
     ("", "--level needs a value after it: DB"),
   )
-  arguments = "--at 3ms {settings} --level {level}"
-  with_tool(() => {
-    expect run_live(arguments, capture_of(program())) == (2, [], "splice: {message} (see --help)\n")
-    expect run_command("file in -o out {arguments}") == refusal(2, "{message} (see --help)")
-    expect read_file_bytes("out") is none
-  })
+  with_tool(() => expect_refused("--at 3ms {settings} --level {level}", "{message} (see --help)"))
 }
 
 test "the help describes --level" with scenarios {
@@ -1280,15 +1292,11 @@ test "a stream has a sheet spliced in as the model says, and tells of it after e
     (expected, cues) =
       model.splice_sheet(samples, day.write(rate), rate, reach, F64(day.depth), day.ramp)
     process = start_command("live {day.settings(rate)}")
-    process.type_bytes(input[..16])
-    for from in 0..samples.size by size {
-      to = min(from + size, samples.size)
-      process.type_bytes(input[16 + 2 * from..16 + 2 * to])
-      sent = max(to - 2 * reach, 0)
-      _ = tasks.sleep(1s)  // Each of the block's messages takes 2 ms here.
-      expect process.stdout_bytes().size == 16 + 2 * sent
+
+    // Each of a block's messages takes 2 ms here.
+    feed_in_blocks(process, input, size, reach, wait: 1s, sent => {
       expect_timings(process.stderr(), cues, samples[..sent])
-    }
+    })
 
     process.close_input()
     exit_code = process.wait_for_exit(1s)
