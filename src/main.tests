@@ -7,25 +7,26 @@ import math { tau }
 import sim
 import tasks
 import server/scenarios {
-  CommandResult, HostProcess, check_all_or_nothing, read_file_bytes, run_command, start_command,
-  becomes_true, main_host, write_file,
+  CommandResult, HostProcess, becomes_true, main_host, read_file_bytes, run_command, start_command,
+  write_file,
 }
 import ./helpers { capture_of, samples_of }
 import ./model
 
 // The gain falls to a half, in two steps.
-const settings = "--alert alert --depth 6.0206 --ramp 2ms"
-const placed = "splice: ducked at 0.0030s (sample 3), released at 0.0080s (sample 8)\n"
+pub const settings = "--alert alert --depth 6.0206 --ramp 2ms"
 
-fn program() -> List<F16> {
+pub const placed = "splice: ducked at 0.0030s (sample 3), released at 0.0080s (sample 8)\n"
+
+pub fn program() -> List<F16> {
   samples_of([0.0, 1.0, 1.0, -1.0, -1.0, 1.0, -1.0, -1.0, 1.0, 1.0, -1.0])
 }
 
-fn spliced() -> List<F16> {
+pub fn spliced() -> List<F16> {
   samples_of([0.0, 1.0, 1.0, -0.75, -0.5, 0.625, -0.625, -0.5, 0.75, 1.0, -1.0])
 }
 
-fn with_tool(scene: fn()) {
+pub fn with_tool(scene: fn()) {
   scenarios.run(main, autostart: false, () => {
     write_file("in", capture_of(program()))
     write_capture("alert", [0.375, -0.375])  // It's faded to a third.
@@ -33,125 +34,8 @@ fn with_tool(scene: fn()) {
   })
 }
 
-fn refusal(exit_code: Int, message: Str) -> CommandResult {
+pub fn refusal(exit_code: Int, message: Str) -> CommandResult {
   CommandResult { exit_code, stderr: "splice: {message}\n" }
-}
-
-test "a file is spliced at the nearest crossing" with scenarios {
-  (at, is_open_ended) = (each(2, 3, 4), each(false, true))
-  with_tool(() => {
-    write_file("in", capture_of(program(), is_open_ended: is_open_ended))
-    expect run_command("file in -o out --at {at}ms {settings}") == CommandResult { stderr: placed }
-    expect read_file_bytes("out") == capture_of(spliced(), is_open_ended: is_open_ended)
-  })
-}
-
-test "a file's warnings follow where it was spliced" with scenarios {
-  with_tool(() => {
-    write_capture("in", [0.0, 4.0, 0.0, 0.0, 0.0])
-    write_capture("alert", [3.0])
-    expect run_command("file in -o out --at 0s {settings}").stderr.lines() == [
-      "splice: ducked at 0.0000s (sample 0), released at 0.0030s (sample 3)",
-      "splice: the alert was turned down by 6.02 dB, so that it can't clip",
-      "splice: the program wasn't within full scale at 1 ducked sample, where the mix may be distorted",
-    ]
-  })
-}
-
-test "a splice that doesn't fit leaves the output as it was" with scenarios {
-  with_tool(() => {
-    write_file("out", "old")
-    write_capture("flat", [0.5; 9])
-    expect run_command("file in -o out --at 11ms {settings}")
-      == refusal(1, "--at is past the program's last sample")
-    expect run_command("file flat -o out --at 0s {settings}")
-      == refusal(1, "the program never crosses zero")
-    expect run_command("file in -o out --at 6ms {settings}")
-      == refusal(1, "the program ends before its gain is back up")
-    expect read_file_bytes("out") == copy "old".bytes
-  })
-}
-
-test "bad files are refused" with scenarios {
-  with_tool(() => {
-    write_file("cut", capture_of(program())[..20])
-    write_file("empty", "")
-    expect run_command("file cut -o out --at 0s {settings}")
-      == refusal(2, "the program can't be used: it has fewer samples than its header says")
-    expect run_command("file empty -o out --at 0s {settings}")
-      == refusal(2, "the program can't be used: it doesn't begin with a capture's header")
-    expect run_command("file in -o out --at 0s --alert cut --depth 6 --ramp 2ms")
-      == refusal(2, "the alert can't be used: it has fewer samples than its header says")
-    expect run_command("file x -o out --at 0s {settings}")
-      == refusal(2, "\"x\": no such file or folder")
-    for input in ["in", "./alert"] {
-      expect run_command("file in -o {input} --at 0s {settings}")
-        == refusal(2, "--out is one of the inputs")
-    }
-
-    expect run_command("file in -o x/out --at 0s {settings}")
-      == refusal(3, "\"x/out\": no such file or folder")
-    expect read_file_bytes("out") is none
-  })
-}
-
-test "bad settings are refused" with scenarios {
-  (setting, message) = each(
-    ("--at 0s --depth 0", "--depth: has to be more than 0 (see --help)"),
-    ("--at 0s --depth=-12", "--depth: has to be more than 0 (see --help)"),
-    ("--at=-1s", "--at has to be a length of time, such as 250ms, 30s or 1h30m (see --help)"),
-    ("--at 0s --ramp 0s", "--ramp is shorter than one sample"),
-  )
-  with_tool(() => {
-    expect run_command("file in -o out {settings} {setting}") == refusal(2, message)
-  })
-}
-
-test "the alert and its time can't be repeated, but the other options can" with scenarios {
-  command = "file -o out --at 3ms {settings}"
-  with_tool(() => {
-    expect run_command("{command} --alert in in")
-      == refusal(2, "--alert was given twice (see --help)")
-    expect run_command("{command} --at=3ms in") == refusal(2, "--at was given twice (see --help)")
-
-    write_file("--at", capture_of(program()))
-    expect run_command("{command} --depth 6.0206 --ramp 2ms -o out -- --at")
-      == CommandResult { stderr: placed }
-  })
-}
-
-test "whatever fails, the output is the old one or the new one" with scenarios {
-  with_tool(() => {
-    write_file("out", "old")
-    check_all_or_nothing("file in -o out --at 3ms {settings}")
-  })
-}
-
-test "whenever the program is rewritten, the output is the splice of one version" with scenarios {
-  // This has an earlier crossing, and may be shorter than the program, as long, or longer.
-  other = samples_of([1.0, 1.0, -1.0, -1.0, -1.0, 0.0, 0.0, 0.0, 0.0, 0.0, 0.0, 0.0])
-  rewritten = capture_of(other[..each(10..=12)], is_open_ended: each(false, true))
-  command = "file in -o out --at 3ms {settings}"
-  with_tool(() => {
-    write_file("out", "old")
-    operation = each(1..=40)
-    (outcome, rewrite) = sim.pause_at_file_operation(
-      operation,
-      1m,
-      () => run_command(command),
-      _ => write_file("in", rewritten),
-    )
-
-    if operation == 40 { expect rewrite is none }  // So no operation was left out.
-    output = read_file_bytes("out")
-    if outcome.exit_code == 0 {
-      expect run_command(command).exit_code == 0
-      expect output == capture_of(spliced()) or output == read_file_bytes("out")
-    } else {
-      expect rewrite is not none and outcome.exit_code == 2
-      expect output == copy "old".bytes
-    }
-  })
 }
 
 type Short = Int where 1 <= it <= 12
@@ -208,29 +92,6 @@ test "a file is spliced as the model says" (case: Case, zeros: u8) with scenario
   })
 }
 
-// The search reads up to 32,768 samples each way at a time, and these are at the edge of a step.
-test "the nearest crossing in a file may be far away" with scenarios {
-  (before, after) = each(
-    (32_768, 32_767),
-    (32_768, 32_768),
-    (32_769, 32_768),
-    (32_769, 32_769),
-    (69_999, 70_000),
-    (69_999, 69_998),
-  )
-  target = 70_000
-  samples = List.filled_by(140_100, at => {
-    is_negative = target - before <= at < target + after
-    F16.from_f32(if at >= 140_090 { 0.0 } else if is_negative { -0.5 } else { 0.5 })
-  })
-
-  start = if before <= after { target - before } else { target + after }
-  with_tool(() => {
-    write_file("in", capture_of(samples))
-    expect run_command("file in -o out --at 70s {settings}").stderr.contains("(sample {start}),")
-  })
-}
-
 // Returns the exit code, the output and the messages of a live run.
 fn run_live(arguments: Str, input: [u8]) -> (Int?, List<u8>, Text) {
   process = start_command("live {arguments}", piped_input: input)
@@ -238,7 +99,7 @@ fn run_live(arguments: Str, input: [u8]) -> (Int?, List<u8>, Text) {
   (exit_code, process.stdout_bytes(), process.stderr())
 }
 
-fn write_capture(path: Str, samples: [F32], rate: u32 = 1000) {
+pub fn write_capture(path: Str, samples: [F32], rate: u32 = 1000) {
   write_file(path, capture_of(samples_of(samples), rate))
 }
 
@@ -261,7 +122,7 @@ fn expect_splice(arguments: Str, rate: u32, input: [F32], output: [F32], message
 
 // Both commands have to refuse these arguments with just this message, and write nothing. Their
 // program is the file "in".
-fn expect_refused(arguments: Str, message: Str) {
+pub fn expect_refused(arguments: Str, message: Str) {
   input = read_file_bytes("in") else panic("with_tool writes it")
   expect run_live(arguments, input) == (2, [], "splice: {message}\n")
   expect run_command("file in -o out {arguments}") == refusal(2, message)
@@ -597,22 +458,6 @@ test "a stream's delays are warned of as soon as its output shows them" (
 }
 
 const sheet_settings = "--cues day/cues --depth 6.0206 --ramp 2ms"
-
-test "a sheet takes the place of --alert and --at" with scenarios {
-  (arguments, message) = each(
-    ("--cues cues --alert alert", "--cues can't be used with --alert or --at"),
-    ("--at 0s --cues cues", "--cues can't be used with --alert or --at"),
-    ("--cues cues --alert alert --at 0s", "--cues can't be used with --alert or --at"),
-    ("--cues cues --cues=cues", "--cues was given twice"),
-    ("--at 0s", "--alert is needed"),
-    ("--alert alert", "--at is needed"),
-  )
-  with_tool(() => {
-    write_file("cues", "0s alert")
-    expect run_command("{each("live", "file in -o out")} --depth 6 --ramp 2ms {arguments}")
-      == refusal(2, "{message} (see --help)")
-  })
-}
 
 test "a bad clip anywhere in a sheet is refused before anything is written" with scenarios {
   (name, message) = each(
@@ -1166,22 +1011,6 @@ test "just the clips that a level can bury are warned of, and a refusal comes al
     expect process.wait_for_exit(1m) == if is_refused { 2 } else { 3 }
     expect process.stderr().lines().filter(line => line.contains(too_quiet)).join("\n")
       == due.join("\n")
-  })
-}
-
-test "a level that isn't a number from 0 to 60 is refused, and nothing is written" with scenarios {
-  (level, message) = each(
-    (each("60.5", "60.000001", "-0.001", "-6"), "--level: has to be from 0 to 60"),
-    (each("6dB", "nan", "inf"), "--level has to be a number, such as 0.5 or 1e-8"),
-    ("", "--level needs a value after it: DB"),
-  )
-  with_tool(() => expect_refused("--at 3ms {settings} --level {level}", "{message} (see --help)"))
-}
-
-test "the help describes --level" with scenarios {
-  with_tool(() => {
-    help = run_command("{each("", "file ", "live ")}--help").stdout
-    expect help.lines().any(line => line.contains("--level DB") and line.contains("full scale"))
   })
 }
 
