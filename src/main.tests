@@ -3,7 +3,6 @@
 import file_details
 import half { F16 }
 import io
-import math { tau }
 import sim
 import tasks
 import server/scenarios {
@@ -93,7 +92,7 @@ test "a file is spliced as the model says" (case: Case, zeros: u8) with scenario
 }
 
 // Returns the exit code, the output and the messages of a live run.
-fn run_live(arguments: Str, input: [u8]) -> (Int?, List<u8>, Text) {
+pub fn run_live(arguments: Str, input: [u8]) -> (Int?, List<u8>, Text) {
   process = start_command("live {arguments}", piped_input: input)
   exit_code = process.wait_for_exit(1m)
   (exit_code, process.stdout_bytes(), process.stderr())
@@ -109,7 +108,7 @@ fn write_blip(path: Str, peak: F32) { write_capture(path, [0.0, peak, 0.0], 800)
 
 // Splices this input by both commands, which have to give just this output and these messages. The
 // messages are in the order that `file` gives them. `live` begins with those about loudness.
-fn expect_splice(arguments: Str, rate: u32, input: [F32], output: [F32], messages: [Str]) {
+pub fn expect_splice(arguments: Str, rate: u32, input: [F32], output: [F32], messages: [Str]) {
   (original, expected) = (capture_of(samples_of(input), rate), capture_of(samples_of(output), rate))
   lines = messages.map(message => "splice: {message}\n")
   early = lines.filter(line => line.contains(too_quiet) or line.contains("turned down"))
@@ -151,16 +150,8 @@ fn feed_in_blocks(
   }
 }
 
-fn values_in(capture: [u8]) -> List<F32> {
+pub fn values_in(capture: [u8]) -> List<F32> {
   capture[16..].chunks(2).map(bytes => F16.from_bits(bytes.load_le16(0)).to_f32())
-}
-
-test "a stream is spliced as a file is" with scenarios {
-  is_open_ended = each(false, true)
-  with_tool(() => {
-    expect run_live("--at 4ms {settings}", capture_of(program(), 1000, is_open_ended))
-      == (0, capture_of(spliced(), 1000, is_open_ended), placed)
-  })
 }
 
 // At this rate the reach is 13 samples.
@@ -173,159 +164,6 @@ test "a stream is spliced as the model says" (case: Case, zeros: u8) with scenar
     (exit_code, output, _) = run_live(case.settings(), capture_of(samples))
     expect exit_code == if expected.is_complete { 0 } else { 1 }
     model.check(expected, output)
-  })
-}
-
-test "a stream is answered as it arrives, 26 samples behind, even a byte at a time" with scenarios {
-  samples = List.filled_by(90, at => F16.from_f32(if at % 14 < 7 { 0.5 } else { -0.25 }))
-  input = capture_of(samples, is_open_ended: true)
-  with_tool(() => {
-    process = start_command("live --at 44ms {settings}")
-    for sent in 1..=input.size {
-      process.type_bytes(input[sent - 1..sent])
-      due = if sent < 16 { 0 } else { 16 + 2 * max((sent - 16) / 2 - 26, 0) }
-      expect becomes_true(1ms, () => process.stdout_bytes().size == due)
-    }
-
-    process.close_input()
-    expect process.wait_for_exit(1s) == 0
-    expected = model.splice(samples, samples_of([0.125, -0.125]), 42, 6.0206, ramp: 2)
-    model.check(expected, process.stdout_bytes())
-  })
-}
-
-test "a stream that's damaged or too short still has all its samples passed on" with scenarios {
-  (input, output) = (capture_of(program()), capture_of(spliced()))
-  unusable = "splice: the program can't be used"
-  with_tool(() => {
-    expect run_live("--at 1m {settings}", input)
-      == (1, input, "splice: the program ends before ducking can start\n")
-    expect run_live("--at 3ms {settings}", input[..25])
-      == (2, copy output[..24], "{unusable}: it ends in the middle of a sample\n")
-    expect run_live("--at 3ms {settings}", input[..24])
-      == (2, copy output[..24], "{unusable}: it has fewer samples than its header says\n")
-    expect run_live("--at 3ms {settings}", concat([input, "ab"]))
-      == (2, concat([output, "ab"]), "{unusable}: it has more samples than its header says\n")
-    expect run_live("--at 3ms {settings}", input[..15])
-      == (2, [], "{unusable}: it doesn't begin with a capture's header\n")
-  })
-}
-
-const turned_down = "splice: the alert was turned down by 6.02 dB, so that it can't clip\n"
-
-test "a stream needn't end for the engineer to hear that its alert is turned down" with scenarios {
-  with_tool(() => {
-    write_capture("alert", [3.0])
-    process = start_command("live --at 1h {settings}")
-    process.type_bytes(capture_of(program(), is_open_ended: true))
-    expect becomes_true(1s, () => process.stderr() == turned_down)
-  })
-}
-
-type Ending = closed | cut_in_a_sample | reader_gone | interrupted
-
-test "a stream's warnings are each given once, however it ends" with scenarios {
-  // The splice doesn't fit in the program that has no zeros at its end.
-  (ending, zeros, is_loud) = (each(Ending.all), each(0, 30), each(false, true))
-  samples = samples_of([0.0, 4.0] + List.filled(30, F32(0.5)) + List.filled(zeros, F32(0.0)))
-  with_tool(() => {
-    if is_loud { write_capture("alert", [3.0]) }
-    process = start_command("live --at 0s {settings}")
-    process.type_bytes(capture_of(samples, is_open_ended: true))
-    expect becomes_true(1s, () => process.stdout_bytes().size == 16 + 2 * (samples.size - 26))
-    match ending {
-      :closed => {}
-      :cut_in_a_sample => process.type_text("x")
-      :reader_gone => process.close_output()
-      :interrupted => process.signal(:int)
-    }
-
-    if ending != :interrupted { process.close_input() }
-    _ = process.wait_for_exit(1s)
-    expect process.stderr().count(turned_down) == if is_loud { 1 } else { 0 }
-
-    // This count is only known at the end, and a signal leaves no time to give it.
-    expect process.stderr().count("wasn't within full scale at 1 ducked sample,")
-      == if ending == :interrupted { 0 } else { 1 }
-  })
-}
-
-test "a reader that goes away ends the stream" with scenarios {
-  with_tool(() => {
-    process = start_command("live --at 3ms {settings}")
-    process.close_output()
-    process.type_bytes(capture_of(program()))
-    expect process.wait_for_exit(1m) == 3
-  })
-}
-
-fn cosine(hertz: F64, level: F64, seconds: Int) -> List<F16> {
-  List.filled_by(48_000 * seconds, at => F16.from_f64(level * (tau * hertz * F64(at) / 48e3).cos()))
-}
-
-test "a clip that's cut at its crests doesn't click" with scenarios {
-  arguments = "--alert alert --at 1s --depth 12 --ramp 20ms"
-  input = capture_of(cosine(220.0, 0.2, seconds: 3), 48_000)
-  with_tool(() => {
-    write_file("in", input)
-    write_file("alert", capture_of(cosine(1050.0, 0.7, seconds: 1), 48_000))
-    (_, output, _) = run_live(arguments, input)
-    expect run_command("file in -o out {arguments}").exit_code == 0
-    expect read_file_bytes("out") == output
-
-    levels = values_in(output)
-    for at in 1..levels.size { expect (levels[at] - levels[at - 1]).abs() <= 0.1 }
-  })
-}
-
-// At 1,600 samples a second, a fade has 3 samples.
-test "both ends of a clip are faded" with scenarios {
-  with_tool(() => {
-    write_capture("alert", [0.5; 8], 1600)
-    expect_splice(
-      "--alert alert --at 0ms --depth 20 --ramp 1.25ms",
-      rate: 1600,
-      input: [0.0; 14],
-      output: [0.0, 0.0, 0.125, 0.25, 0.375, 0.5, 0.5, 0.375, 0.25, 0.125, 0.0, 0.0, 0.0, 0.0],
-      messages: ["ducked at 0.0000s (sample 0), released at 0.0063s (sample 10)"],
-    )
-  })
-}
-
-test "an end that's on zero isn't faded" with scenarios {
-  with_tool(() => {
-    write_capture("alert", [each(0.0, -0.0), 0.5, 0.5, 0.5, 0.5, 0.5, 0.5], 1600)
-    expect_splice(
-      "--alert alert --at 0.625ms --depth 400 --ramp 1.25ms",
-      rate: 1600,
-      input: [0.5, 0.0, 0.5, 0.5, 0.5, 0.5, 0.5, 0.5, 0.5, 0.5, 0.0, 0.5, 0.5],
-      output: [0.5, 0.0, 0.0, 0.0, 0.5, 0.5, 0.5, 0.375, 0.25, 0.125, 0.0, 0.5, 0.5],
-      messages: ["ducked at 0.0006s (sample 1), released at 0.0063s (sample 10)"],
-    )
-  })
-}
-
-test "overlapping fades use the smaller factor, and the faded peak is what has to fit"
-    with scenarios {
-  with_tool(() => {
-    write_capture("alert", [2.0; 3], 1600)
-    expect_splice(
-      "--alert alert --at 0ms --depth 400 --ramp 1.25ms",
-      rate: 1600,
-      input: [0.0; 8],
-      output: [0.0, 0.0, 0.5, 1.0, 0.5, 0.0, 0.0, 0.0],
-      messages: ["ducked at 0.0000s (sample 0), released at 0.0031s (sample 5)"],
-    )
-  })
-}
-
-// The smallest 16-bit float is 6e-8, and a fade rounds that to zero.
-test "a clip that's silent once it's faded is refused, and nothing is written" with scenarios {
-  clip: [F32; 4] = each([0.0; 4], [-0.0, 0.0, 0.0, -0.0], [6e-8, 6e-8, 0.0, -6e-8])
-  with_tool(() => {
-    write_capture("in", [0.0; 12], 1600)
-    write_capture("alert", clip, 1600)
-    expect_refused("--alert alert --at 0ms --depth 12 --ramp 1.25ms", "the alert is silent")
   })
 }
 
