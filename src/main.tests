@@ -6,8 +6,7 @@ import io
 import sim
 import tasks
 import server/scenarios {
-  CommandResult, HostProcess, becomes_true, main_host, read_file_bytes, run_command, start_command,
-  write_file,
+  CommandResult, HostProcess, main_host, read_file_bytes, run_command, start_command, write_file,
 }
 import ./helpers { capture_of, samples_of }
 import ./model
@@ -37,58 +36,16 @@ pub fn refusal(exit_code: Int, message: Str) -> CommandResult {
   CommandResult { exit_code, stderr: "splice: {message}\n" }
 }
 
-type Short = Int where 1 <= it <= 12
-type Depth = Int where 1 <= it <= 90
+pub type Short = Int where 1 <= it <= 12
+pub type Depth = Int where 1 <= it <= 90
 
 // A level, in quarters of a decibel.
-type Quarters = Int where 0 <= it <= 240
+pub type Quarters = Int where 0 <= it <= 240
 
-fn decibels_of(level: Quarters?) -> F64? { F64(try level) / 4.0 }
+pub fn decibels_of(level: Quarters?) -> F64? { F64(try level) / 4.0 }
 
-fn level_option(level: Quarters?) -> Text {
+pub fn level_option(level: Quarters?) -> Text {
   if decibels_of(level) is some(decibels) { "--level {decibels}" } else { "" }
-}
-
-data Case {
-  runs: List<model.Run>,
-  alert_size: Short,
-  at: u8,
-  depth: Depth,
-  ramp: Short,
-  level: Quarters?,
-}
-
-fn Case.alert(self) -> List<F16> {
-  longest = samples_of([0.25, -0.7, 0.0, 1.0, -1.0, 0.1, 0.9, -0.3, 0.5, -2.0, 0.6, 0.01])
-  copy longest[..@alert_size]
-}
-
-fn Case.played(self) -> List<F16> {
-  model.at_level(model.faded(@alert(), 1000), decibels_of(@level))
-}
-
-fn Case.settings(self, rate: Int = 1000) -> Text {
-  (at, ramp) = (Int(@at) * 1000 / rate, @ramp * 1000 / rate)
-  "--alert alert --at {at}ms --depth {@depth} --ramp {ramp}ms {level_option(@level)}"
-}
-
-// A run of zeros at the end lets most splices fit.
-fn Case.program(self, zeros: Size) -> List<F16> {
-  model.program_of(@runs) + List.filled(zeros, F16.from_bits(0))
-}
-
-test "a file is spliced as the model says" (case: Case, zeros: u8) with scenarios {
-  samples = case.program(zeros)
-  start = if case.at < samples.size { model.nearest(samples, case.at) } else { none }
-  expected = model.splice(samples, case.played(), start, F64(case.depth), case.ramp)
-  with_tool(() => {
-    write_file("in", capture_of(samples))
-    write_file("alert", capture_of(case.alert()))
-    exit_code = run_command("file in -o out {case.settings()}").exit_code
-    expect exit_code == if expected.is_complete { 0 } else { 1 }
-    expect (read_file_bytes("out") is not none) == expected.is_complete
-    if read_file_bytes("out") is some(output) { model.check(expected, output) }
-  })
 }
 
 // Returns the exit code, the output and the messages of a live run.
@@ -104,7 +61,7 @@ pub fn write_capture(path: Str, samples: [F32], rate: u32 = 1000) {
 
 // A blip is a clip of this one sample between two zeros, so it isn't faded. It has 800 samples a
 // second.
-fn write_blip(path: Str, peak: F32) { write_capture(path, [0.0, peak, 0.0], 800) }
+pub fn write_blip(path: Str, peak: F32) { write_capture(path, [0.0, peak, 0.0], 800) }
 
 // Splices this input by both commands, which have to give just this output and these messages. The
 // messages are in the order that `file` gives them. `live` begins with those about loudness.
@@ -130,7 +87,7 @@ pub fn expect_refused(arguments: Str, message: Str) {
 
 // Sends a capture's header to `live`, and then its samples a block at a time. After each block and
 // a wait, the output has to be twice the reach behind, and `check` is told how many samples it has.
-fn feed_in_blocks(
+pub fn feed_in_blocks(
   process: HostProcess,
   input: [u8],
   block_size: Int,
@@ -154,147 +111,8 @@ pub fn values_in(capture: [u8]) -> List<F32> {
   capture[16..].chunks(2).map(bytes => F16.from_bits(bytes.load_le16(0)).to_f32())
 }
 
-// At this rate the reach is 13 samples.
-test "a stream is spliced as the model says" (case: Case, zeros: u8) with scenarios {
-  samples = case.program(zeros)
-  start = model.live_start(samples, case.at, reach: 13)
-  expected = model.splice(samples, case.played(), start, F64(case.depth), case.ramp)
-  with_tool(() => {
-    write_file("alert", capture_of(case.alert()))
-    (exit_code, output, _) = run_live(case.settings(), capture_of(samples))
-    expect exit_code == if expected.is_complete { 0 } else { 1 }
-    model.check(expected, output)
-  })
-}
-
-const off_time = "the duck is more than 100 ms off time, for want of a zero crossing"
-const overdue = "the release is more than 100 ms overdue, for want of a zero crossing"
-
-// Joins runs of samples, each given as a level and a size.
-fn runs_of(runs: [(F32, Int)]) -> List<F32> {
-  runs.flat_map(((level, size)) => List.filled(size, level))
-}
-
-// At 800 samples a second, the ramp has 2 samples, and 100 ms has 80.
-const at_once = "--alert alert --at 0ms --depth 400 --ramp 2.5ms"
-
-test "a duck that's more than 100 ms late is warned of" with scenarios {
-  (late, messages): (Int, List<Str>) = each(
-    (80, ["ducked at 0.1000s (sample 80), released at 0.1062s (sample 85)"]),
-    (81, [off_time, "ducked at 0.1013s (sample 81), released at 0.1075s (sample 86)"]),
-  )
-  with_tool(() => {
-    write_blip("alert", 0.5)
-    expect_splice(
-      at_once,
-      rate: 800,
-      input: runs_of([(0.5, late), (0.0, 9)]),
-      output: runs_of([(0.5, late), (0.0, 3), (0.5, 1), (0.0, 5)]),
-      messages,
-    )
-  })
-}
-
-test "a release that's more than 100 ms late is warned of" with scenarios {
-  (late, messages): (Int, List<Str>) = each(
-    (80, ["ducked at 0.0000s (sample 0), released at 0.1062s (sample 85)"]),
-    (81, [overdue, "ducked at 0.0000s (sample 0), released at 0.1075s (sample 86)"]),
-  )
-  with_tool(() => {
-    write_blip("alert", 0.5)
-    expect_splice(
-      at_once,
-      rate: 800,
-      input: runs_of([(0.0, 1), (0.5, 4 + late), (0.0, 1), (0.5, 2)]),
-      output: runs_of([(0.0, 3), (0.5, 1), (0.0, 2 + late), (0.5, 2)]),
-      messages,
-    )
-  })
-}
-
-test "if the crossing never comes, a stream is warned while it's open, but a file isn't"
-    with scenarios {
-  (first, warning, in_stream, in_file): (F32, Str, Str, Str) = each(
-    (0.5, off_time, "ends before ducking can start", "never crosses zero"),
-    (
-      0.0,
-      overdue,
-      "ends with no zero crossing after the alert",
-      "ends with no zero crossing after the alert",
-    ),
-  )
-  input = capture_of(samples_of(runs_of([(first, 1), (0.5, 199)])), 800)
-  with_tool(() => {
-    write_blip("alert", 0.5)
-    process = start_command("live {at_once}")
-    process.type_bytes(input)
-    expect becomes_true(1s, () => process.stderr() == "splice: {warning}\n")
-    process.close_input()
-    expect process.wait_for_exit(1s) == 1
-    expect process.stderr() == "splice: {warning}\nsplice: the program {in_stream}\n"
-
-    write_file("in", input)
-    expect run_command("file in -o out {at_once}") == refusal(1, "the program {in_file}")
-  })
-}
-
-test "a delay that only the samples held back show is warned of when they go out" with scenarios {
-  input = capture_of(samples_of([0.5; 100]), 800)
-  with_tool(() => {
-    write_blip("alert", 0.5)
-    expect run_live("{at_once} --depth 12", input)
-      == (1, input, "splice: {off_time}\nsplice: the program ends before ducking can start\n")
-  })
-}
-
-// At these rates 100 ms has 0, 0, 2, 4, 12 and 25 samples, and each sample is on a millisecond.
-fn each_slow_rate() -> Int { each(1, 5, 25, 40, 125, 250) }
-
-fn Case.timing(self, rate: Int, start: Int?) -> model.Timing {
-  model.Timing { rate, target: @at, start, alert_end: @ramp + @alert_size }
-}
-
-fn expect_delays(stderr: Str, timing: model.Timing, sent: [F16]) {
-  (earlier, _) = stderr.cut_text("splice: ducked at")
-  expect stderr.count("for want of") == earlier.count("for want of")
-  expect earlier.count("splice: {off_time}\n") == if timing.shows_off_time(sent) { 1 } else { 0 }
-  expect earlier.count("splice: {overdue}\n") == if timing.shows_overdue(sent) { 1 } else { 0 }
-}
-
-test "a file's delays are warned of as the model says" (case: Case, zeros: u8) with scenarios {
-  (rate, samples) = (each_slow_rate(), case.program(zeros))
-  timing = case.timing(rate, model.nearest(samples, case.at))
-  with_tool(() => {
-    write_file("in", capture_of(samples, u32(rate)))
-    write_file("alert", capture_of(case.alert(), u32(rate)))
-    run = run_command("file in -o out {case.settings(rate)}")
-    expect run.exit_code is 0 | 1
-    expect_delays(run.stderr, timing, if run.exit_code == 0 { samples[..] } else { samples[..0] })
-  })
-}
-
-test "a stream's delays are warned of as soon as its output shows them" (
-  case: Case,
-  zeros: u8,
-  block_size: Short,
-) with scenarios {
-  (rate, samples) = (each_slow_rate(), case.program(zeros))
-  reach = rate.ceil_div(80)
-  timing = case.timing(rate, model.live_start(samples, case.at, reach))
-  input = capture_of(samples, u32(rate))
-  with_tool(() => {
-    write_file("alert", capture_of(case.alert(), u32(rate)))
-    process = start_command("live {case.settings(rate)}")
-    feed_in_blocks(process, input, block_size, reach, wait: 10ms, sent => {
-      expect_delays(process.stderr(), timing, samples[..sent])
-    })
-
-    process.close_input()
-    expect process.wait_for_exit(1s) is some(0 | 1)
-    expect_delays(process.stderr(), timing, samples)
-  })
-}
-
+pub const off_time = "the duck is more than 100 ms off time, for want of a zero crossing"
+pub const overdue = "the release is more than 100 ms overdue, for want of a zero crossing"
 const sheet_settings = "--cues day/cues --depth 6.0206 --ramp 2ms"
 
 test "a bad clip anywhere in a sheet is refused before anything is written" with scenarios {
@@ -491,23 +309,6 @@ test "the samples beyond full scale are counted once for the whole sheet" with s
         "the program wasn't within full scale at 2 ducked samples, where the mix may be distorted",
       ],
     )
-  })
-}
-
-test "a sheet of one clip gives the same audio as --alert" (case: Case, zeros: u8) with scenarios {
-  input = capture_of(case.program(zeros))
-  by_sheet = "--cues cues --depth {case.depth} --ramp {case.ramp}ms {level_option(case.level)}"
-  with_tool(() => {
-    write_file("in", input)
-    write_file("alert", capture_of(case.alert()))
-    write_file("cues", "{case.at}ms alert")
-    (exit_code, output, _) = run_live(case.settings(), input)
-    expect run_live(by_sheet, input) is (code, streamed, _)
-      and code == exit_code
-      and streamed == output
-    expect run_command("file in -o out {case.settings()}").exit_code
-      == run_command("file in -o other {by_sheet}").exit_code
-    expect read_file_bytes("out") == read_file_bytes("other")
   })
 }
 
