@@ -1,12 +1,9 @@
 // These tests run the real main on a simulated machine. Unless they give a rate, their captures
 // have 1,000 samples a second, so a millisecond is a sample.
-import file_details
 import half { F16 }
-import io
-import sim
 import tasks
 import server/scenarios {
-  CommandResult, HostProcess, main_host, read_file_bytes, run_command, start_command, write_file,
+  CommandResult, HostProcess, read_file_bytes, run_command, start_command, write_file,
 }
 import ./helpers { capture_of, samples_of }
 import ./model
@@ -125,147 +122,7 @@ pub fn spikes(size: Size, levels: [(Int, F32)]) -> List<F32> {
   samples
 }
 
-// A clip that's told from the others by its one sample that isn't zero, which is this many 64ths.
-fn marked_clip(mark: Int) -> List<u8> { capture_of(samples_of([0.0, F32(mark) / 64.0, 0.0]), 800) }
-
-// Plays the sheet over silence, and makes a change to the disk just before the run's file operation
-// of this number. Returns the mark of each clip that aired, or none if the run was refused.
-fn marks_aired(is_live: Bool, operation: Int, change: concurrent fn()) -> List<Int>? {
-  input = capture_of(samples_of([0.0; 60]), 800)
-  write_file("in", input)
-  ((exit_code, output), changed) = sim.pause_at_file_operation(
-    operation,
-    1m,
-    () => if is_live {
-      (code, streamed, _) = run_live(silencing(800), input)
-      (code, streamed)
-    } else {
-      code: Int? = run_command("file in -o out {silencing(800)}").exit_code
-      (code, read_file_bytes("out") else [])
-    },
-    _ => main_host().run_function(change),
-  )
-
-  if operation == last_operation { expect changed is none }  // So no operation was left out.
-  if exit_code != 0 {
-    expect changed is not none and exit_code == 2 and output.is_empty()
-    return none
-  }
-
-  levels = values_in(output)
-  levels.filter(level => level != 0.0).map(level => (level * 64.0).to_int() else panic("finite"))
-}
-
-const last_operation = 100
-
-// Puts a copy of the file in its place. The old one's inode is then free for the next new file.
-fn refresh(name: Str) { io.save("day/{name}", io.read("day/{name}")) }
-
-test "clips that are refreshed while a sheet loads still air for their own lines" with scenarios {
-  (is_live, operation) = (each(false, true), each(1..=last_operation))
-  with_tool(() => {
-    for index, name in ["test", "slow", "flood"] {
-      write_file("day/{name}", marked_clip(index + 1))
-    }
-
-    write_file("day/cues", "0ms test\n10ms slow\n20ms flood\n")
-    marks = marks_aired(is_live, operation, () => for name in ["test", "flood"] { refresh(name) })
-    expect marks == [1, 2, 3]
-  })
-}
-
-test "a clip airs for each of its names" with scenarios {
-  with_tool(() => {
-    write_file("day/cues", "0ms test\n10ms flood\n20ms ./test\n")
-    write_file("day/test", marked_clip(16))
-    write_file("day/flood", marked_clip(32))
-    (exit_code, output, stderr) = run_live(silencing(800), capture_of(samples_of([0.0; 24]), 800))
-    expect exit_code == 0 and stderr.contains("splice: line 3: ducked at 0.0200s (sample 16)")
-    expect output == capture_of(samples_of(spikes(24, [(3, 0.25), (11, 0.5), (19, 0.25)])), 800)
-  })
-}
-
-type ClipName = a | b | c | d
-
-// The ways that another program can change what a name holds.
-type Change =
-  | refresh(ClipName)
-  | replace(ClipName)
-  | overwrite(ClipName)
-  | link(from: ClipName, to: ClipName)
-  | swap(ClipName, ClipName)
-
-// `mark` is for a change that writes a new clip.
-fn Change.make(self, mark: Int) {
-  _ = tasks.sleep(10ms)  // Two writes in one tick of the disk's clock have the same time.
-  match self {
-    :refresh(clip) => refresh(clip.name)
-    :replace(clip) => io.save("day/{clip.name}", marked_clip(mark))
-    :overwrite(clip) => io.open_to_write("day/{clip.name}").write_at(0, marked_clip(mark))
-    :link(from, to) => if from != to {
-      io.remove("day/{to.name}")
-      file_details.make_hard_link("day/{from.name}", "day/{to.name}")
-    }
-    :swap(first, second) => _ = io.swap("day/{first.name}", "day/{second.name}")
-  }
-}
-
-test "a clip's old file doesn't air if it's rewritten under another name" with scenarios {
-  (is_live, operation) = (each(false, true), each(1..=last_operation))
-  with_tool(() => {
-    write_file("day/a", marked_clip(1))
-    write_file("day/b", marked_clip(2))
-    write_file("day/cues", "0s a")
-    marks = marks_aired(is_live, operation, () => {
-      Change.swap(:a, :b).make(0)
-      Change.overwrite(:b).make(3)
-    })
-
-    expect marks is none or marks == [1] or marks == [2]
-  })
-}
-
-// Adds what each name holds now to all that it has held.
-fn note_contents() {
-  io.make_folders("held")
-  for clip in ClipName.all {
-    contents = io.read("day/{clip.name}")
-    io.update("held/{clip.name}", held => concat([held else [], contents]))
-  }
-}
-
-test "however clips change during a run, a cue plays what its own name held, or nothing is written" (
-  lines: [ClipName; 5],
-  before: [Change; 2],
-  during: [Change; 4],
-  is_live: Bool,
-) with scenarios {
-  set_time_limit(300s)
-  operation = each(1..=last_operation)
-  with_tool(() => {
-    for clip in ClipName.all { write_file("day/{clip.name}", marked_clip(1 + Int(clip))) }
-    write_file("day/cues", lines.map(clip => "0s {clip.name}\n").join(""))
-    main_host().run_function(() => {
-      for index, change in before { change.make(10 + index) }
-      note_contents()
-    })
-
-    marks = marks_aired(
-      is_live,
-      operation,
-      () => for index, change in during {
-        change.make(20 + index)
-        note_contents()
-      },
-    ) else return
-
-    expect marks.size == lines.size
-    for index, clip in lines {
-      expect read_file_bytes("held/{clip.name}") is some(held)
-        and held.contains(marked_clip(marks[index]))
-    }
-  })
-}
+pub type ClipName = a | b | c | d
 
 const released_at_5 = "ducked at 0.0000s (sample 0), released at 0.0063s (sample 5)"
 const released_at_6 = "ducked at 0.0000s (sample 0), released at 0.0075s (sample 6)"
@@ -463,126 +320,5 @@ test "just the clips that a level can bury are warned of, and a refusal comes al
     expect process.wait_for_exit(1m) == if is_refused { 2 } else { 3 }
     expect process.stderr().lines().filter(line => line.contains(too_quiet)).join("\n")
       == due.join("\n")
-  })
-}
-
-type Gap = Int where 0 <= it <= 40
-type Pause = Int where 0 <= it <= 5
-type Few = Int where 1 <= it <= 4
-
-// A clip is the first few samples of one pattern, so clips are often used again.
-type DrawnPart = clip(Few) | pause(Pause)
-
-// `gap` is the time since the cue before, in samples.
-data DrawnCue { gap: Gap, before: DrawnPart?, clip: Few, after: DrawnPart? }
-
-data Day {
-  runs: List<model.Run>,
-  zeros: u8,
-  first: DrawnCue,
-  rest: [DrawnCue?; 4],
-  depth: Depth,
-  ramp: Few,
-  level: Quarters?,
-}
-
-fn drawn_clip(size: Few) -> List<F16> { copy samples_of([0.25, -0.7, 0.0, 2.0])[..size] }
-
-fn Day.program(self) -> List<F16> {
-  model.program_of(@runs) + List.filled(@zeros, F16.from_bits(0))
-}
-
-fn Day.settings(self, rate: Int) -> Text {
-  "--cues cues --depth {@depth} --ramp {@ramp * 1000 / rate}ms {level_option(@level)}"
-}
-
-// Writes the sheet and its clips, and returns its cues. Each one follows a comment.
-fn Day.write(self, rate: Int) -> List<model.Cue> {
-  for size in 1..=4 {
-    write_file("clip{size}", capture_of(drawn_clip(size), u32(rate)))
-  }
-
-  var sheet = "", cues = List<model.Cue>(), target = 0
-  for drawn in [@first] + @rest.filter_map(cue => cue) {
-    target += drawn.gap
-    sheet.add("# cue\n{target * 1000 / rate}ms")
-    var alert = List<F16>()
-    parts: [DrawnPart?; 3] = [drawn.before, DrawnPart.clip(drawn.clip), drawn.after]
-    for part in parts.filter_map(part => part) {
-      match part {
-        :clip(size) => {
-          sheet.add(" clip{size}")
-          alert.append(model.at_level(model.faded(drawn_clip(size), rate), decibels_of(@level)))
-        }
-        :pause(size) => {
-          sheet.add(" +{size * 1000 / rate}ms")
-          alert.grow_by(size, F16.from_bits(0))
-        }
-      }
-    }
-
-    sheet.add("\n")
-    cues.push(model.Cue { line: 2 * cues.size + 2, target, alert })
-  }
-
-  write_file("cues", sheet)
-  cues
-}
-
-// Each cue has to have had just the messages about its timing that these samples call for.
-fn expect_timings(stderr: Str, cues: [model.Placed], sent: [F16]) {
-  said = stderr.lines().filter(line => line.contains("100 ms") or line.contains("ducked at"))
-  expect said.size == cues.sum(cue => cue.messages(sent).size)
-  for cue in cues {
-    expect said.filter(line => line.starts_with("splice: line {cue.line}: ")).join("\n")
-      == cue.messages(sent).join("\n")
-  }
-}
-
-fn expect_ending(exit_code: Int?, stderr: Str, cues: [model.Placed], program: [F16]) {
-  if cues.first_where(cue => not cue.is_over(program)) is some(cue) {
-    expect exit_code == 1
-    expect stderr.lines().last() is some(last) and last.starts_with("splice: line {cue.line}: the ")
-  } else {
-    expect exit_code == 0
-  }
-}
-
-test "a file has a sheet spliced in as the model says" (day: Day) with scenarios {
-  (rate, samples) = (each(5, 40, 250, 1000), day.program())
-  with_tool(() => {
-    (expected, cues) =
-      model.splice_sheet(samples, day.write(rate), rate, none, F64(day.depth), day.ramp)
-    write_file("in", capture_of(samples, u32(rate)))
-    run = run_command("file in -o out {day.settings(rate)}")
-    expect_ending(run.exit_code, run.stderr, cues, samples)
-    expect_timings(run.stderr, cues, if expected.is_complete { samples[..] } else { samples[..0] })
-    expect (read_file_bytes("out") is not none) == expected.is_complete
-    if read_file_bytes("out") is some(output) { model.check(expected, output) }
-  })
-}
-
-test "a stream has a sheet spliced in as the model says, and tells of it after each block" (
-  day: Day,
-  block_size: Short,
-) with scenarios {
-  (rate, samples) = (each(5, 40, 250, 1000), day.program())
-  (reach, size) = (rate.ceil_div(80), block_size * block_size)
-  input = capture_of(samples, u32(rate))
-  with_tool(() => {
-    (expected, cues) =
-      model.splice_sheet(samples, day.write(rate), rate, reach, F64(day.depth), day.ramp)
-    process = start_command("live {day.settings(rate)}")
-
-    // Each of a block's messages takes 2 ms here.
-    feed_in_blocks(process, input, size, reach, wait: 1s, sent => {
-      expect_timings(process.stderr(), cues, samples[..sent])
-    })
-
-    process.close_input()
-    exit_code = process.wait_for_exit(1s)
-    expect_ending(exit_code, process.stderr(), cues, samples)
-    expect_timings(process.stderr(), cues, samples)
-    model.check(expected, process.stdout_bytes())
   })
 }
