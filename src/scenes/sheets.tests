@@ -139,6 +139,29 @@ test "the first cue that doesn't fit is named, and a stream has announced those 
   })
 }
 
+test "a cue that's just past the last sample doesn't fit, though that's a crossing" with scenarios {
+  with_tool(() => {
+    write_capture("in", [0.0; 10], 800)
+    write_blip("day/a", 0.25)
+    write_blip("day/b", 0.5)
+    write_file("day/cues", "0ms a\n12.5ms b\n")
+    expect run_command("file in -o out {silencing(800)}")
+      == refusal(1, "line 2: the cue's time is past the program's last sample")
+    expect read_file_bytes("out") is none
+  })
+}
+
+test "a later cue's clip at another rate keeps the first cue off the air too" with scenarios {
+  with_tool(() => {
+    write_capture("in", [0.0; 20], 800)
+    write_blip("day/a", 0.25)
+    write_capture("day/b", [0.0, 0.5, 0.0], 1600)
+    write_file("day/cues", "0ms a\n12.5ms b\n")
+    message = "line 2: the alert has 1600 samples a second, but the program has 800 (b)"
+    expect_refused(silencing(800), message)
+  })
+}
+
 test "a bad clip anywhere in a sheet is refused before anything is written" with scenarios {
   (name, message) = each(
     ("x", "\"day/x\": no such file or folder"),
