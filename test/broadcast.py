@@ -9,21 +9,22 @@ import signal
 import struct
 import subprocess
 
-RATE, SECONDS, ALERT_SECONDS = 48_000, 600, 8
+from helpers import DELAY, HEADER, RATE, capture, halves, read, write
+
+SECONDS, ALERT_SECONDS = 600, 8
 TARGET, RAMP, FADE, FLOOR = 300 * RATE + 240, 960, 96, 10 ** (-12 / 20)
 SETTINGS = ["--alert", "alert", "--at", "5m0.005s", "--depth", "12", "--ramp", "20ms"]
-HEADER, BLOCK, DELAY = 16, 2 * 480, 2 * 1200  # in bytes
+BLOCK = 2 * 480  # in bytes
 
 signal.alarm(120)  # A filter that held a block back would otherwise hang this script.
 
 
-def capture(frequencies, seconds):
+def tones(frequencies, seconds):
     second = [
         sum(math.cos(2 * math.pi * hertz * i / RATE) for hertz in frequencies) / len(frequencies)
         for i in range(RATE)
     ]
-    header = b"CAP1" + struct.pack("<IQ", RATE, RATE * seconds)
-    return header + struct.pack(f"<{RATE}e", *second) * seconds
+    return capture(halves(second) * seconds)
 
 
 def sample(data, at):
@@ -39,14 +40,12 @@ def is_crossing(at):
     return sample(program, at) == 0 or sample(program, at - 1) * sample(program, at) < 0
 
 
-program, alert = capture([110, 331], SECONDS), capture([853, 960], ALERT_SECONDS)
-for name, data in [("in", program), ("alert", alert)]:
-    with open(name, "wb") as file:
-        file.write(data)
+program, alert = tones([110, 331], SECONDS), tones([853, 960], ALERT_SECONDS)
+write("in", program)
+write("alert", alert)
 
 subprocess.run([os.environ["PROGRAM"], "file", "in", "-o", "out", *SETTINGS], check=True)
-with open("out", "rb") as file:
-    output = file.read()
+output = read("out")
 
 nearby = filter(is_crossing, range(TARGET - RATE, TARGET + RATE))
 start = min(nearby, key=lambda at: abs(at - TARGET))

@@ -7,27 +7,14 @@ import signal
 import struct
 import subprocess
 
-RATE, RAMP, CUES = 48_000, 48, 10_000
+from helpers import HEADER, RATE, capture, halves, read, write
+
+RAMP, CUES = 48, 10_000
 SETTINGS = ["--cues", "day/cues", "--depth", "400", "--ramp", "1ms"]
-HEADER = 16
 
 signal.alarm(120)
 resource.setrlimit(resource.RLIMIT_NOFILE, (64, 64))  # A sheet has more clips than can be open.
 decimal.getcontext().rounding = decimal.ROUND_HALF_UP  # as the messages round their seconds
-
-
-def capture(body):
-    return b"CAP1" + struct.pack("<IQ", RATE, len(body) // 2) + body
-
-
-def write(name, data):
-    with open(name, "wb") as file:
-        file.write(data)
-
-
-def read(name):
-    with open(name, "rb") as file:
-        return file.read()
 
 
 def run(arguments):
@@ -38,14 +25,14 @@ def run(arguments):
 
 
 # These begin and end on zero, so they aren't faded.
-burst, tone = struct.pack("<4e", 0, 0.5, -0.5, 0), struct.pack("<3e", 0, 0.25, 0)
+burst, tone = halves([0, 0.5, -0.5, 0]), halves([0, 0.25, 0])
 os.mkdir("day")
 write("day/burst", capture(burst))
 write("tone", capture(tone))
 os.symlink("../tone", "day/link")
 tones = ["../tone", "link", os.path.abspath("tone")]
 as_recorded = burst + bytes(2 * 48) + tone
-at_level = struct.pack("<4e", 0, 0.1, -0.1, 0) + bytes(2 * 48) + struct.pack("<3e", 0, 0.1, 0)
+at_level = halves([0, 0.1, -0.1, 0]) + bytes(2 * 48) + halves([0, 0.1, 0])
 LEVEL = ["--level", "20"]
 SPAN = 2 * RAMP + len(as_recorded) // 2
 
@@ -89,7 +76,7 @@ assert live.returncode == 0 and live.stdout == expected
 # Written out, these cues would take petabytes, and reading or scaling the clip for each of its
 # names would take minutes. Only the first begins, and it doesn't fit.
 os.remove("out")
-write("day/long", capture(struct.pack("<e", 0.5) * 120 * RATE))
+write("day/long", capture(halves([0.5]) * 120 * RATE))
 for i in range(CUES):
     os.symlink("long", f"day/long{i}")
 write("day/cues", "".join(f"0s +1000h long long long{i} +1000h\n" for i in range(CUES)).encode())

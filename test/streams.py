@@ -6,12 +6,12 @@ import random
 import select
 import signal
 import socket
-import struct
 import subprocess
 import tty
 from subprocess import PIPE
 
-RATE, HEADER, DELAY = 48_000, 16, 2 * 1200  # The last two are in bytes.
+from helpers import DELAY, HEADER, RATE, capture, halves, read, write
+
 LIVE = [os.environ["PROGRAM"], "live", "--depth", "12", "--ramp", "20ms"]
 ALERT = ["--alert", "alert", "--at", "3.5s"]
 
@@ -19,22 +19,11 @@ signal.alarm(120)
 random.seed(1)
 
 
-def capture(count):
-    samples = [random.uniform(-1, 1) for _ in range(count)]
-    return b"CAP1" + struct.pack(f"<Iq{count}e", RATE, -1, *samples)
+def noise(count):
+    return capture(halves([random.uniform(-1, 1) for _ in range(count)]), is_open_ended=True)
 
 
-def write(name, data):
-    with open(name, "wb") as file:
-        file.write(data)
-
-
-def read(name):
-    with open(name, "rb") as file:
-        return file.read()
-
-
-program, alert = capture(10 * RATE), capture(RATE)
+program, alert = noise(10 * RATE), noise(RATE)
 write("alert", alert)
 piped = subprocess.run([*LIVE, *ALERT], input=program, capture_output=True, check=True)
 assert len(piped.stdout) == len(program)
@@ -154,8 +143,8 @@ assert shell("live --alert alert --at 3.5s < in >> tone").returncode == 0
 assert read("tone") == alert + piped.stdout
 
 # So will one socket or terminal for both input and output.
-short = capture(RATE // 2)
-write("alert", capture(100))
+short = noise(RATE // 2)
+write("alert", noise(100))
 SOON = [*LIVE, "--alert", "alert", "--at", "0s"]
 expected = subprocess.run(SOON, input=short, capture_output=True, check=True).stdout
 terminal = os.openpty()
