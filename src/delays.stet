@@ -174,8 +174,7 @@ fn Watch.is_release_overdue(self, splicer: Splicer, index: Size) -> Bool {
 
   envelope = splicer.envelopes[index]
   start = envelope.start else return false
-  alert_end = start + envelope.ramp.length + envelope.alert_size
-  (envelope.release else splicer.position) - alert_end > @limit
+  (envelope.release else splicer.position) - envelope.alert_end(start) > @limit
 }
 
 // Whether the cue before wasn't over by this one's time. It's only asked once that time has passed
@@ -184,7 +183,7 @@ fn is_behind(splicer: Splicer, index: Size) -> Bool {
   require index < splicer.cues.size
 
   if index == 0 { return false }
-  after = splicer.envelopes[index - 1].after() else return true
+  after = splicer.envelopes[index - 1].after_last_step() else return true
   after > splicer.cues[index].target
 }
 

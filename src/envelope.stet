@@ -83,11 +83,16 @@ pub fn Envelope.alert_index(self, position: Int) -> Size? {
   if first <= position < first + @alert_size { position - first } else { none }
 }
 
-// Returns the first position at which the gain is back at unity, once that's known.
-pub fn Envelope.end(self) -> Int? { try @release + @ramp.length - 1 }
+// Returns the position that follows the alert's last sample, if the duck begins at `start`. It's
+// the earliest that the gain may start to rise.
+pub fn Envelope.alert_end(self, start: Size) -> Int { start + @ramp.length + @alert_size }
+
+// Returns the position of the rising ramp's last step, once that's known. It's the first at which
+// the gain is back at unity, so it's just outside the ducked span.
+pub fn Envelope.last_step(self) -> Int? { try @release + @ramp.length - 1 }
 
 // Returns the position after the rising ramp's last step, where the next cue may start.
-pub fn Envelope.after(self) -> Int? {
+pub fn Envelope.after_last_step(self) -> Int? {
   // The claims about a cue's turn use this too, so here it's tied to the gain itself.
   claim (result is none) == (@release is none)
   claim if result is some(at) { @gain_at(at - 2) < unity and @gain_at(at - 1) == unity }
@@ -97,7 +102,7 @@ pub fn Envelope.after(self) -> Int? {
 
 // Whether this position is in the ducked span.
 pub spec fn Envelope.covers(self, position: Int) -> Bool {
-  @start is some(start) and start <= position and if @end() is some(end) { position < end }
+  @start is some(start) and start <= position and if @last_step() is some(end) { position < end }
 }
 
 // The gain falls by one step on each sample of the first ramp, rises by one on each sample of the

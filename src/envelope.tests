@@ -7,7 +7,8 @@ test "the gain falls, holds and rises, worked by hand" {
     == [8, 8, 7, 6, 5, 5, 5, 5, 6, 7, 8, 8]
   expect List.filled_by(12, at => envelope.alert_index(at) else -1)
     == [-1, -1, -1, -1, -1, 0, 1, -1, -1, -1, -1, -1]
-  expect envelope.end() == 10
+  expect envelope.alert_end(2) == 7
+  expect envelope.last_step() == 10 and envelope.after_last_step() == 11
 }
 
 test "the gain stays where it is until a crossing is found" {

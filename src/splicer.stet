@@ -66,20 +66,20 @@ spec fn is_played(envelope: Envelope, alert: Alert, program: [F16], output: [F16
 
 spec fn waits_its_turn(envelopes: [Envelope], index: Int) -> Bool {
   if 0 < index < envelopes.size and envelopes[index].start is some(start) {
-    envelopes[index - 1].after() is some(after) and after <= start
+    envelopes[index - 1].after_last_step() is some(after) and after <= start
   }
 }
 
 // The first position at which a cue may start, once the one before it has been released.
 pub spec fn turn_of(envelopes: [Envelope], index: Int) -> Int {
-  if 0 < index <= envelopes.size { envelopes[index - 1].after() else 0 } else { 0 }
+  if 0 < index <= envelopes.size { envelopes[index - 1].after_last_step() else 0 } else { 0 }
 }
 
 // Whether just the first `finished` cues are over, and only the next one may have begun.
 pub spec fn is_progress(envelopes: [Envelope], finished: Int, position: Int) -> Bool {
   every index in 0..envelopes.size {
     envelope = envelopes[index]
-    (index < finished) == (envelope.after() is some(after) and after <= position)
+    (index < finished) == (envelope.after_last_step() is some(after) and after <= position)
       and (if envelope.start is some(start) { index <= finished and start < position })
       and if envelope.release is some(release) { release < position }
   }
@@ -135,7 +135,7 @@ pub fn Splicer.process(edit self, edit block: [F16], aim: Size) -> Size {
   }
 
   envelope = with_crossings(@envelopes[@finished], @previous, block, @position, aim)
-  rest = if envelope.after() is some(after) { after - @position } else { block.size + 1 }
+  rest = if envelope.after_last_step() is some(after) { after - @position } else { block.size + 1 }
   size = min(rest, block.size)
   @previous = block[size - 1]
   @program = proof_only(@program + block[..size])
@@ -283,8 +283,8 @@ fn with_crossings(
 
   if envelope.release is not none { return envelope }
   start = envelope.start else next_crossing(previous, block, position, aim) else return envelope
-  alert_end = start + envelope.ramp.length + envelope.alert_size
-  Envelope { ..envelope, start, release: next_crossing(previous, block, position, alert_end) }
+  release = next_crossing(previous, block, position, envelope.alert_end(start))
+  Envelope { ..envelope, start, release }
 }
 
 // Searches a block that begins at `position`, and answers with a position in the stream.
@@ -306,7 +306,7 @@ fn mix_span(envelope: Envelope, alert: Alert, position: Size, edit block: [F16])
 
   start = envelope.start else return 0
   from = (start - position).clamp(0, block.size)
-  to = if envelope.end() is some(end) {
+  to = if envelope.last_step() is some(end) {
     (end - position).clamp(from, block.size)
   } else {
     block.size
