@@ -74,6 +74,9 @@ pub simd fn encode(samples: [F16], edit bytes: [u8]) {
   for i, sample in samples { bytes.store_le16(sample_size * i, sample.bits()) }
 }
 
+// This is false for an infinity or a NaN.
+pub spec fn is_finite(sample: F16) -> Bool { -65_504.0 <= sample.to_f32() <= 65_504.0 }
+
 // Whether the bytes are these samples, bit for bit.
 pub spec fn holds(bytes: [u8], samples: [F16]) -> Bool {
   bytes.size == sample_size * samples.size and every i, sample in samples {

@@ -3,7 +3,7 @@
 must not panic
 
 import half { F16 }
-import ./mixing
+import ./capture { is_finite }
 
 const max_length = 1536  // This is 2 ms at the highest rate.
 
@@ -33,10 +33,11 @@ fn scale(sample: F16, part: Length, whole: Int) -> F16 {
   before = F64(sample.to_f32())
   exact = before * F64(part) / F64(whole)
   prove if before.abs() <= 65_504.0 { exact.abs() <= before.abs() * 0.9994 + 1e-20 }
-  nearest(exact)
+  round_via_f32(exact)
 }
 
-fn nearest(exact: F64) -> F16 {
+// This rounds twice, so it may miss the nearest 16-bit float, though not for what `scale` gives it.
+fn round_via_f32(exact: F64) -> F16 {
   claim if exact.abs() <= 65_500.0 {
     (F64(result.to_f32()) - exact).abs() <= exact.abs() / 2000.0 + 4e-8
   }
@@ -68,7 +69,7 @@ spec fn is_scaled(sample: F16, part: Int, whole: Int, scaled: F16) -> Bool {
   (before, after) = (F64(sample.to_f32()), F64(scaled.to_f32()))
   if not before.is_finite() { return not after.is_finite() }
   exact = before * F64(part) / F64(whole)
-  if mixing.is_finite(sample) {
+  if is_finite(sample) {
     (after - exact).abs() <= exact.abs() / 2000.0 + 1e-7 and after.abs() < before.abs() + 5e-8
   }
 }

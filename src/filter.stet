@@ -21,18 +21,18 @@ const reaches_per_second = 80
 pub type Filter {
   pub readonly splicer: Splicer,
   pub readonly reach: u16,
-  aim: Size,        // the current cue's target, until a crossing is found within reach of it
-  line: List<F16>,  // the samples that are held back, and then room for a block
+  aim: Size,          // the current cue's target, until a crossing is found within reach of it
+  buffer: List<F16>,  // the samples that are held back, and then room for a block
   held: Size = 0,
   pub readonly has_ended: ProofOnly<Bool> = proof_only(false),
 }
-  claim @held <= 2 * @reach and @line.size == 2 * @reach + max_block
+  claim @held <= 2 * @reach and @buffer.size == 2 * @reach + max_block
 
   // Until the stream ends, it holds back as much as the delay allows.
   claim @held == if @has_ended { 0 } else { min(@splicer.position + @held, 2 * @reach) }
 
-  claim has_starts(@splicer, @splicer.program + @line[..@held], @reach, @splicer.finished)
-  claim is_aimed(@splicer, @splicer.program + @line[..@held], @has_ended, @reach, @aim)
+  claim has_starts(@splicer, @splicer.program + @buffer[..@held], @reach, @splicer.finished)
+  claim is_aimed(@splicer, @splicer.program + @buffer[..@held], @has_ended, @reach, @aim)
 
 // Whether each of the first `count` cues started where it had to in this stream.
 pub spec fn has_starts(splicer: Splicer, program: [F16], reach: Int, count: Int) -> Bool {
@@ -100,8 +100,8 @@ pub fn Filter.new(take splicer: Splicer, rate: Rate) -> Filter {
   claim (result.reach - 1) * 10_000 < rate * 125 <= result.reach * 10_000
 
   reach = u16(rate.ceil_div(reaches_per_second))
-  line = List.filled(2 * Int(reach) + max_block, silence)
-  Filter { aim: choose_aim(splicer, [], false, reach), splicer, reach, line }
+  buffer = List.filled(2 * Int(reach) + max_block, silence)
+  Filter { aim: choose_aim(splicer, [], false, reach), splicer, reach, buffer }
 }
 
 pub fn Filter.delay(self) -> Size {
@@ -111,7 +111,7 @@ pub fn Filter.delay(self) -> Size {
 }
 
 // The samples that have come in, and haven't gone out yet.
-pub fn Filter.waiting(self) -> [F16] { @line[..@held] }
+pub fn Filter.waiting(self) -> [F16] { @buffer[..@held] }
 
 // Every sample that has come in.
 pub spec fn Filter.received(self) -> [F16] { @splicer.program + @waiting() }
@@ -159,19 +159,19 @@ pub fn Filter.process(edit self, block: [F16], is_last: Bool, edit output: [F16]
 
   filled = @held + block.size
   ready = if is_last { filled } else { max(filled - @delay(), 0) }
-  @line[@held..filled].copy_from(block)
+  @buffer[@held..filled].copy_from(block)
 
   proof take_in(@splicer, (old self).received(), block, is_last, @reach, @aim)
 
   // An aim is final once all of the samples within reach have come in.
   if @splicer.cues.get(@splicer.finished) is some(cue)
       and @splicer.position + @held <= cue.target + @reach {
-    @aim = choose_aim(@splicer, @line[..filled], is_last, @reach)
+    @aim = choose_aim(@splicer, @buffer[..filled], is_last, @reach)
   }
 
-  output[..ready].copy_from(@line[..ready])
-  splice(edit @splicer, edit @aim, @line[..filled], is_last, @reach, edit output[..ready])
-  @line.copy_items(ready, 0, filled - ready)
+  output[..ready].copy_from(@buffer[..ready])
+  splice(edit @splicer, edit @aim, @buffer[..filled], is_last, @reach, edit output[..ready])
+  @buffer.copy_items(ready, 0, filled - ready)
   @held = filled - ready
   @has_ended = proof_only(is_last)
   prove if is_last {

@@ -68,12 +68,12 @@ inline fn scale_one(sample: F16, peak: F64, amplitude: Amplitude) -> F16 {
   exact = share * amplitude
   prove exact.abs() <= amplitude * (1.0 + 1e-9)
   prove if F64(sample.to_f32()).abs() == peak { exact.abs() >= amplitude * (1.0 - 1e-9) }
-  nearest(exact)
+  round_to_nearest(exact)
 }
 
 // This is `F16.from_f64`, in steps that a proof can follow. The F32 on the way may land halfway
 // between two 16-bit floats when `exact` isn't, and then the one on its other side may be nearer.
-inline fn nearest(exact: F64) -> F16 {
+inline fn round_to_nearest(exact: F64) -> F16 {
   claim if exact.abs() <= 2.0 {
     (F64(result.to_f32()) - exact).abs() <= exact.abs() / 2020.0 + 4e-8
   }

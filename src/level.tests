@@ -36,6 +36,6 @@ test "rounding is to the nearest 16-bit float, even from within an F32's step of
   for bits in 0..0x3c00 {
     (below, above) = (F16.from_bits(u16(bits)), F16.from_bits(u16(bits + 1)))
     exact = sign * (F64(below.to_f32()) + F64(above.to_f32())) / 2.0 * (1.0 + nudge)
-    expect nearest(exact) == F16.from_f64(exact)
+    expect round_to_nearest(exact) == F16.from_f64(exact)
   }
 }

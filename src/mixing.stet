@@ -94,9 +94,6 @@ spec fn fills(level: F64, scale: F64, gain: Gain) -> Bool {
   level.abs() > headroom and level.abs() * scale >= headroom * (1.0 - 1e-9)
 }
 
-// This is false for an infinity or a NaN.
-pub spec fn is_finite(sample: F16) -> Bool { -65_504.0 <= sample.to_f32() <= 65_504.0 }
-
 // Turns the track down only if its peak needs that.
 pub fn Alert.fit(take track: Track, floor: Floor) -> Alert {
   claim identical(result.track, old track) and result.floor == floor

@@ -4,8 +4,8 @@
 must not panic
 
 import half { F16 }
+import ./capture { is_finite }
 import ./crossing { silence }
-import ./mixing { is_finite }
 
 // A clip that's ready to play. Its peak is measured once, however many tracks it's in.
 pub type Sound { pub readonly samples: List<F16>, pub readonly peak: F64 }
