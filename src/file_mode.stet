@@ -6,11 +6,11 @@ import ./capture { Header, Rate, header_size, sample_size, samples_of_capture }
 import ./crossing { is_crossing, is_nearest, silence }
 import ./delays { Watch }
 import ./failures { Failure, damaged_program }
-import ./setup
 import ./messages { about, say, time_name }
 import ./outcome
 import ./request { Clip, Request }
 import ./run_spec { is_done, is_set_up }
+import ./setup
 import ./splicer { Splicer, turn_of }
 import ./times { to_samples }
 

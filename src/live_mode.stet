@@ -5,16 +5,16 @@ import half { F16 }
 import io
 import system
 import ./capture { Header, Rate, header_size, sample_size, samples_in, samples_of_capture }
-import ./crossing { silence }
 import ./delays { Watch }
 import ./failures { Failure, damaged_program }
 import ./filter { Filter, has_starts, max_block }
-import ./setup { Prepared }
 import ./messages { say }
+import ./mixer { Mixer }
 import ./outcome
 import ./request { Clip, Request }
 import ./run_spec { is_done, is_set_up }
-import ./splicer { Splicer, max_position }
+import ./setup { Prepared }
+import ./splicer { Splicer }
 import ./times { to_samples }
 
 // What has gone out can't be taken back, so the warnings don't wait for the run to succeed.
@@ -69,40 +69,38 @@ pub fn run(request: Request, take clips: List<Clip>) fails Failure {
   }
 
   relay(edit input, edit mixer, header.rate) catch failure {
-    say(outcome.overs_warning(mixer.filter.splicer))
+    say(outcome.overs_warning(mixer.splicer()))
     fail failure
   }
 
-  say(outcome.overs_warning(mixer.filter.splicer))
+  say(outcome.overs_warning(mixer.splicer()))
 
   prove every contents: List<u8> {
     if stdin_holds(contents) {
-      mixer.filter.splicer.program == samples_of_capture(contents)
+      mixer.splicer().program == samples_of_capture(contents)
         and contents.size
-          == header_size + sample_size * mixer.filter.splicer.position + input.buffered().size
+          == header_size + sample_size * mixer.splicer().position + input.buffered().size
     }
   }
 
   prove input.buffered().size < sample_size
 
   // Damage is only reported now, so that every whole sample has gone out first.
-  body_size = sample_size * mixer.filter.splicer.position + input.buffered().size
+  body_size = sample_size * mixer.splicer().position + input.buffered().size
   _ = header.count_samples(body_size) catch damage { fail damaged_program(damage) }
   prove io.printed() is some(out) and out.size == header_size + body_size
-  prove is_set_up(mixer.filter.splicer, request, old clips, header.rate)
+  prove is_set_up(mixer.splicer(), request, old clips, header.rate)
   prove every contents: List<u8> {
-    if stdin_holds(contents) and mixer.filter.splicer.is_complete() {
-      io.printed() is some(out) and is_done(request, old clips, contents, out, mixer.filter.splicer)
+    if stdin_holds(contents) and mixer.splicer().is_complete() {
+      io.printed() is some(out) and is_done(request, old clips, contents, out, mixer.splicer())
     }
   }
 
-  outcome.check_fit(mixer.filter.splicer)
+  outcome.check_fit(mixer.splicer())
 
   // A sheet's cues have each been announced already.
-  for index, cue in mixer.filter.splicer.cues {
-    if cue.line is none {
-      say(outcome.placement(mixer.filter.splicer, index, header.rate))
-    }
+  for index, cue in mixer.splicer().cues {
+    if cue.line is none { say(outcome.placement(mixer.splicer(), index, header.rate)) }
   }
 }
 
@@ -123,22 +121,22 @@ fn relay(edit input: io.Reader, edit mixer: Mixer, rate: Rate) fails Failure {
   spec header = (old input).buffered()[..header_size]
   claim if not (fails :write_failed(_)) {
     mixer.filter.is_finished()
-      and has_printed(header, mixer.filter.splicer.output)
-      and input.position() == header_size + sample_size * mixer.filter.splicer.output.size
+      and has_printed(header, mixer.splicer().output)
+      and input.position() == header_size + sample_size * mixer.splicer().output.size
       and input.buffered().size < sample_size
   }
 
   claim every contents: List<u8> {
     if succeeds and io.holds(input.name, contents) and contents.size >= header_size {
-      mixer.filter.splicer.program == samples_of_capture(contents)
+      mixer.splicer().program == samples_of_capture(contents)
         and contents.size
-          == header_size + sample_size * mixer.filter.splicer.position + input.buffered().size
+          == header_size + sample_size * mixer.splicer().position + input.buffered().size
     }
   }
 
-  claim if succeeds { delays.has_warned_so_far(mixer.filter.splicer, rate) }
-  claim if succeeds and mixer.filter.splicer.is_complete() {
-    delays.has_warned_of(mixer.filter.splicer, rate)
+  claim if succeeds { delays.has_warned_so_far(mixer.splicer(), rate) }
+  claim if succeeds and mixer.splicer().is_complete() {
+    delays.has_warned_of(mixer.splicer(), rate)
   }
 
   send(input.buffered()[..header_size])
@@ -151,9 +149,9 @@ fn relay(edit input: io.Reader, edit mixer: Mixer, rate: Rate) fails Failure {
     invariant input.name == (old input).name and input.end == system.no_limit
     invariant not mixer.filter.has_ended and mixer.filter.is_set_like(old mixer.filter)
     invariant input.position() == header_size + sample_size * mixer.filter.received().size
-    invariant has_printed(header, mixer.filter.splicer.output)
-    invariant to_samples(100ms, rate) == watch.limit and watch.is_shown_by(mixer.filter.splicer)
-    invariant watch.has_warned_since(0, 0, mixer.filter.splicer)
+    invariant has_printed(header, mixer.splicer().output)
+    invariant to_samples(100ms, rate) == watch.limit and watch.is_shown_by(mixer.splicer())
+    invariant watch.has_warned_since(0, 0, mixer.splicer())
     invariant every contents: List<u8> {
       if read_failure is none and io.holds(input.name, contents) and contents.size >= header_size {
         input.position() <= contents.size
@@ -184,15 +182,15 @@ fn relay(edit input: io.Reader, edit mixer: Mixer, rate: Rate) fails Failure {
         == contents[..at] + input.buffered()[..sample_size * count]
     }
 
-    spec before = mixer.filter.splicer
-    finished = mixer.filter.splicer.finished
+    spec before = mixer.splicer()
+    finished = mixer.splicer().finished
     size = mixer.process(input.buffered()[..sample_size * count], is_last)
-    proof delays.stays_judged(watch, before, mixer.filter.splicer)
-    prove watch.has_warned_since(0, 0, mixer.filter.splicer)
+    proof delays.stays_judged(watch, before, mixer.splicer())
+    prove watch.has_warned_since(0, 0, mixer.splicer())
     proof capture.extends(io.printed() else [], mixer.bytes[..size])
     send(mixer.bytes[..size])
-    announce(mixer.filter.splicer, finished, edit watch, rate)
-    prove watch.has_warned_since(0, 0, mixer.filter.splicer)
+    announce(mixer.splicer(), finished, edit watch, rate)
+    prove watch.has_warned_since(0, 0, mixer.splicer())
     input.skip(sample_size * count)
     if is_last { break }
   }
@@ -226,55 +224,6 @@ spec fn stdin_holds(contents: [u8]) -> Bool {
 // Whether all that has been printed is one capture, with this header and these samples.
 spec fn has_printed(header: [u8], samples: [F16]) -> Bool {
   io.printed() is some(out) and capture.is_capture(out, header, samples)
-}
-
-// A filter, with all the memory that it takes to get from a block's bytes to the output's.
-type Mixer { filter: Filter, incoming: List<F16>, outgoing: List<F16>, bytes: List<u8> }
-  claim @incoming.size == max_block and @outgoing.size == @filter.delay() + max_block
-  claim @bytes.size == sample_size * @outgoing.size
-
-fn Mixer.new(take filter: Filter) -> Mixer {
-  claim identical(result.filter, old filter)
-
-  room = filter.delay() + max_block
-  Mixer {
-    filter,
-    incoming: List.filled(max_block, silence),
-    outgoing: List.filled(room, silence),
-    bytes: List.filled(sample_size * room, u8(0)),
-  }
-}
-
-// This is everything that happens between a read and the write that answers it. Returns how many
-// bytes it put at the start of `bytes`.
-fn Mixer.process(edit self, block: [u8], is_last: Bool) -> Size {
-  require block.size % sample_size == 0, block.size <= sample_size * max_block
-  require @filter.splicer.position + @outgoing.size <= max_position
-  proved require not @filter.has_ended
-  claim never allocates
-  claim never frees
-  claim never panics
-  claim terminates
-
-  // It answers with every sample that has waited for the delay, and after the last block, with all.
-  spec before = old @filter
-  spec queued = sample_size * before.waiting().size + block.size
-  claim result == if is_last { queued } else { max(queued - sample_size * before.delay(), 0) }
-  claim result <= @bytes.size
-
-  // The block's samples are the program's next, and the answer's are the output's next. A Splicer
-  // claims that its output is the splice of its program.
-  claim @filter.received() == before.received() + samples_in(block)
-  claim @filter.splicer.output == before.splicer.output + samples_in(@bytes[..result])
-  claim @filter.is_set_like(before) and @filter.has_ended == is_last
-  claim @filter.splicer.continues(before.splicer)
-  claim if is_last { @filter.is_finished() }
-
-  count = block.size / sample_size
-  capture.decode(block, edit @incoming[..count])
-  ready = @filter.process(@incoming[..count], is_last, edit @outgoing)
-  capture.encode(@outgoing[..ready], edit @bytes[..sample_size * ready])
-  sample_size * ready
 }
 
 // Waits for this many bytes, or the end of the input.

@@ -1,5 +1,6 @@
 import half { F16 }
 import system { FakeDisk, FakeStdout }
+import ./crossing { silence }
 import ./helpers { capture_of, clip_of }
 import ./model
 import ./request { Entry }
