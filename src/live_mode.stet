@@ -98,9 +98,8 @@ pub fn run(request: Request, take clips: List<Clip>) fails Failure {
 
   outcome.check_fit(mixer.splicer())
 
-  // A sheet's cues have each been announced already.
-  for index, cue in mixer.splicer().cues {
-    if cue.line is none { say(outcome.placement(mixer.splicer(), index, header.rate)) }
+  for index in 0..mixer.splicer().cues.size {
+    say_placement_if_due(:run_succeeded, mixer.splicer(), index, header.rate)
   }
 }
 
@@ -211,10 +210,20 @@ fn announce(splicer: Splicer, finished: Size, edit watch: Watch, rate: Rate) {
     invariant watch.ducks >= old watch.ducks and watch.releases >= old watch.releases
 
     watch.check(splicer, index + 1)
-    if splicer.cues[index].line is not none { say(outcome.placement(splicer, index, rate)) }
+    say_placement_if_due(:cue_over, splicer, index, rate)
   }
 
   watch.check(splicer, splicer.cues.size)
+}
+
+type Occasion = cue_over | run_succeeded
+
+// Says where a cue ducked, on just one of the two occasions. A sheet may play all day, so each of
+// its cues is announced as soon as it's over. With `--alert`, this is the last word of a run that
+// succeeds.
+fn say_placement_if_due(occasion: Occasion, splicer: Splicer, index: Size, rate: Rate) {
+  due: Occasion = if splicer.cues[index].is_from_sheet() { :cue_over } else { :run_succeeded }
+  if occasion == due { say(outcome.placement(splicer, index, rate)) }
 }
 
 spec fn stdin_holds(contents: [u8]) -> Bool {

@@ -13,6 +13,8 @@ pub const max_position = 1 << 56
 // `target` is the requested time, in samples. `line` is the cue's line, if it's from a sheet.
 pub data Cue { line: Size?, target: Size, alert: Alert }
 
+pub fn Cue.is_from_sheet(self) -> Bool { @line is not none }
+
 pub type Splicer {
   pub readonly cues: List<Cue>,
   pub readonly ramp: Ramp,
