@@ -111,3 +111,17 @@ pub proof fn extends(bytes: [u8], block: [u8]) {
   require bytes.size >= header_size, bytes.size % sample_size == 0
   claim samples_of_capture(bytes + block) == samples_of_capture(bytes) + samples_in(block)
 }
+
+// In any capture that has this block at this position, the block's samples are the next.
+pub proof fn reads_on(at: Int, block: [u8]) {
+  require at >= header_size, at % sample_size == 0
+  claim every bytes: List<u8> {
+    if at + block.size <= bytes.size and bytes[at..at + block.size] == block {
+      samples_of_capture(bytes[..at + block.size])
+        == samples_of_capture(bytes[..at]) + samples_in(block)
+    }
+  } by {
+    extends(bytes[..at], block)
+    prove bytes[..at + block.size] == bytes[..at] + block
+  }
+}

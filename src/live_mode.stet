@@ -51,62 +51,59 @@ pub fn run(request: Request, take clips: List<Clip>) fails Failure {
   }
 
   var input = io.stdin()
-  fill(edit input, header_size)
-  header = Header.parse(input.buffered()) catch damage { fail damaged_program(damage) }
-  Prepared { splicer, clip_warnings } = setup.prepare(request, clips, header.rate)
+  header = read_header(edit input)
+  Prepared { splicer: at_start, clip_warnings } = setup.prepare(request, clips, header.rate)
   for warning in clip_warnings { say(warning) }
-  for cue in splicer.cues { say(outcome.turned_down_warning(cue)) }
-  var mixer = Mixer(Filter(splicer, header.rate))
-  spec header_bytes = input.buffered()[..header_size]
+  for cue in at_start.cues { say(outcome.turned_down_warning(cue)) }
 
-  // The header is read before `relay` begins, so its claims don't say that it's the input's.
-  prove every contents: List<u8> {
-    if stdin_holds(contents) {
-      contents.size >= header_size
-        and contents[..header_size] == header_bytes
-        and capture.rate_in(contents) == header.rate
-    }
-  }
-
+  var mixer = Mixer(Filter(at_start, header.rate))
   relay(edit input, edit mixer, header.rate) catch failure {
     say(outcome.overs_warning(mixer.splicer()))
     fail failure
   }
 
-  say(outcome.overs_warning(mixer.splicer()))
-
-  prove every contents: List<u8> {
-    if stdin_holds(contents) {
-      mixer.splicer().program == samples_of_capture(contents)
-        and contents.size
-          == header_size + sample_size * mixer.splicer().position + input.buffered().size
-    }
-  }
-
-  prove input.buffered().size < sample_size
+  splicer = mixer.splicer()
+  say(outcome.overs_warning(splicer))
 
   // Damage is only reported now, so that every whole sample has gone out first.
-  body_size = sample_size * mixer.splicer().position + input.buffered().size
+  body_size = sample_size * splicer.position + input.buffered().size
   _ = header.count_samples(body_size) catch damage { fail damaged_program(damage) }
-  prove io.printed() is some(out) and out.size == header_size + body_size
-  prove is_set_up(mixer.splicer(), request, old clips, header.rate)
+  outcome.check_fit(splicer)
+  for index in 0..splicer.cues.size {
+    say_placement_if_due(:run_succeeded, splicer, index, header.rate)
+  }
+
+  // These steps save the prover a long search.
+  prove is_set_up(splicer, request, old clips, header.rate)
   prove every contents: List<u8> {
-    if stdin_holds(contents) and mixer.splicer().is_complete() {
-      io.printed() is some(out) and is_done(request, old clips, contents, out, mixer.splicer())
+    if stdin_holds(contents) {
+      io.printed() is some(out) and is_done(request, old clips, contents, out, splicer)
+    }
+  }
+}
+
+// Leaves the header's bytes in the input, for `relay` to pass on.
+fn read_header(edit input: io.Reader) -> Header fails Failure {
+  proved require is_unread(input)
+  claim never uses files except [files.read]
+  claim is_unread(input) and input.name == (old input).name
+  claim if succeeds { input.buffered().size >= header_size }
+  claim every contents: List<u8> {
+    if succeeds and io.holds(input.name, contents) {
+      contents.size >= header_size
+        and contents[..header_size] == input.buffered()[..header_size]
+        and capture.rate_in(contents) == result.rate
     }
   }
 
-  outcome.check_fit(mixer.splicer())
-
-  for index in 0..mixer.splicer().cues.size {
-    say_placement_if_due(:run_succeeded, mixer.splicer(), index, header.rate)
-  }
+  fill(edit input, header_size)
+  Header.parse(input.buffered()) catch damage { fail damaged_program(damage) }
 }
 
 // Passes on the header, and then every whole sample, by way of the mixer. A delay is warned of once
 // the samples that show it have gone out.
 fn relay(edit input: io.Reader, edit mixer: Mixer, rate: Rate) fails Failure {
-  proved require input.position() == 0 and input.end == system.no_limit
+  proved require is_unread(input)
   proved require input.buffered().size >= header_size
   proved require mixer.filter.received().is_empty() and not mixer.filter.has_ended
   claim never uses files except [files.read]
@@ -148,48 +145,28 @@ fn relay(edit input: io.Reader, edit mixer: Mixer, rate: Rate) fails Failure {
     invariant input.name == (old input).name and input.end == system.no_limit
     invariant not mixer.filter.has_ended and mixer.filter.is_set_like(old mixer.filter)
     invariant input.position() == header_size + sample_size * mixer.filter.received().size
+    invariant if read_failure is none { has_taken(input, mixer.filter.received()) }
     invariant has_printed(header, mixer.splicer().output)
-    invariant to_samples(100ms, rate) == watch.limit and watch.is_shown_by(mixer.splicer())
-    invariant watch.has_warned_since(0, 0, mixer.splicer())
-    invariant every contents: List<u8> {
-      if read_failure is none and io.holds(input.name, contents) and contents.size >= header_size {
-        input.position() <= contents.size
-          and mixer.filter.received() == samples_of_capture(contents[..input.position()])
-      }
-    }
+    invariant has_kept_up(watch, mixer.splicer(), rate)
 
+    // Read a block, and mix it.
     fill(edit input, sample_size) catch failure { read_failure = failure }
     count = min(input.buffered().size / sample_size, max_block)
-    is_last = count == 0
-    spec at = input.position()
-    prove every contents: List<u8> {
-      if read_failure is none and io.holds(input.name, contents) and contents.size >= header_size {
-        at + input.buffered().size <= contents.size
-          and contents[at..at + input.buffered().size] == input.buffered()
-          and if is_last { at + input.buffered().size == contents.size }
-      }
-    }
-
-    prove every contents: List<u8> {
-      if read_failure is none and io.holds(input.name, contents) and contents.size >= header_size {
-        samples_of_capture(contents[..at + sample_size * count])
-          == mixer.filter.received() + samples_in(input.buffered()[..sample_size * count])
-      }
-    } by {
-      capture.extends(contents[..at], input.buffered()[..sample_size * count])
-      prove contents[..at + sample_size * count]
-        == contents[..at] + input.buffered()[..sample_size * count]
-    }
-
-    spec before = mixer.splicer()
+    (block, is_last) = (input.buffered()[..sample_size * count], count == 0)
     finished = mixer.splicer().finished
-    size = mixer.process(input.buffered()[..sample_size * count], is_last)
-    proof delays.stays_judged(watch, before, mixer.splicer())
-    prove watch.has_warned_since(0, 0, mixer.splicer())
+    spec before = mixer.splicer()
+    size = mixer.process(block, is_last)
+
+    // The block is the input's next, its answer is the output's next, and no warning is undone.
+    proof capture.reads_on(input.position(), block)
     proof capture.extends(io.printed() else [], mixer.bytes[..size])
+    proof delays.stays_judged(watch, before, mixer.splicer())
+    prove has_kept_up(watch, mixer.splicer(), rate)
+
+    // Send the answer, and then say what it shows.
     send(mixer.bytes[..size])
     announce(mixer.splicer(), finished, edit watch, rate)
-    prove watch.has_warned_since(0, 0, mixer.splicer())
+    prove has_kept_up(watch, mixer.splicer(), rate)  // This saves the prover a long search.
     input.skip(sample_size * count)
     if is_last { break }
   }
@@ -226,8 +203,29 @@ fn say_placement_if_due(occasion: Occasion, splicer: Splicer, index: Size, rate:
   if occasion == due { say(outcome.placement(splicer, index, rate)) }
 }
 
+spec fn is_unread(input: io.Reader) -> Bool {
+  input.position() == 0 and input.end == system.no_limit
+}
+
 spec fn stdin_holds(contents: [u8]) -> Bool {
   every io.stdin() returned input { io.holds(input.name, contents) }
+}
+
+// Whether these are all of the samples before the input's position, whatever it holds.
+spec fn has_taken(input: io.Reader, samples: [F16]) -> Bool {
+  every contents: List<u8> {
+    if io.holds(input.name, contents) and contents.size >= header_size {
+      input.position() <= contents.size
+        and samples == samples_of_capture(contents[..input.position()])
+    }
+  }
+}
+
+// Whether just the right warnings have been given, for all that the watch has judged.
+spec fn has_kept_up(watch: Watch, splicer: Splicer, rate: Rate) -> Bool {
+  to_samples(100ms, rate) == watch.limit
+    and watch.is_shown_by(splicer)
+    and watch.has_warned_since(0, 0, splicer)
 }
 
 // Whether all that has been printed is one capture, with this header and these samples.
