@@ -120,8 +120,5 @@ pub proof fn reads_on(at: Int, block: [u8]) {
       samples_of_capture(bytes[..at + block.size])
         == samples_of_capture(bytes[..at]) + samples_in(block)
     }
-  } by {
-    extends(bytes[..at], block)
-    prove bytes[..at + block.size] == bytes[..at] + block
   }
 }
