@@ -1,8 +1,13 @@
-"""Writes two captures to try the tool on: program.cap, a chord, and alert.cap, a two-tone signal."""
+"""Writes a program, two clips and a cue sheet into the current folder, for README.md's examples."""
 import math
 import struct
 
 RATE = 48_000
+SHEET = """\
+# the weekly test
+1s    chime.cap +250ms chime.cap +500ms alert.cap
+7.5s  chime.cap
+"""
 
 
 def write_tones(name, frequencies, seconds, peak):
@@ -18,3 +23,6 @@ def write_tones(name, frequencies, seconds, peak):
 
 write_tones("program.cap", [220.0, 277.18, 329.63], seconds=10, peak=0.9)
 write_tones("alert.cap", [853, 960], seconds=2, peak=0.7)
+write_tones("chime.cap", [1320], seconds=1, peak=0.3)
+with open("cues.txt", "w") as file:
+    file.write(SHEET)
