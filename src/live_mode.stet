@@ -4,7 +4,7 @@
 import half { F16 }
 import io
 import system
-import ./capture { Header, Rate, header_size, sample_size, samples_in, samples_of_capture }
+import ./capture { Header, Rate, header_size, sample_size, samples_of_capture }
 import ./delays { Watch }
 import ./failures { Failure, damaged_program }
 import ./filter { Filter, has_starts, max_block }
